@@ -1,11 +1,55 @@
 // Parses quoted, raw and multi-line string literals with embedded expressions, and maps every
 // decoded character back to the source text that produced it.
+//
+// Describe your language's strings as a Syntax, make a Parser from it once, and call `parse`
+// wherever your lexer meets an opening quote. Every offset and span counts bytes of the source.
 
 pub module
 
+import ./parsing/extent
+import ./parsing/grammar { Grammar }
+import ./parsing/literal
 import ./parsing/piece
 import ./parsing/span
+import ./parsing/syntax
+import ./parsing/tokens
 
-pub type Span = span.Span
+// How a language writes its strings.
+pub type Syntax = syntax.Syntax
+pub type Style = syntax.Style
+pub type Lines = syntax.Lines
+pub type SyntaxError = syntax.SyntaxError
+
+// What the parser finds.
+pub type Literal = literal.Literal
+pub type Part = literal.Part
 pub type Piece = piece.Piece
 pub type Character = piece.Character
+pub type Span = span.Span
+pub type ParseError = extent.ParseError
+pub type Unclosed = extent.Unclosed
+
+pub type Parser { grammar: Grammar }
+
+pub fn Parser.new(description: Syntax) -> Parser fails SyntaxError {
+  Parser { grammar: Grammar.new(description) }
+}
+
+// Returns true if one of the styles' opening quotes is at byte `at`.
+pub fn Parser.opens_at(self, source: Str, at: Int) -> Bool {
+  0 <= at <= source.size and tokens.opening_quote(@grammar, source, at) is not none
+}
+
+// Parses the literal whose opening quote, or that quote's prefix, is at byte `at`. It fails only if
+// there's no such literal, or it has no end.
+pub fn Parser.parse(self, source: Str, at: Int) -> Literal fails ParseError {
+  if not 0 <= at <= source.size { fail :no_opening_quote(at) }
+  (opener, style) = tokens.opening_quote(@grammar, source, at) else fail :no_opening_quote(at)
+
+  body = extent.read_body(@grammar, source, style, opener)
+  Literal {
+    style,
+    span: Span { start: at, end: body.closer.end },
+    parts: literal.decode(source, body.tokens),
+  }
+}

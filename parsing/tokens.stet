@@ -1,0 +1,64 @@
+// Reads the source one token at a time.
+
+import ./grammar { Context, Grammar, Rule }
+import ./span { Span }
+
+pub data Token { kind: TokenKind, span: Span }
+
+pub type TokenKind =
+  | plain
+  | line_break
+  | open(context: Size)
+  | close
+  | cut_off  // The source or the line ended while the context was still open.
+
+// Returns the opening quote at `at`, if there is one, and the context that it opens.
+pub fn opening_quote(grammar: Grammar, source: Str, at: Size) -> (Span, Size)? {
+  rule = try grammar.quotes.first_where(rule => is_at(source, at, rule.marker))
+  :open(context) = rule.action else return none
+  (Span { start: at, end: at + rule.marker.size }, context)
+}
+
+// Returns the token that starts at `at`.
+pub fn next_token(context: Context, source: Str, at: Size) -> Token {
+  if at == source.size { return token(:cut_off, at, at) }
+
+  if context.may_start_token[source[at]] {
+    if context.rules.first_where(rule => is_at(source, at, rule.marker)) is some(rule) {
+      return marked_token(rule, at)
+    }
+
+    if line_break_end(source, at) is some(end) {
+      if context.kind is :string(:single) { return token(:cut_off, at, at) }
+      return token(:line_break, at, end)
+    }
+  }
+
+  token(:plain, at, plain_end(context, source, at))
+}
+
+fn marked_token(rule: Rule, at: Size) -> Token {
+  end = at + rule.marker.size
+  match rule.action {
+    :close => token(:close, at, end)
+    :open(context) => token(:open(context), at, end)
+  }
+}
+
+// Returns where the plain text that starts at `at` ends.
+fn plain_end(context: Context, source: Str, at: Size) -> Size {
+  var end = at + 1
+  while end < source.size and not context.may_start_token[source[end]] { end += 1 }
+  end
+}
+
+// Returns the end of the LF or CR LF at `at`, if there is one.
+fn line_break_end(source: Str, at: Size) -> Size? {
+  if is_at(source, at, "\n") { at + 1 } else if is_at(source, at, "\r\n") { at + 2 } else { none }
+}
+
+fn is_at(source: Str, at: Size, marker: Str) -> Bool { source.bytes[at..].starts_with(marker) }
+
+fn token(kind: TokenKind, start: Size, end: Size) -> Token {
+  Token { kind, span: Span { start, end } }
+}

@@ -1,0 +1,31 @@
+import interpolated { Literal, Parser, Span, Style, Syntax }
+
+pub fn span(start: Size, end: Size) -> Span { Span { start, end } }
+
+pub fn parser_of(styles: List<Style>) -> Parser { Parser.new(Syntax { styles }) }
+
+// Lists a literal's parts in a form that's easy to compare.
+pub fn outline(literal: Literal, _source: Str) -> List<Text> {
+  literal.parts.map(part => match part {
+    :text(piece) => piece.text
+  })
+}
+
+// Outlines the literal that is the whole of `source`.
+pub fn parts_of(parser: Parser, source: Str) -> List<Text> {
+  literal = parser.parse(source, 0)
+  expect literal.span == span(0, source.size)
+  outline(literal, source)
+}
+
+// Lists the source text of each decoded character, in the literal that starts `source`.
+pub fn origins(parser: Parser, source: Str) -> List<Text> {
+  var found = List<Text>()
+  for part in parser.parse(source, 0).parts {
+    if part is :text(piece) {
+      for character in piece.characters() { found.push(character.source.text_in(source)) }
+    }
+  }
+
+  found
+}
