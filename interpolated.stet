@@ -9,6 +9,7 @@ pub module
 import ./parsing/extent
 import ./parsing/grammar { Grammar }
 import ./parsing/literal
+import ./parsing/mistake
 import ./parsing/piece
 import ./parsing/span
 import ./parsing/syntax
@@ -18,6 +19,9 @@ import ./parsing/tokens
 pub type Syntax = syntax.Syntax
 pub type Style = syntax.Style
 pub type Lines = syntax.Lines
+pub type Escape = syntax.Escape
+pub type Meaning = syntax.Meaning
+pub type DigitCount = syntax.DigitCount
 pub type SyntaxError = syntax.SyntaxError
 
 // What the parser finds.
@@ -25,9 +29,32 @@ pub type Literal = literal.Literal
 pub type Part = literal.Part
 pub type Piece = piece.Piece
 pub type Character = piece.Character
+pub type Mistake = mistake.Mistake
+pub type Problem = mistake.Problem
 pub type Span = span.Span
 pub type ParseError = extent.ParseError
 pub type Unclosed = extent.Unclosed
+
+// The backslash escapes that most languages share: \n \r \t \0 \\ \" \' \$ \{ \} \x41 and \u{41}.
+// A backslash at the end of a line joins it to the next, and any other is a bad escape.
+pub fn common_escapes() -> List<Escape> {
+  [
+    Escape { marker: `\n`, meaning: :char('\n') },
+    Escape { marker: `\r`, meaning: :char('\r') },
+    Escape { marker: `\t`, meaning: :char('\t') },
+    Escape { marker: `\0`, meaning: :char('\0') },
+    Escape { marker: `\\`, meaning: :char('\\') },
+    Escape { marker: `\"`, meaning: :char('"') },
+    Escape { marker: `\'`, meaning: :char('\'') },
+    Escape { marker: `\$`, meaning: :char('$') },
+    Escape { marker: `\{`, meaning: :char('{') },
+    Escape { marker: `\}`, meaning: :char('}') },
+    Escape { marker: `\x`, meaning: :hex(2) },
+    Escape { marker: `\u{`, meaning: :hex_until("}") },
+    Escape { marker: `\`, meaning: :line_join },
+    Escape { marker: `\`, meaning: :unknown },
+  ]
+}
 
 pub type Parser { grammar: Grammar }
 
@@ -41,7 +68,7 @@ pub fn Parser.opens_at(self, source: Str, at: Int) -> Bool {
 }
 
 // Parses the literal whose opening quote, or that quote's prefix, is at byte `at`. It fails only if
-// there's no such literal, or it has no end.
+// there's no such literal, or it has no end. A bad escape is returned as one of its parts.
 pub fn Parser.parse(self, source: Str, at: Int) -> Literal fails ParseError {
   if not 0 <= at <= source.size { fail :no_opening_quote(at) }
   (opener, style) = tokens.opening_quote(@grammar, source, at) else fail :no_opening_quote(at)

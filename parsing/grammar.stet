@@ -1,6 +1,6 @@
 // Checks a Syntax, and arranges it for scanning: which markers mean what, in each place.
 
-import ./syntax { Lines, Style, Syntax, SyntaxError }
+import ./syntax { Escape, Lines, Meaning, Style, Syntax, SyntaxError }
 
 pub const blanks = ascii_set(" \t")
 
@@ -19,7 +19,7 @@ pub type ContextKind = string(Lines)
 
 pub data Rule { marker: Text, action: Action }
 
-pub type Action = close | open(context: Size)
+pub type Action = close | open(context: Size) | escape(Meaning)
 
 pub fn Grammar.new(syntax: Syntax) -> Grammar fails SyntaxError {
   var contexts = List<Context>(), quotes = List<Rule>()
@@ -33,7 +33,20 @@ pub fn Grammar.new(syntax: Syntax) -> Grammar fails SyntaxError {
 }
 
 fn string_context(style: Style) -> Context {
-  Context.new(:string(style.lines), style.close, [Rule.new(style.close, :close)])
+  var rules: List<Rule> = [Rule.new(style.close, :close)]
+  for escape in style.escapes { rules.append(escape_rules(escape)) }
+
+  check_distinct(rules)
+  Context.new(:string(style.lines), style.close, longest_first(rules))
+}
+
+fn escape_rules(escape: Escape) -> List<Rule> {
+  if escape.meaning is :hex_until(closer) { check_marker(closer) }
+  rule = Rule.new(escape.marker, :escape(escape.meaning))
+  if escape.meaning is not :line_join { return [rule] }
+
+  // The line break is part of what has to match, so `\` can mean something else within a line.
+  [Rule { ..rule, marker: "{rule.marker}\n" }, Rule { ..rule, marker: "{rule.marker}\r\n" }]
 }
 
 fn Context.new(kind: ContextKind, closer: Str, take rules: List<Rule>) -> Context {
@@ -45,13 +58,16 @@ fn Context.new(kind: ContextKind, closer: Str, take rules: List<Rule>) -> Contex
   Context { kind, closer, rules, may_start_token }
 }
 
-// A marker that started with a blank or had a line break could be mistaken for a line's layout.
 fn Rule.new(marker: Str, take action: Action) -> Rule {
+  check_marker(marker)
+  Rule { marker, action }
+}
+
+// A marker that started with a blank or had a line break could be mistaken for a line's layout.
+fn check_marker(marker: Str) {
   if marker.is_empty() or blanks.has(marker[0]) or marker.has('\n') or marker.has('\r') {
     fail SyntaxError.invalid_marker(marker)
   }
-
-  Rule { marker, action }
 }
 
 fn check_distinct(rules: [Rule]) {

@@ -1,5 +1,6 @@
 // What the parser returns, and how it's put together from tokens.
 
+import ./mistake { Mistake }
 import ./piece { Piece }
 import ./span { Span }
 import ./tokens { Token }
@@ -10,7 +11,23 @@ pub data Literal {
   parts: List<Part>,  // They're in the source's order. No piece of text is empty.
 }
 
-pub type Part = text(Piece)
+// A mistake is a part of its own, so that code which builds the string's value has to deal with it.
+pub type Part = text(Piece) | mistake(Mistake)
+
+// Lists every mistake, in order.
+pub fn Literal.mistakes(self) -> List<Mistake> {
+  @parts.filter_map(part => if part is :mistake(mistake) { mistake } else { none })
+}
+
+// Returns the literal's value if it's nothing but text, as a file name or a map's key might have to
+// be.
+pub fn Literal.plain_text(self) -> Str? {
+  match @parts {
+    [] => ""
+    [:text(piece)] => piece.text[..]
+    else => none
+  }
+}
 
 pub fn decode(source: Str, tokens: [Token]) -> List<Part> {
   var parts = List<Part>(), piece = Piece.empty()
@@ -18,10 +35,20 @@ pub fn decode(source: Str, tokens: [Token]) -> List<Part> {
     match token.kind {
       :plain => piece.add_copy(source, token.span)
       :line_break => piece.add_decoded('\n', token.span)
+      :line_join => {}
+      :escaped(value) => piece.add_decoded(value, token.span)
+      :mistake(problem) => {
+        end_piece(edit parts, edit piece)
+        parts.push(:mistake(Mistake { problem, span: token.span }))
+      }
       :open(_) | :close | :cut_off => panic("a literal's body has no such token")
     }
   }
 
-  if not piece.text.is_empty() { parts.push(:text(piece)) }
+  end_piece(edit parts, edit piece)
   parts
+}
+
+fn end_piece(edit parts: List<Part>, edit piece: Piece) {
+  if not piece.text.is_empty() { parts.push(:text(replace(edit piece, Piece.empty()))) }
 }

@@ -8,7 +8,22 @@ pub data Style {
   open: Text,  // This includes any prefix, as in `r"`.
   close: Text,
   lines: Lines = :single,
+  escapes: List<Escape> = [],  // A raw string has none.
 }
+
+// The marker is all of the escape's fixed start, such as `\n`, `\u{` or a doubled quote.
+pub data Escape { marker: Text, meaning: Meaning }
+
+pub type Meaning =
+  | char(Char)
+  | hex(DigitCount)  // Exactly this many hex digits follow, as in `\x41`.
+  | hex_until(Text)  // One or more hex digits follow, and then this marker, as in `\u{41}`.
+  | utf16  // Four hex digits follow. A surrogate pair of these is one character, as in JSON.
+  | line_join  // It only matches at the end of a line, and removes itself and the line break.
+  | kept  // It stays as it's written, but closes and opens nothing, like `\"` in Python's r"…".
+  | unknown  // With the next character on its line, it's a bad escape. Give this to a lone `\`.
+
+pub type DigitCount = u8 where it >= 1
 
 pub type Lines =
   | single    // A line break in the text means that the literal was never closed.

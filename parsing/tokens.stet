@@ -1,13 +1,19 @@
 // Reads the source one token at a time.
 
 import ./grammar { Context, Grammar, Rule }
+import ./hex
+import ./mistake { Problem }
 import ./span { Span }
+import ./syntax { Meaning }
 
 pub data Token { kind: TokenKind, span: Span }
 
 pub type TokenKind =
   | plain
   | line_break
+  | line_join
+  | escaped(Char)
+  | mistake(Problem)
   | open(context: Size)
   | close
   | cut_off  // The source or the line ended while the context was still open.
@@ -25,7 +31,7 @@ pub fn next_token(context: Context, source: Str, at: Size) -> Token {
 
   if context.may_start_token[source[at]] {
     if context.rules.first_where(rule => is_at(source, at, rule.marker)) is some(rule) {
-      return marked_token(rule, at)
+      return marked_token(rule, source, at)
     }
 
     if line_break_end(source, at) is some(end) {
@@ -37,12 +43,37 @@ pub fn next_token(context: Context, source: Str, at: Size) -> Token {
   token(:plain, at, plain_end(context, source, at))
 }
 
-fn marked_token(rule: Rule, at: Size) -> Token {
+fn marked_token(rule: Rule, source: Str, at: Size) -> Token {
   end = at + rule.marker.size
   match rule.action {
     :close => token(:close, at, end)
     :open(context) => token(:open(context), at, end)
+    :escape(meaning) => escape_token(meaning, source, Span { start: at, end })
   }
+}
+
+fn escape_token(meaning: Meaning, source: Str, marker: Span) -> Token {
+  reading = match meaning {
+    :char(value) => return Token { kind: :escaped(value), span: marker }
+    :line_join => return Token { kind: :line_join, span: marker }
+    :kept => return Token { kind: :plain, span: marker }
+    :unknown => return token(:mistake(:unknown_escape), marker.start, char_end(source, marker.end))
+    :hex(count) => hex.read_fixed(source, marker.end, count)
+    :hex_until(closer) => hex.read_until(source, marker.end, closer)
+    :utf16 => hex.read_utf16(source, marker.end, marker.text_in(source))
+  }
+
+  match reading.value {
+    :char(value) => token(:escaped(value), marker.start, reading.end)
+    :bad(problem) => token(:mistake(problem), marker.start, reading.end)
+  }
+}
+
+// Returns the end of the character at `at`, or `at` itself at the end of a line or of the source.
+fn char_end(source: Str, at: Size) -> Size {
+  if line_break_end(source, at) is not none { return at }
+  (_, size) = source.bytes.decode_char(at) else return at
+  at + size
 }
 
 // Returns where the plain text that starts at `at` ends.

@@ -5,9 +5,10 @@ pub fn span(start: Size, end: Size) -> Span { Span { start, end } }
 pub fn parser_of(styles: List<Style>) -> Parser { Parser.new(Syntax { styles }) }
 
 // Lists a literal's parts in a form that's easy to compare.
-pub fn outline(literal: Literal, _source: Str) -> List<Text> {
+pub fn outline(literal: Literal, source: Str) -> List<Text> {
   literal.parts.map(part => match part {
     :text(piece) => piece.text
+    :mistake(mistake) => "{mistake.problem.name}({mistake.span.text_in(source)})"
   })
 }
 

@@ -1,0 +1,67 @@
+// Reads the escapes that give a character by its number. Each function starts just after the
+// escape's marker. A bad escape ends at its last digit, so it can't swallow a quote or a hole.
+
+import ./mistake { Problem }
+
+const hex_digits = ascii_set("0123456789abcdefABCDEF")
+const last_code_point = 0x10_ffff
+
+// What an escape stands for, and where it ends.
+pub data Reading { value: Value, end: Size }
+pub type Value = char(Char) | bad(Problem)
+
+pub fn read_fixed(source: Str, at: Size, count: u8) -> Reading {
+  end = digits_end(source, at, count)
+  if end - at < count { return Reading { value: :bad(:malformed_escape), end } }
+
+  Reading { value: character_of(source.bytes[at..end]), end }
+}
+
+pub fn read_until(source: Str, at: Size, closer: Str) -> Reading {
+  end = source.bytes.skip(at, hex_digits)
+  if not source.bytes[end..].starts_with(closer) {
+    return Reading { value: :bad(:malformed_escape), end }
+  }
+
+  value: Value = if end == at {
+    :bad(:malformed_escape)
+  } else {
+    character_of(source.bytes[at..end])
+  }
+
+  Reading { value, end: end + closer.size }
+}
+
+// Reads four digits, and joins them with the next escape if the two are a surrogate pair.
+pub fn read_utf16(source: Str, at: Size, marker: Str) -> Reading {
+  if utf16_unit(source, at) is some(high)
+      and high is 0xd800..=0xdbff
+      and source.bytes[at + 4..].starts_with(marker) {
+    second = at + 4 + marker.size
+    if utf16_unit(source, second) is some(low) and low is 0xdc00..=0xdfff {
+      code_point = 0x1_0000 + (high - 0xd800) * 0x400 + (low - 0xdc00)
+      return Reading { value: character_at(code_point), end: second + 4 }
+    }
+  }
+
+  read_fixed(source, at, 4)
+}
+
+fn utf16_unit(source: Str, at: Size) -> Int? {
+  (try source.bytes.slice(at, at + 4)).parse_digits_max(16, 0xffff)
+}
+
+// Returns the end of the digits at `at`, taking no more than `limit` of them.
+fn digits_end(source: Str, at: Size, limit: u8) -> Size {
+  var end = at
+  while end - at < limit and end < source.size and hex_digits.has(source[end]) { end += 1 }
+  end
+}
+
+fn character_of(digits: [u8]) -> Value {
+  character_at(digits.parse_digits_max(16, last_code_point) else return :bad(:not_a_character))
+}
+
+fn character_at(code_point: Int) -> Value {
+  if Char.of(u32(code_point)) is some(char) { :char(char) } else { :bad(:not_a_character) }
+}

@@ -1,0 +1,19 @@
+import ./span { Span }
+
+// Something in a literal that stands for no text. It doesn't stop the rest from being parsed.
+pub data Mistake { problem: Problem, span: Span }
+
+pub type Problem =
+  | unknown_escape    // Such as `\q`.
+  | malformed_escape  // It lacks digits or its closing marker, as `\x4` and `\u{41` do.
+  | not_a_character   // Its number is above 10FFFF, or is half of a surrogate pair.
+
+Problem is Shown {
+  fn text(self) -> Text {
+    match self {
+      :unknown_escape => "unknown escape"
+      :malformed_escape => "this escape is incomplete"
+      :not_a_character => "this escape's number isn't a Unicode character"
+    }
+  }
+}
