@@ -18,6 +18,7 @@ import ./parsing/tokens
 // How a language writes its strings.
 pub type Syntax = syntax.Syntax
 pub type Style = syntax.Style
+pub type Pair = syntax.Pair
 pub type Lines = syntax.Lines
 pub type Escape = syntax.Escape
 pub type Meaning = syntax.Meaning
@@ -29,6 +30,7 @@ pub type Literal = literal.Literal
 pub type Part = literal.Part
 pub type Piece = piece.Piece
 pub type Character = piece.Character
+pub type Hole = literal.Hole
 pub type Mistake = mistake.Mistake
 pub type Problem = mistake.Problem
 pub type Span = span.Span

@@ -1,13 +1,13 @@
 // Checks a Syntax, and arranges it for scanning: which markers mean what, in each place.
 
-import ./syntax { Escape, Lines, Meaning, Style, Syntax, SyntaxError }
+import ./syntax { Escape, Lines, Meaning, Pair, Style, Syntax, SyntaxError }
 
 pub const blanks = ascii_set(" \t")
 
 // The first contexts are the syntax's styles, in its order. `quotes` has the rules that open them.
 pub data Grammar { contexts: List<Context>, quotes: List<Rule> }
 
-// A place that has its own markers, such as the inside of one style of string.
+// A place that has its own markers, such as the inside of a string, or of a hole or a bracket.
 pub data Context {
   kind: ContextKind,
   closer: Text,
@@ -15,25 +15,57 @@ pub data Context {
   may_start_token: [Bool; 256],  // Plain text runs on until a byte for which this is true.
 }
 
-pub type ContextKind = string(Lines)
+pub type ContextKind = string(Lines) | code
 
 pub data Rule { marker: Text, action: Action }
 
-pub type Action = close | open(context: Size) | escape(Meaning)
+pub type Action = close | open(context: Size) | escape(Meaning) | stray_closer
 
 pub fn Grammar.new(syntax: Syntax) -> Grammar fails SyntaxError {
-  var contexts = List<Context>(), quotes = List<Rule>()
+  var quotes = List<Rule>()
+  for index, style in syntax.styles { quotes.push(Rule.new(style.open, :open(index))) }
+
+  var closers = List<Text>(), contexts = List<Context>()
+  first_code = syntax.styles.size
   for style in syntax.styles {
-    quotes.push(Rule.new(style.open, :open(contexts.size)))
-    contexts.push(string_context(style))
+    contexts.push(string_context(style, code_rules(style.holes, edit closers, first_code)))
   }
 
-  check_distinct(quotes)
+  openers = quotes + code_rules(syntax.brackets, edit closers, first_code)
+  check_distinct(openers)
+  for closer in closers {
+    contexts.push(code_context(closer, openers, syntax.brackets))
+  }
+
   Grammar { contexts, quotes: longest_first(quotes) }
 }
 
-fn string_context(style: Style) -> Context {
+// Returns the rules that open these holes or brackets. Inside one, all that matters is what closes
+// it, so there's a context for each of `closers`. They're numbered from `first_code`.
+fn code_rules(pairs: [Pair], edit closers: List<Text>, first_code: Size) -> List<Rule> {
+  var rules = List<Rule>()
+  for pair in pairs {
+    index = closers.find(pair.close) else closers.size
+    if index == closers.size { closers.push(pair.close) }
+    rules.push(Rule.new(pair.open, :open(first_code + index)))
+  }
+
+  rules
+}
+
+fn code_context(closer: Str, openers: [Rule], brackets: [Pair]) -> Context {
+  // The sort is stable, so a marker that both closes and opens, as in `|x|`, closes.
+  var rules: List<Rule> = [Rule.new(closer, :close)]
+  rules.extend(openers)
+  rules = longest_first(rules)
+
+  for bracket in brackets { rules.push(Rule.new(bracket.close, :stray_closer)) }
+  Context.new(:code, closer, rules)
+}
+
+fn string_context(style: Style, holes: [Rule]) -> Context {
   var rules: List<Rule> = [Rule.new(style.close, :close)]
+  rules.extend(holes)
   for escape in style.escapes { rules.append(escape_rules(escape)) }
 
   check_distinct(rules)

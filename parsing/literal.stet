@@ -12,9 +12,19 @@ pub data Literal {
 }
 
 // A mistake is a part of its own, so that code which builds the string's value has to deal with it.
-pub type Part = text(Piece) | mistake(Mistake)
+pub type Part = text(Piece) | hole(Hole) | mistake(Mistake)
 
-// Lists every mistake, in order.
+// The expression is all that lies between the hole's markers, for the caller to parse. It may be
+// empty.
+pub data Hole { span: Span, expression: Span }
+
+// Lists the span of each hole's expression, in order.
+pub fn Literal.expressions(self) -> List<Span> {
+  @parts.filter_map(part => if part is :hole(hole) { hole.expression } else { none })
+}
+
+// Lists every mistake, in order. A string that's nested in a hole has its own, which you get by
+// parsing that string.
 pub fn Literal.mistakes(self) -> List<Mistake> {
   @parts.filter_map(part => if part is :mistake(mistake) { mistake } else { none })
 }
@@ -41,7 +51,11 @@ pub fn decode(source: Str, tokens: [Token]) -> List<Part> {
         end_piece(edit parts, edit piece)
         parts.push(:mistake(Mistake { problem, span: token.span }))
       }
-      :open(_) | :close | :cut_off => panic("a literal's body has no such token")
+      :hole(expression) => {
+        end_piece(edit parts, edit piece)
+        parts.push(:hole(Hole { span: token.span, expression }))
+      }
+      :open(_) | :close | :stray_closer | :cut_off => panic("a literal's body has no such token")
     }
   }
 

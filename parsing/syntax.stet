@@ -1,7 +1,16 @@
 // How a language writes its strings. A marker is any text that the parser looks for, such as a
 // quote. Where several markers match at one place, the longest wins.
 
-pub data Syntax { styles: List<Style> }
+pub data Syntax {
+  styles: List<Style>,      // Any of these can be nested in a hole.
+  brackets: List<Pair> = [  // These have to balance in a hole, and it can't end inside them.
+    Pair { open: "(", close: ")" },
+    Pair { open: "[", close: "]" },
+    Pair { open: "\{", close: "}" },
+  ],
+}
+
+pub data Pair { open: Text, close: Text }
 
 // One kind of string literal.
 pub data Style {
@@ -9,6 +18,7 @@ pub data Style {
   close: Text,
   lines: Lines = :single,
   escapes: List<Escape> = [],  // A raw string has none.
+  holes: List<Pair> = [],      // The markers around an expression, such as `${` and `}`.
 }
 
 // The marker is all of the escape's fixed start, such as `\n`, `\u{` or a doubled quote.

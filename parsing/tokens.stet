@@ -6,6 +6,8 @@ import ./mistake { Problem }
 import ./span { Span }
 import ./syntax { Meaning }
 
+const word_bytes = ascii_set_where(byte => byte.is_letter() or byte.is_digit() or byte == '_')
+
 pub data Token { kind: TokenKind, span: Span }
 
 pub type TokenKind =
@@ -16,7 +18,9 @@ pub type TokenKind =
   | mistake(Problem)
   | open(context: Size)
   | close
-  | cut_off  // The source or the line ended while the context was still open.
+  | stray_closer            // A closing bracket that isn't the one that's due.
+  | hole(expression: Span)  // A whole hole, once its end has been found.
+  | cut_off                 // The source or the line ended while the context was still open.
 
 // Returns the opening quote at `at`, if there is one, and the context that it opens.
 pub fn opening_quote(grammar: Grammar, source: Str, at: Size) -> (Span, Size)? {
@@ -30,7 +34,7 @@ pub fn next_token(context: Context, source: Str, at: Size) -> Token {
   if at == source.size { return token(:cut_off, at, at) }
 
   if context.may_start_token[source[at]] {
-    if context.rules.first_where(rule => is_at(source, at, rule.marker)) is some(rule) {
+    if context.rules.first_where(rule => matches(context, source, at, rule.marker)) is some(rule) {
       return marked_token(rule, source, at)
     }
 
@@ -47,6 +51,7 @@ fn marked_token(rule: Rule, source: Str, at: Size) -> Token {
   end = at + rule.marker.size
   match rule.action {
     :close => token(:close, at, end)
+    :stray_closer => token(:stray_closer, at, end)
     :open(context) => token(:open(context), at, end)
     :escape(meaning) => escape_token(meaning, source, Span { start: at, end })
   }
@@ -79,8 +84,24 @@ fn char_end(source: Str, at: Size) -> Size {
 // Returns where the plain text that starts at `at` ends.
 fn plain_end(context: Context, source: Str, at: Size) -> Size {
   var end = at + 1
-  while end < source.size and not context.may_start_token[source[end]] { end += 1 }
+  while end < source.size {
+    if context.may_start_token[source[end]] and not splits_word(context, source, end) { break }
+    end += 1
+  }
+
   end
+}
+
+fn matches(context: Context, source: Str, at: Size, marker: Str) -> Bool {
+  is_at(source, at, marker) and not splits_word(context, source, at + marker.size)
+}
+
+// In code, a marker can't be part of a word. Otherwise `or"\""` would start the raw string `r"\"`.
+fn splits_word(context: Context, source: Str, at: Size) -> Bool {
+  context.kind is :code
+    and 0 < at < source.size
+    and word_bytes.has(source[at - 1])
+    and word_bytes.has(source[at])
 }
 
 // Returns the end of the LF or CR LF at `at`, if there is one.

@@ -8,6 +8,7 @@ pub fn parser_of(styles: List<Style>) -> Parser { Parser.new(Syntax { styles }) 
 pub fn outline(literal: Literal, source: Str) -> List<Text> {
   literal.parts.map(part => match part {
     :text(piece) => piece.text
+    :hole(hole) => "hole({hole.expression.text_in(source)})"
     :mistake(mistake) => "{mistake.problem.name}({mistake.span.text_in(source)})"
   })
 }

@@ -42,7 +42,7 @@ test "LF and CR LF both decode to LF, and a lone CR is kept" {
 
 test "a single-line literal is cut off by the end of its line or of the source" {
   source = each("\"ab", "\"ab\n\"", "\"ab\r\n\"")
-  unclosed = Unclosed { opener: span(0, 1), expected: `"`, stopped_at: 3 }
+  unclosed = Unclosed { opener: span(0, 1), expected: `"`, stopped_at: 3, hole: none }
   expect parser().parse(source, 0) fails :unclosed(unclosed)
 }
 

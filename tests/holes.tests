@@ -1,0 +1,118 @@
+import interpolated { Escape, Hole, Pair, Parser, Style, Syntax, Unclosed, common_escapes }
+import ./helpers { parser_of, parts_of, span }
+
+fn styles() -> List<Style> {
+  holes: List<Pair> = [
+    Pair { open: `${`, close: "}" },
+    Pair { open: `\(`, close: ")" },
+    Pair { open: `{{`, close: "}}" },
+    Pair { open: "|", close: "|" },
+  ]
+
+  [
+    Style { open: `"`, close: `"`, escapes: common_escapes(), holes },
+    Style { open: "'", close: "'", escapes: common_escapes() },
+    Style { open: `r"`, close: `"` },
+  ]
+}
+
+fn parser() -> Parser { parser_of(styles()) }
+
+fn parts(source: Str) -> List<Text> { parts_of(parser(), source) }
+
+test parts {
+  `"a${x}b\( y )c"`     => ["a", "hole(x)", "b", "hole( y )", "c"]
+  `"${}|x|"`            => ["hole()", "hole(x)"]
+  `"$ { } \${x} $${x}"` => [`$ { } ${x} $`, "hole(x)"]
+  `'${x}'`              => [`${x}`]
+  `"${f({a: [1]})}}"`   => [`hole(f({a: [1]}))`, "}"]
+  `"{{{a: {b: 1}}}}"`   => [`hole({a: {b: 1}})`]
+  `"|(a | b)|"`         => ["hole((a | b))"]
+  "\"$\{a +\r\n b}\""   => ["hole(a +\r\n b)"]
+  `"\x4${x}\u{\(y)"`    => [`malformed_escape(\x4)`, "hole(x)", `malformed_escape(\u{)`, "hole(y)"]
+}
+
+test "a hole has a span with its markers, and one without" {
+  literal = parser().parse(`x = "a${bc}\(d)"`, 4)
+  expect literal.parts[1] == :hole(Hole { span: span(6, 11), expression: span(8, 10) })
+  expect literal.expressions() == [span(8, 10), span(13, 14)]
+  expect literal.plain_text() is none
+}
+
+test "a brace or quote inside a nested string doesn't close the hole" {
+  nested = each(`"}"`, `"{"`, `'"'`, `"\"}"`, `'${'`, `r"\"`, `"${"}"}}"`, `"\(')}')"`, `"\u{7d"`)
+  expect parts(`"<${` + nested + `}>"`) == ["<", "hole({nested})", ">"]
+}
+
+test "a nested string's bad escapes are reported when it's parsed" {
+  source = `"${"\q"}"`
+  expect parser().parse(source, 0).mistakes().is_empty()
+  expect parser().parse(source, 3).mistakes().map(mistake => mistake.span) == [span(4, 6)]
+}
+
+test "a marker in an expression isn't part of a word" {
+  expect parts(`"${a or"\"}"}"`) == [`hole(a or"\"}")`]
+
+  brackets: List<Pair> = [Pair { open: "do", close: "end" }]
+  wordy = Parser.new(Syntax { styles: styles(), brackets })
+  expect parts_of(wordy, `"${do undo dot bend end_ } end}"`)
+    == ["hole(do undo dot bend end_ } end)"]
+}
+
+test "a doubled brace can be an escape beside a hole" {
+  python = parser_of([
+    Style {
+      open: `f"`,
+      close: `"`,
+      escapes: [
+        Escape { marker: `{{`, meaning: :char('{') },
+        Escape { marker: `}}`, meaning: :char('}') },
+      ],
+      holes: [Pair { open: `{`, close: `}` }],
+    },
+  ])
+
+  expect parts_of(python, `f"{{{x}}}"`) == [`{`, "hole(x)", "}"]
+}
+
+test "the innermost thing that's left open is reported, with the hole that it's in" {
+  (source, opener, expected) = each(
+    (`"${abc`, span(1, 3), "}"),
+    (`"${a[b`, span(4, 5), "]"),
+    (`"${ab"`, span(5, 6), `"`),
+    ("\"$\{a'b\n'}\"", span(4, 5), "'"),
+  )
+
+  expect parser().parse(source, 0) fails :unclosed(Unclosed {
+    opener,
+    expected,
+    stopped_at: 6,
+    hole: span(1, 3),
+  })
+}
+
+test "a closing bracket of the wrong kind is refused" {
+  (source, opener, expected) = each((`"${(a}"`, span(3, 4), ")"), (`"${ab]}"`, span(1, 3), "}"))
+  expect parser().parse(source, 0) fails :mismatched(Unclosed {
+    opener,
+    expected,
+    stopped_at: 5,
+    hole: span(1, 3),
+  })
+}
+
+test "nesting has no limit" {
+  depth = 20_000
+  source = `"${(`.repeat(depth) + `)}"`.repeat(depth)
+  expect parser().parse(source, 0).expressions() == [span(3, source.size - 2)]
+}
+
+test "a hole's or a bracket's marker can't have a second meaning" {
+  expect parser_of([
+    Style { open: "'", close: "'", holes: [Pair { open: "'", close: "}" }] },
+  ]) fails :ambiguous_marker("'")
+  expect parser_of([Style { open: "(", close: ")" }]) fails :ambiguous_marker("(")
+  expect parser_of([
+    Style { open: "'", close: "'", holes: [Pair { open: "$", close: "" }] },
+  ]) fails :invalid_marker("")
+}
