@@ -19,6 +19,7 @@ import ./parsing/tokens
 pub type Syntax = syntax.Syntax
 pub type Style = syntax.Style
 pub type Pair = syntax.Pair
+pub type Comment = syntax.Comment
 pub type Lines = syntax.Lines
 pub type Escape = syntax.Escape
 pub type Meaning = syntax.Meaning

@@ -10,7 +10,7 @@ pub type ParseError =
   | unclosed(Unclosed)    // The source ended, or the line of a single-line string did.
   | mismatched(Unclosed)  // A hole has a closing bracket where another was due.
 
-// The innermost quote, hole or bracket that was still open when the parser had to stop.
+// The innermost quote, hole, bracket or comment that was still open when the parser had to stop.
 pub data Unclosed {
   opener: Span,
   expected: Text,  // The marker that would have closed it.

@@ -1,6 +1,6 @@
 // Checks a Syntax, and arranges it for scanning: which markers mean what, in each place.
 
-import ./syntax { Escape, Lines, Meaning, Pair, Style, Syntax, SyntaxError }
+import ./syntax { Comment, Escape, Lines, Meaning, Pair, Style, Syntax, SyntaxError }
 
 pub const blanks = ascii_set(" \t")
 
@@ -15,11 +15,11 @@ pub data Context {
   may_start_token: [Bool; 256],  // Plain text runs on until a byte for which this is true.
 }
 
-pub type ContextKind = string(Lines) | code
+pub type ContextKind = string(Lines) | code | comment
 
 pub data Rule { marker: Text, action: Action }
 
-pub type Action = close | open(context: Size) | escape(Meaning) | stray_closer
+pub type Action = close | open(context: Size) | escape(Meaning) | stray_closer | line_comment
 
 pub fn Grammar.new(syntax: Syntax) -> Grammar fails SyntaxError {
   var quotes = List<Rule>()
@@ -31,12 +31,19 @@ pub fn Grammar.new(syntax: Syntax) -> Grammar fails SyntaxError {
     contexts.push(string_context(style, code_rules(style.holes, edit closers, first_code)))
   }
 
-  openers = quotes + code_rules(syntax.brackets, edit closers, first_code)
+  var openers = quotes + code_rules(syntax.brackets, edit closers, first_code)
+  var comments = List<Context>()
+  first_comment = first_code + closers.size
+  for comment in syntax.comments {
+    openers.push(comment_rule(comment, edit comments, first_comment))
+  }
+
   check_distinct(openers)
   for closer in closers {
     contexts.push(code_context(closer, openers, syntax.brackets))
   }
 
+  contexts.append(comments)
   Grammar { contexts, quotes: longest_first(quotes) }
 }
 
@@ -51,6 +58,23 @@ fn code_rules(pairs: [Pair], edit closers: List<Text>, first_code: Size) -> List
   }
 
   rules
+}
+
+// Returns the rule that opens a comment. A block comment adds its context to `contexts`, which are
+// numbered from `first_comment`.
+fn comment_rule(comment: Comment, edit contexts: List<Context>, first_comment: Size) -> Rule {
+  pair = match comment {
+    :line(marker) => return Rule.new(marker, :line_comment)
+    :block(block) | :nesting_block(block) => block
+  }
+
+  opener = Rule.new(pair.open, :open(first_comment + contexts.size))
+  var rules: List<Rule> = [Rule.new(pair.close, :close)]
+  if comment is :nesting_block(_) { rules.push(opener) }
+
+  check_distinct(rules)
+  contexts.push(Context.new(:comment, pair.close, longest_first(rules)))
+  opener
 }
 
 fn code_context(closer: Str, openers: [Rule], brackets: [Pair]) -> Context {

@@ -8,7 +8,13 @@ pub data Syntax {
     Pair { open: "[", close: "]" },
     Pair { open: "\{", close: "}" },
   ],
+  comments: List<Comment> = [],  // In a hole, these hide the quotes and brackets inside them.
 }
+
+pub type Comment =
+  | line(Text)           // It runs from this marker to the end of the line.
+  | block(Pair)          // It ends at the first closing marker, as in C.
+  | nesting_block(Pair)  // It can contain others of its kind, as in Rust.
 
 pub data Pair { open: Text, close: Text }
 

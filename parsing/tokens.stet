@@ -53,6 +53,7 @@ fn marked_token(rule: Rule, source: Str, at: Size) -> Token {
     :close => token(:close, at, end)
     :stray_closer => token(:stray_closer, at, end)
     :open(context) => token(:open(context), at, end)
+    :line_comment => token(:plain, at, end + source.bytes[end..].find_or_end('\n'))
     :escape(meaning) => escape_token(meaning, source, Span { start: at, end })
   }
 }
