@@ -9,6 +9,7 @@ pub module
 import ./parsing/extent
 import ./parsing/grammar { Grammar }
 import ./parsing/literal
+import ./parsing/margin { find_margin, remove_margin }
 import ./parsing/mistake
 import ./parsing/piece
 import ./parsing/span
@@ -76,10 +77,16 @@ pub fn Parser.parse(self, source: Str, at: Int) -> Literal fails ParseError {
   if not 0 <= at <= source.size { fail :no_opening_quote(at) }
   (opener, style) = tokens.opening_quote(@grammar, source, at) else fail :no_opening_quote(at)
 
-  body = extent.read_body(@grammar, source, style, opener)
+  var body = extent.read_body(@grammar, source, style, opener), margin: Span? = none
+  if @grammar.contexts[style].kind is :string(:margin) {
+    margin = find_margin(body.tokens, body.closer.start)
+    body.tokens = remove_margin(source, body.tokens, margin?.text_in(source) else "")
+  }
+
   Literal {
     style,
     span: Span { start: at, end: body.closer.end },
     parts: literal.decode(source, body.tokens),
+    margin,
   }
 }

@@ -9,6 +9,7 @@ pub data Literal {
   style: Size,        // Its position in the Syntax's styles.
   span: Span,         // This includes both quotes, so a lexer carries on at `span.end`.
   parts: List<Part>,  // They're in the source's order. No piece of text is empty.
+  margin: Span?,      // The closing quote's indentation, if the style and the quote set a margin.
 }
 
 // A mistake is a part of its own, so that code which builds the string's value has to deal with it.
@@ -43,7 +44,7 @@ pub fn decode(source: Str, tokens: [Token]) -> List<Part> {
   var parts = List<Part>(), piece = Piece.empty()
   for token in tokens {
     match token.kind {
-      :plain => piece.add_copy(source, token.span)
+      :plain | :blanks => piece.add_copy(source, token.span)
       :line_break => piece.add_decoded('\n', token.span)
       :line_join => {}
       :escaped(value) => piece.add_decoded(value, token.span)

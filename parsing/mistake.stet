@@ -7,6 +7,7 @@ pub type Problem =
   | unknown_escape    // Such as `\q`.
   | malformed_escape  // It lacks digits or its closing marker, as `\x4` and `\u{41` do.
   | not_a_character   // Its number is above 10FFFF, or is half of a surrogate pair.
+  | missing_margin    // A line doesn't start with the margin. The span is its indentation, if any.
 
 Problem is Shown {
   fn text(self) -> Text {
@@ -14,6 +15,7 @@ Problem is Shown {
       :unknown_escape => "unknown escape"
       :malformed_escape => "this escape is incomplete"
       :not_a_character => "this escape's number isn't a Unicode character"
+      :missing_margin => "this line doesn't start with the closing quote's indentation"
     }
   }
 }

@@ -44,6 +44,7 @@ pub type DigitCount = u8 where it >= 1
 pub type Lines =
   | single    // A line break in the text means that the literal was never closed.
   | verbatim  // Line breaks and indentation are kept.
+  | margin    // The closing quote's indentation is removed from each line, as in Swift.
 
 // Why a Syntax can't be used.
 pub type SyntaxError =

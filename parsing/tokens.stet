@@ -1,6 +1,6 @@
 // Reads the source one token at a time.
 
-import ./grammar { Context, Grammar, Rule }
+import ./grammar { Context, Grammar, Rule, blanks }
 import ./hex
 import ./mistake { Problem }
 import ./span { Span }
@@ -12,6 +12,7 @@ pub data Token { kind: TokenKind, span: Span }
 
 pub type TokenKind =
   | plain
+  | blanks  // Spaces and tabs. A line's indentation is always one of these.
   | line_break
   | line_join
   | escaped(Char)
@@ -32,6 +33,7 @@ pub fn opening_quote(grammar: Grammar, source: Str, at: Size) -> (Span, Size)? {
 // Returns the token that starts at `at`.
 pub fn next_token(context: Context, source: Str, at: Size) -> Token {
   if at == source.size { return token(:cut_off, at, at) }
+  if blanks.has(source[at]) { return token(:blanks, at, source.bytes.skip(at, blanks)) }
 
   if context.may_start_token[source[at]] {
     if context.rules.first_where(rule => matches(context, source, at, rule.marker)) is some(rule) {

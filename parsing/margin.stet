@@ -1,0 +1,59 @@
+// Removes a multi-line literal's margin. This works on tokens, before they're decoded, and only
+// touches blanks and line breaks that are written as themselves. An escape is never one of those.
+
+import ./span { Span }
+import ./tokens { Token }
+
+// Returns the blanks before the closing quote, which starts at `end`, if it's alone on its line.
+pub fn find_margin(tokens: [Token], end: Size) -> Span? {
+  last = try tokens.last()
+  if last.kind is :blanks and starts_line(tokens, tokens.size - 1) { return last.span }
+  if starts_line(tokens, tokens.size) { Span { start: end, end } } else { none }
+}
+
+// Takes the margin off each line. It also drops the rest of the opening quote's line if that's
+// blank, and the closing quote's line if that sets the margin.
+pub fn remove_margin(source: Str, tokens: [Token], margin: Str) -> List<Token> {
+  var kept = List<Token>()
+  for index in content_start(tokens)..content_end(tokens) {
+    token = tokens[index]
+    if margin.is_empty() or not starts_line(tokens, index) or token.kind is :line_break {
+      kept.push(token)
+    } else if token.kind is not :blanks {
+      kept.push(missing_margin(Span { start: token.span.start, end: token.span.start }))
+      kept.push(token)
+    } else if token.span.text_in(source).starts_with(margin) {
+      rest = Span { start: token.span.start + margin.size, end: token.span.end }
+      if rest.start < rest.end { kept.push(Token { kind: :blanks, span: rest }) }
+    } else if not is_line_break(tokens, index + 1) {
+      // A blank line doesn't need the margin, since editors trim and reindent those.
+      kept.push(missing_margin(token.span))
+    }
+  }
+
+  kept
+}
+
+fn content_start(tokens: [Token]) -> Size {
+  after_blanks = if tokens.first()?.kind is some(:blanks) { 1 } else { 0 }
+  if is_line_break(tokens, after_blanks) { after_blanks + 1 } else { 0 }
+}
+
+fn content_end(tokens: [Token]) -> Size {
+  last_line = if tokens.last()?.kind is some(:blanks) { tokens.size - 1 } else { tokens.size }
+  if not starts_line(tokens, last_line) { return tokens.size }
+  if is_line_break(tokens, last_line - 1) { last_line - 1 } else { last_line }
+}
+
+// The first token follows the opening quote, so it doesn't start a line.
+fn starts_line(tokens: [Token], index: Size) -> Bool {
+  tokens.get(index - 1)?.kind is some(:line_break | :line_join)
+}
+
+fn is_line_break(tokens: [Token], index: Size) -> Bool {
+  tokens.get(index)?.kind is some(:line_break)
+}
+
+fn missing_margin(indentation: Span) -> Token {
+  Token { kind: :mistake(:missing_margin), span: indentation }
+}
