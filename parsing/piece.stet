@@ -16,6 +16,8 @@ internal fn Piece.empty() -> Piece { Piece { text: "", runs: [] } }
 
 // Appends a span of the source, as it's written there.
 internal fn Piece.add_copy(edit self, source: Str, span: Span) {
+  require source.is_boundary(span.start) and source.is_boundary(span.end)
+
   start = @text.size
   @text.add(span.text_in(source))
 
