@@ -1,0 +1,173 @@
+import interpolated { Escape, Literal, Pair, Parser, Style, Syntax }
+import random
+import ./model { Item, Parsed, What }
+
+// The syntax that the model has built in.
+fn model_parser() -> Parser {
+  holes: List<Pair> = [Pair { open: `${`, close: "}" }]
+  escapes: List<Escape> = [
+    Escape { marker: `\t`, meaning: :char('\t') },
+    Escape { marker: `\\`, meaning: :char('\\') },
+    Escape { marker: `\"`, meaning: :char('"') },
+    Escape { marker: `\x`, meaning: :hex(2) },
+    Escape { marker: `\`, meaning: :line_join },
+    Escape { marker: `\`, meaning: :unknown },
+  ]
+
+  Parser.new(Syntax {
+    styles: [
+      Style { open: `"`, close: `"`, escapes, holes },
+      Style { open: "<<", close: ">>", lines: :margin, escapes, holes },
+      Style { open: "'", close: "'", lines: :verbatim },
+    ],
+    brackets: [Pair { open: `{`, close: "}" }, Pair { open: "(", close: ")" }],
+    comments: [:line("#"), :block(Pair { open: "/*", close: "*/" })],
+  })
+}
+
+fn as_parsed(literal: Literal) -> Parsed {
+  var items = List<Item>()
+  for part in literal.parts {
+    match part {
+      :text(piece) => {
+        expect not piece.text.is_empty()
+        for character in piece.characters() {
+          span = character.source
+          items.push(Item { what: :char(character.value), start: span.start, end: span.end })
+        }
+      }
+      :hole(hole) => {
+        expect hole.expression.start == hole.span.start + 2
+        expect hole.expression.end == hole.span.end - 1
+        items.push(Item { what: :hole, start: hole.span.start, end: hole.span.end })
+      }
+      :mistake(mistake) => {
+        what: What = match mistake.problem {
+          :unknown_escape => :unknown_escape
+          :malformed_escape => :malformed_escape
+          :missing_margin => :missing_margin
+          :not_a_character => panic("any two hex digits are a character")
+        }
+
+        items.push(Item { what, start: mistake.span.start, end: mistake.span.end })
+      }
+    }
+  }
+
+  Parsed { end: literal.span.end, items }
+}
+
+// The source is in the comparison so that a failure shows it.
+fn compare(parser: Parser, source: Str) {
+  parsed: Parsed? = some(as_parsed(parser.parse(source, 0))) catch _ { none }
+  expect (source, parsed) == (source, model.parse(source))
+}
+
+// Compares every way to put up to `most` of the fragments between `before` and `after`.
+fn compare_all(parser: Parser, before: Str, fragments: [Str], most: Int, after: Str) {
+  compare(parser, before + after)
+  if most == 0 { return }
+  for fragment in fragments {
+    compare_all(parser, before + fragment, fragments, most - 1, after)
+  }
+}
+
+test "every short multi-line literal agrees with the model" {
+  set_time_limit(120s)
+  fragments = [" ", "\t", "\n", "\r", "t", `\`, "$\{\n}"]
+  compare_all(model_parser(), "<<", fragments, 5, each(">>", "\n \t>>"))
+}
+
+test "every short hole agrees with the model" {
+  set_time_limit(120s)
+  compare_all(model_parser(), `"${`, [`"`, "'", `${`, "}", "(", ")", `\`], 5, `}"`)
+}
+
+const text_fragments: List<Text> = [
+  "a",
+  "é",
+  "😀",
+  " ",
+  "\t",
+  "$",
+  `{`,
+  "}",
+  ")",
+  "#",
+  "/*",
+  "<",
+  "4",
+  `\t`,
+  `\\`,
+  `\"`,
+  `\q`,
+  `\é`,
+  `\x`,
+  `\x20`,
+  `\${`,
+  "\\\n",
+  "\r",
+]
+
+const line_starts: List<Text> = ["\n", "\n ", "\n  ", "\r\n  ", "\n   ", "\n\t"]
+const code_fragments: List<Text> = ["x", " ", "\n", `\`, "é", ">>", "# }\"\n", `/*'}*/`, `'}"\'`]
+
+fn pick(edit rng: random.Rng, choices: [Text]) -> Text { choices[rng.below(choices.size)] }
+
+// Writes a literal that has an end, with others nested up to `depth` deep.
+fn random_literal(edit rng: random.Rng, depth: Int) -> Text {
+  is_multi_line = rng.below(2) == 0
+  var text = ""
+  for _ in 0..rng.below(10) {
+    kind = rng.below(4)
+    if kind == 0 and is_multi_line {
+      text.add(pick(edit rng, line_starts))
+    } else if kind == 1 and depth > 0 {
+      text.add(`${` + random_code(edit rng, depth - 1) + "}")
+    } else {
+      fragment = pick(edit rng, text_fragments)
+      if not (text.ends_with("$") and fragment == `{`) { text.add(fragment) }
+    }
+  }
+
+  if is_multi_line { "<<{text}{pick(edit rng, line_starts)}>>" } else { "\"{text}\"" }
+}
+
+fn random_code(edit rng: random.Rng, depth: Int) -> Text {
+  var code = ""
+  for _ in 0..rng.below(4) {
+    match rng.below(4) {
+      0 if depth > 0 => code.add(`{(` + random_code(edit rng, depth - 1) + ")}")
+      1 => code.add(pick(edit rng, code_fragments))
+      else => code.add(random_literal(edit rng, depth))
+    }
+  }
+
+  code
+}
+
+test "a nested literal ends where it was written to, and agrees with the model" (seed: u64) {
+  parser = model_parser()
+  var rng = random.new(seed)
+  for _ in 0..20 {
+    literal = random_literal(edit rng, 3)
+    source = literal + `}">>'`
+    expect parser.parse(source, 0).span.text_in(source) == literal
+    compare(parser, source)
+  }
+}
+
+test "a literal with a character missing agrees with the model" (seed: u64) {
+  parser = model_parser()
+  var rng = random.new(seed)
+  for _ in 0..20 {
+    var chars = random_literal(edit rng, 3).char_list()
+    if chars.size > 2 { chars.remove(2 + rng.below(chars.size - 2)) }
+    compare(parser, Text.from_chars(chars))
+  }
+}
+
+test "any text after a quote agrees with the model" (text: Text) {
+  quote = each(`"`, "'", "<<")
+  compare(model_parser(), quote + text + `">>'`)
+}
