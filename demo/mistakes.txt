@@ -1,0 +1,4 @@
+"""
+    Dear ${gest},\q
+  your ${"\x4 ${drink}"} \u{d800}
+    """

@@ -1,0 +1,52 @@
+// Parses large and hostile literals, and prints how long each took. Work that grew with the square
+// of the input would take hours at these sizes.
+
+import interpolated { Literal, Pair, Parser, Style, Syntax, common_escapes }
+
+const count = 1_000_000
+
+data WrongAnswer { name: Text }
+
+fn new_parser() -> Parser {
+  holes: List<Pair> = [Pair { open: `${`, close: "}" }]
+  Parser.new(Syntax {
+    styles: [Style { open: "<<", close: ">>", lines: :margin, escapes: common_escapes(), holes }],
+    comments: [:line("//"), :nesting_block(Pair { open: "/*", close: "*/" })],
+  })
+}
+
+fn try_body(name: Str, body: Str, is_right: fn(Literal) -> Bool) {
+  parser = new_parser()
+  source = "<<{body}>>"
+  start = Clock.monotonic()
+  literal = parser.parse(source, 0)
+  Console.print("{name}: {source.size.with_commas()} bytes in {Clock.monotonic() - start}")
+  if literal.span.end != source.size or not is_right(literal) { fail WrongAnswer { name } }
+}
+
+fn main() {
+  line = "the quick brown fox jumps over the lazy dog\n"
+  try_body("lines", "\n" + "    {line}".repeat(count) + "\n    ", literal => {
+    literal.plain_text() == line.repeat(count)
+  })
+
+  try_body("escapes", `é\u{e9}`.repeat(count), literal => {
+    [:text(piece)] = literal.parts else return false
+    characters = piece.characters()
+    characters.size == 2 * count and characters.last()?.source.end == literal.span.end - 2
+  })
+
+  try_body("bad escapes", `\u{1`.repeat(count), literal => literal.mistakes().size == count)
+  try_body("holes", `a${f(x)}`.repeat(count), literal => literal.expressions().size == count)
+  try_body("nested strings", `${<<`.repeat(count) + ">>}".repeat(count), literal => {
+    literal.parts.size == 1
+  })
+
+  try_body("nested comments", `${` + "/*".repeat(count) + " */".repeat(count) + "}", literal => {
+    literal.parts.size == 1
+  })
+
+  try_body("a wide margin", "\n a".repeat(count) + "\n" + " ".repeat(count), literal => {
+    literal.mistakes().size == count
+  })
+}
