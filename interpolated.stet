@@ -71,9 +71,22 @@ pub fn Parser.opens_at(self, source: Str, at: Int) -> Bool {
   0 <= at <= source.size and tokens.opening_quote(@grammar, source, at) is not none
 }
 
+// Where the literal at `at` ends, by the recursive definition, or none if it has no end.
+spec fn Parser.true_end(self, source: Str, at: Int) -> Size? {
+  if not 0 <= at <= source.size { return none }
+  (opener, style) = try tokens.opening_quote(@grammar, source, at)
+  extent.end_of(@grammar, source, style, opener.end)
+}
+
 // Parses the literal whose opening quote, or that quote's prefix, is at byte `at`. It fails only if
 // there's no such literal, or it has no end. A bad escape is returned as one of its parts.
 pub fn Parser.parse(self, source: Str, at: Int) -> Literal fails ParseError {
+  claim if succeeds {
+    result.span.start == at and @true_end(source, at) == result.span.end
+  } else {
+    @true_end(source, at) is none
+  }
+
   if not 0 <= at <= source.size { fail :no_opening_quote(at) }
   (opener, style) = tokens.opening_quote(@grammar, source, at) else fail :no_opening_quote(at)
 

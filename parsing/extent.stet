@@ -34,9 +34,45 @@ pub data Body { tokens: List<Token>, closer: Span }
 // Something that has been opened, and not yet closed.
 data Frame { context: Size, opener: Span }
 
+// Where the context that's open at `at` is closed, or none if it never is. Whatever opens inside it
+// is passed over whole, to its own end, so nothing in there can close the context around it.
+pub spec fn end_of(grammar: Grammar, source: Str, context: Size, at: Size) -> Size? {
+  require context < grammar.contexts.size and source.is_boundary(at)
+  decreases source.size - at
+  claim if result is some(end) { at < end and source.is_boundary(end) }
+
+  token = next_token(grammar.contexts[context], source, at)
+  match token.kind {
+    :close => token.span.end
+    :cut_off | :stray_closer => none
+    :open(inner) =>
+      end_of(grammar, source, context, try end_of(grammar, source, inner, token.span.end))
+    else => end_of(grammar, source, context, token.span.end)
+  }
+}
+
+// Where the first of `outer` is closed, if what's open inside the last of them ends at `inner_end`.
+spec fn end_of_all(grammar: Grammar, source: Str, outer: [Frame], inner_end: Size?) -> Size? {
+  require every frame in outer { frame.context < grammar.contexts.size }
+  require if inner_end is some(end) { source.is_boundary(end) }
+  decreases outer.size
+
+  at = try inner_end
+  frame = outer.last() else return at
+  end_of_all(grammar, source, outer[..outer.size - 1], end_of(grammar, source, frame.context, at))
+}
+
 pub fn read_body(grammar: Grammar, source: Str, style: Size, opener: Span) -> Body {
+  require style < grammar.contexts.size and source.is_boundary(opener.end)
+  spec end = end_of(grammar, source, style, opener.end)
+  claim if succeeds { end == result.closer.end } else { end is none }
+  claim terminates
+
   var tokens = List<Token>(), at = opener.end
   loop {
+    invariant source.is_boundary(at) and end_of(grammar, source, style, at) == end
+    decreases source.size - at
+
     var token = next_token(grammar.contexts[style], source, at)
     match token.kind {
       :close => return Body { tokens, closer: token.span }
@@ -60,8 +96,21 @@ pub fn read_body(grammar: Grammar, source: Str, style: Size, opener: Span) -> Bo
 // Finds the marker that closes a hole. A nested string is read by the same rules as one that's
 // parsed by itself. The frames are in a list, so that deep nesting can't overflow the stack.
 fn hole_closer(grammar: Grammar, source: Str, hole: Frame) -> Span {
+  require hole.context < grammar.contexts.size and source.is_boundary(hole.opener.end)
+  spec end = end_of(grammar, source, hole.context, hole.opener.end)
+  claim if succeeds { end == result.end } else { end is none }
+  claim if succeeds {
+    hole.opener.end <= result.start < result.end and result.fits(source)
+  }
+
   var frame = hole, outer = List<Frame>(), at = hole.opener.end
   loop {
+    invariant hole.opener.end <= at and source.is_boundary(at)
+    invariant frame.context < grammar.contexts.size
+    invariant every each in outer { each.context < grammar.contexts.size }
+    invariant end_of_all(grammar, source, outer, end_of(grammar, source, frame.context, at)) == end
+    decreases source.size - at
+
     token = next_token(grammar.contexts[frame.context], source, at)
     match token.kind {
       :close => frame = outer.pop() else return token.span

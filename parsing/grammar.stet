@@ -5,29 +5,54 @@ import ./syntax { Comment, Escape, Lines, Meaning, Pair, Style, Syntax, SyntaxEr
 pub const blanks = ascii_set(" \t")
 
 // The first contexts are the syntax's styles, in its order. `quotes` has the rules that open them.
-pub data Grammar { contexts: List<Context>, quotes: List<Rule> }
+pub type Grammar { pub readonly contexts: List<Context>, pub readonly quotes: List<Rule> }
+  claim opens_below(@quotes, @contexts.size)
+  claim every context in @contexts { opens_below(context.rules, @contexts.size) }
+
+// True if the rules only open the first `count` contexts.
+pub spec fn opens_below(rules: [Rule], count: Int) -> Bool {
+  every rule in rules {
+    if rule.action is :open(context) { context < count }
+  }
+}
 
 // A place that has its own markers, such as the inside of a string, or of a hole or a bracket.
-pub data Context {
-  kind: ContextKind,
-  closer: Text,
-  rules: List<Rule>,             // The first that matches wins.
-  may_start_token: [Bool; 256],  // Plain text runs on until a byte for which this is true.
+pub type Context {
+  pub readonly kind: ContextKind,
+  pub readonly closer: Text,
+  pub readonly rules: List<Rule>,             // The first that matches wins.
+  pub readonly may_start_token: [Bool; 256],  // Plain text runs on until such a byte.
+}
+  // No token starts in the middle of a character.
+  claim every byte in 0x80..0xc0 { not @may_start_token[byte] }
+
+// True if the only rules that open a context are among `openers`.
+spec fn opens_no_more(rules: [Rule], openers: [Rule]) -> Bool {
+  every rule in rules {
+    if rule.action is :open(_) { openers.has(rule) }
+  }
 }
 
 pub type ContextKind = string(Lines) | code | comment
 
-pub data Rule { marker: Text, action: Action }
+pub data Rule { marker: Text, action: Action } where marker.size > 0
 
 pub type Action = close | open(context: Size) | escape(Meaning) | stray_closer | line_comment
 
 pub fn Grammar.new(syntax: Syntax) -> Grammar fails SyntaxError {
   var quotes = List<Rule>()
-  for index, style in syntax.styles { quotes.push(Rule.new(style.open, :open(index))) }
+  for index, style in syntax.styles {
+    invariant opens_below(quotes, index)
+
+    quotes.push(Rule.new(style.open, :open(index)))
+  }
 
   var closers = List<Text>(), contexts = List<Context>()
   first_code = syntax.styles.size
-  for style in syntax.styles {
+  for index, style in syntax.styles {
+    invariant contexts.size == index
+    invariant every context in contexts { opens_below(context.rules, first_code + closers.size) }
+
     contexts.push(string_context(style, code_rules(style.holes, edit closers, first_code)))
   }
 
@@ -35,11 +60,21 @@ pub fn Grammar.new(syntax: Syntax) -> Grammar fails SyntaxError {
   var comments = List<Context>()
   first_comment = first_code + closers.size
   for comment in syntax.comments {
+    invariant opens_below(openers, first_comment + comments.size)
+    invariant every context in comments {
+      opens_below(context.rules, first_comment + comments.size)
+    }
+
     openers.push(comment_rule(comment, edit comments, first_comment))
   }
 
   check_distinct(openers)
-  for closer in closers {
+  for index, closer in closers {
+    invariant contexts.size == first_code + index
+    invariant every context in contexts {
+      opens_below(context.rules, first_comment + comments.size)
+    }
+
     contexts.push(code_context(closer, openers, syntax.brackets))
   }
 
@@ -50,6 +85,9 @@ pub fn Grammar.new(syntax: Syntax) -> Grammar fails SyntaxError {
 // Returns the rules that open these holes or brackets. Inside one, all that matters is what closes
 // it, so there's a context for each of `closers`. They're numbered from `first_code`.
 fn code_rules(pairs: [Pair], edit closers: List<Text>, first_code: Size) -> List<Rule> {
+  claim closers.size >= old closers.size
+  claim if succeeds { opens_below(result, first_code + closers.size) }
+
   var rules = List<Rule>()
   for pair in pairs {
     index = closers.find(pair.close) else closers.size
@@ -63,6 +101,14 @@ fn code_rules(pairs: [Pair], edit closers: List<Text>, first_code: Size) -> List
 // Returns the rule that opens a comment. A block comment adds its context to `contexts`, which are
 // numbered from `first_comment`.
 fn comment_rule(comment: Comment, edit contexts: List<Context>, first_comment: Size) -> Rule {
+  proved require every context in contexts {
+    opens_below(context.rules, first_comment + contexts.size)
+  }
+
+  claim contexts.size >= old contexts.size
+  claim if succeeds { opens_below([result], first_comment + contexts.size) }
+  claim every context in contexts { opens_below(context.rules, first_comment + contexts.size) }
+
   pair = match comment {
     :line(marker) => return Rule.new(marker, :line_comment)
     :block(block) | :nesting_block(block) => block
@@ -78,6 +124,8 @@ fn comment_rule(comment: Comment, edit contexts: List<Context>, first_comment: S
 }
 
 fn code_context(closer: Str, openers: [Rule], brackets: [Pair]) -> Context {
+  claim if succeeds { opens_no_more(result.rules, openers) }
+
   // The sort is stable, so a marker that both closes and opens, as in `|x|`, closes.
   var rules: List<Rule> = [Rule.new(closer, :close)]
   rules.extend(openers)
@@ -88,6 +136,8 @@ fn code_context(closer: Str, openers: [Rule], brackets: [Pair]) -> Context {
 }
 
 fn string_context(style: Style, holes: [Rule]) -> Context {
+  claim if succeeds { opens_no_more(result.rules, holes) }
+
   var rules: List<Rule> = [Rule.new(style.close, :close)]
   rules.extend(holes)
   for escape in style.escapes { rules.append(escape_rules(escape)) }
@@ -97,6 +147,10 @@ fn string_context(style: Style, holes: [Rule]) -> Context {
 }
 
 fn escape_rules(escape: Escape) -> List<Rule> {
+  claim if succeeds {
+    every rule in result { rule.action is :escape(_) }
+  }
+
   if escape.meaning is :hex_until(closer) { check_marker(closer) }
   rule = Rule.new(escape.marker, :escape(escape.meaning))
   if escape.meaning is not :line_join { return [rule] }
@@ -106,6 +160,8 @@ fn escape_rules(escape: Escape) -> List<Rule> {
 }
 
 fn Context.new(kind: ContextKind, closer: Str, take rules: List<Rule>) -> Context {
+  claim result.rules == old rules
+
   var may_start_token = [false; 256]
   may_start_token['\n'] = true
   may_start_token['\r'] = true

@@ -11,6 +11,9 @@ pub data Reading { value: Value, end: Size }
 pub type Value = char(Char) | bad(Problem)
 
 pub fn read_fixed(source: Str, at: Size, count: u8) -> Reading {
+  require source.is_boundary(at)
+  claim at <= result.end and source.is_boundary(result.end)
+
   end = digits_end(source, at, count)
   if end - at < count { return Reading { value: :bad(:malformed_escape), end } }
 
@@ -18,6 +21,9 @@ pub fn read_fixed(source: Str, at: Size, count: u8) -> Reading {
 }
 
 pub fn read_until(source: Str, at: Size, closer: Str) -> Reading {
+  require source.is_boundary(at)
+  claim at <= result.end and source.is_boundary(result.end)
+
   end = source.bytes.skip(at, hex_digits)
   if not source.bytes[end..].starts_with(closer) {
     return Reading { value: :bad(:malformed_escape), end }
@@ -34,6 +40,9 @@ pub fn read_until(source: Str, at: Size, closer: Str) -> Reading {
 
 // Reads four digits, and joins them with the next escape if the two are a surrogate pair.
 pub fn read_utf16(source: Str, at: Size, marker: Str) -> Reading {
+  require source.is_boundary(at)
+  claim at <= result.end and source.is_boundary(result.end)
+
   if utf16_unit(source, at) is some(high)
       and high is 0xd800..=0xdbff
       and source.bytes[at + 4..].starts_with(marker) {
@@ -53,6 +62,9 @@ fn utf16_unit(source: Str, at: Size) -> Int? {
 
 // Returns the end of the digits at `at`, taking no more than `limit` of them.
 fn digits_end(source: Str, at: Size, limit: u8) -> Size {
+  require source.is_boundary(at)
+  claim at <= result and source.is_boundary(result)
+
   var end = at
   while end - at < limit and end < source.size and hex_digits.has(source[end]) { end += 1 }
   end
@@ -63,5 +75,7 @@ fn character_of(digits: [u8]) -> Value {
 }
 
 fn character_at(code_point: Int) -> Value {
+  require 0 <= code_point <= last_code_point
+
   if Char.of(u32(code_point)) is some(char) { :char(char) } else { :bad(:not_a_character) }
 }

@@ -3,7 +3,7 @@
 import ./grammar { Context, Grammar, Rule, blanks }
 import ./hex
 import ./mistake { Problem }
-import ./span { Span }
+import ./span { Span, char_at_boundary }
 import ./syntax { Meaning }
 
 const word_bytes = ascii_set_where(byte => byte.is_letter() or byte.is_digit() or byte == '_')
@@ -25,6 +25,11 @@ pub type TokenKind =
 
 // Returns the opening quote at `at`, if there is one, and the context that it opens.
 pub fn opening_quote(grammar: Grammar, source: Str, at: Size) -> (Span, Size)? {
+  require at <= source.size
+  claim if result is some((quote, context)) {
+    at == quote.start < quote.end and quote.fits(source) and context < grammar.contexts.size
+  }
+
   rule = try grammar.quotes.first_where(rule => is_at(source, at, rule.marker))
   :open(context) = rule.action else return none
   (Span { start: at, end: at + rule.marker.size }, context)
@@ -32,6 +37,22 @@ pub fn opening_quote(grammar: Grammar, source: Str, at: Size) -> (Span, Size)? {
 
 // Returns the token that starts at `at`.
 pub fn next_token(context: Context, source: Str, at: Size) -> Token {
+  require source.is_boundary(at)
+  claim result.span.start == at and source.is_boundary(result.span.end)
+  claim result.kind is :cut_off or at < result.span.end
+  claim result.kind is not :hole(_) | :mistake(:missing_margin)
+  claim if result.kind is :open(inner) {
+    any rule in context.rules { rule.action == :open(inner) }
+  }
+
+  claim never panics
+  claim terminates
+
+  // What a margin may remove is whitespace in the source, and so is never an escape.
+  claim if result.kind is :blanks | :line_break {
+    every index in at..result.span.end { source[index] is ' ' | '\t' | '\r' | '\n' }
+  }
+
   if at == source.size { return token(:cut_off, at, at) }
   if blanks.has(source[at]) { return token(:blanks, at, source.bytes.skip(at, blanks)) }
 
@@ -50,6 +71,12 @@ pub fn next_token(context: Context, source: Str, at: Size) -> Token {
 }
 
 fn marked_token(rule: Rule, source: Str, at: Size) -> Token {
+  proved require at <= source.size and is_at(source, at, rule.marker)
+  claim at == result.span.start < result.span.end and result.span.fits(source)
+  claim result.kind is not :hole(_) | :mistake(:missing_margin) | :blanks | :line_break
+  claim if result.kind is :open(inner) { rule.action == :open(inner) }
+
+  proof utf8_match(source.bytes, rule.marker.bytes, at)
   end = at + rule.marker.size
   match rule.action {
     :close => token(:close, at, end)
@@ -61,6 +88,13 @@ fn marked_token(rule: Rule, source: Str, at: Size) -> Token {
 }
 
 fn escape_token(meaning: Meaning, source: Str, marker: Span) -> Token {
+  proved require marker.fits(source)
+  claim result.span.start == marker.start
+    and marker.end <= result.span.end
+    and result.span.fits(source)
+  claim result.kind is :plain | :line_join | :escaped(_) | :mistake(_)
+  claim result.kind is not :mistake(:missing_margin)
+
   reading = match meaning {
     :char(value) => return Token { kind: :escaped(value), span: marker }
     :line_join => return Token { kind: :line_join, span: marker }
@@ -79,13 +113,20 @@ fn escape_token(meaning: Meaning, source: Str, marker: Span) -> Token {
 
 // Returns the end of the character at `at`, or `at` itself at the end of a line or of the source.
 fn char_end(source: Str, at: Size) -> Size {
+  require source.is_boundary(at)
+  claim at <= result and source.is_boundary(result)
+
   if line_break_end(source, at) is not none { return at }
   (_, size) = source.bytes.decode_char(at) else return at
+  proof char_at_boundary(source, at)
   at + size
 }
 
 // Returns where the plain text that starts at `at` ends.
 fn plain_end(context: Context, source: Str, at: Size) -> Size {
+  require at < source.size
+  claim at < result and source.is_boundary(result)
+
   var end = at + 1
   while end < source.size {
     if context.may_start_token[source[end]] and not splits_word(context, source, end) { break }
