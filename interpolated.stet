@@ -87,6 +87,10 @@ pub fn Parser.parse(self, source: Str, at: Int) -> Literal fails ParseError {
     @true_end(source, at) is none
   }
 
+  claim if succeeds {
+    literal.are_in_order(result.parts, at + 1, result.span.end - 1)
+  }
+
   if not 0 <= at <= source.size { fail :no_opening_quote(at) }
   (opener, style) = tokens.opening_quote(@grammar, source, at) else fail :no_opening_quote(at)
 
@@ -96,6 +100,7 @@ pub fn Parser.parse(self, source: Str, at: Int) -> Literal fails ParseError {
     body.tokens = remove_margin(source, body.tokens, margin?.text_in(source) else "")
   }
 
+  prove tokens.is_body(source, body.tokens, opener.end, body.closer.start)
   Literal {
     style,
     span: Span { start: at, end: body.closer.end },

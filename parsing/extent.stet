@@ -2,7 +2,7 @@
 
 import ./grammar { Grammar }
 import ./span { Span }
-import ./tokens { Token, next_token }
+import ./tokens { Token, is_body, next_token }
 
 // Why a literal has no end.
 pub type ParseError =
@@ -66,11 +66,20 @@ pub fn read_body(grammar: Grammar, source: Str, style: Size, opener: Span) -> Bo
   require style < grammar.contexts.size and source.is_boundary(opener.end)
   spec end = end_of(grammar, source, style, opener.end)
   claim if succeeds { end == result.closer.end } else { end is none }
+  claim if succeeds {
+    is_body(source, result.tokens, opener.end, result.closer.start)
+  }
+
+  claim if succeeds {
+    opener.end <= result.closer.start < result.closer.end and result.closer.fits(source)
+  }
+
   claim terminates
 
   var tokens = List<Token>(), at = opener.end
   loop {
     invariant source.is_boundary(at) and end_of(grammar, source, style, at) == end
+    invariant opener.end <= at and is_body(source, tokens, opener.end, at)
     decreases source.size - at
 
     var token = next_token(grammar.contexts[style], source, at)

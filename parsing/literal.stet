@@ -3,7 +3,7 @@
 import ./mistake { Mistake }
 import ./piece { Piece }
 import ./span { Span }
-import ./tokens { Token }
+import ./tokens { Token, end_of_last, is_body, start_of_first }
 
 pub data Literal {
   style: Size,        // Its position in the Syntax's styles.
@@ -40,9 +40,45 @@ pub fn Literal.plain_text(self) -> Str? {
   }
 }
 
+// True if the parts lie between `start` and `end` in the source, in order, and don't overlap.
+pub spec fn are_in_order(parts: [Part], start: Int, end: Int) -> Bool {
+  (every part in parts { start <= part.start() <= part.end() <= end })
+    and every later in 0..parts.size {
+      every earlier in 0..later { parts[earlier].end() <= parts[later].start() }
+    }
+}
+
+spec fn Part.start(self) -> Int {
+  match self {
+    :text(piece) => piece.start()
+    :hole(hole) => hole.span.start
+    :mistake(mistake) => mistake.span.start
+  }
+}
+
+spec fn Part.end(self) -> Int {
+  match self {
+    :text(piece) => piece.end()
+    :hole(hole) => hole.span.end
+    :mistake(mistake) => mistake.span.end
+  }
+}
+
 pub fn decode(source: Str, tokens: [Token]) -> List<Part> {
+  spec start = start_of_first(tokens)
+  spec end = end_of_last(tokens)
+  proved require is_body(source, tokens, 0, source.size)
+  claim are_in_order(result, start, end)
+  claim if tokens.is_empty() { result.is_empty() }
+
   var parts = List<Part>(), piece = Piece.empty()
-  for token in tokens {
+  for index, token in tokens {
+    spec at = if index == 0 { start } else { tokens[index - 1].span.end }
+
+    invariant start <= at and piece.end() <= at
+    invariant piece.text.is_empty() or start <= piece.start() <= piece.end()
+    invariant are_in_order(parts, start, if piece.text.is_empty() { at } else { piece.start() })
+
     match token.kind {
       :plain | :blanks => piece.add_copy(source, token.span)
       :line_break => piece.add_decoded('\n', token.span)

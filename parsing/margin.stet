@@ -2,7 +2,7 @@
 // touches blanks and line breaks that are written as themselves. An escape is never one of those.
 
 import ./span { Span }
-import ./tokens { Token }
+import ./tokens { Token, end_of_last, is_body, start_of_first }
 
 // Returns the blanks before the closing quote, which starts at `end`, if it's alone on its line.
 pub fn find_margin(tokens: [Token], end: Size) -> Span? {
@@ -14,8 +14,20 @@ pub fn find_margin(tokens: [Token], end: Size) -> Span? {
 // Takes the margin off each line. It also drops the rest of the opening quote's line if that's
 // blank, and the closing quote's line if that sets the margin.
 pub fn remove_margin(source: Str, tokens: [Token], margin: Str) -> List<Token> {
+  spec start = start_of_first(tokens)
+  spec end = end_of_last(tokens)
+  proved require is_body(source, tokens, 0, source.size)
+  claim is_body(source, result, start, end) and (result.is_empty() or not tokens.is_empty())
+
   var kept = List<Token>()
   for index in content_start(tokens)..content_end(tokens) {
+    invariant is_body(
+      source,
+      kept,
+      start,
+      if index < tokens.size { tokens[index].span.start } else { end },
+    )
+
     token = tokens[index]
     if margin.is_empty() or not starts_line(tokens, index) or token.kind is :line_break {
       kept.push(token)

@@ -1,22 +1,71 @@
 // Decoded text that remembers where each of its characters came from.
 
-import ./span { Span }
+import ./span { Span, char_at_boundary }
 
 // A stretch of decoded text, with no hole or mistake in it. The runs cover the text, in order.
 pub type Piece { pub readonly text: Text, runs: List<Run> }
+  claim every index, run in @runs {
+    run.start == (if index == 0 { 0 } else { @runs[index - 1].end }) and run.fits(@text.bytes)
+  }
+  claim @text.size == if @runs.is_empty() { 0 } else { @runs[@runs.size - 1].end }
+  claim every later in 0..@runs.size {
+    every earlier in 0..later {
+      @runs[earlier].end <= @runs[later].start
+        and @runs[earlier].source.end <= @runs[later].source.start
+    }
+  }
 
 // The bytes from `start` to `end` of a piece's text. They're either a copy of `source`, or the one
 // character that all of `source` stands for. So text without escapes needs no entry per character.
 data Run { start: Size, end: Size, source: Span, is_copy: Bool }
 
+spec fn Run.fits(self, text: [u8]) -> Bool {
+  @start < @end <= text.size
+    and text.is_boundary(@start)
+    and if @is_copy {
+      @source.end - @source.start == @end - @start
+    } else {
+      @source.start < @source.end and @end - @start == utf8_width(text[@start])
+    }
+}
+
+// True if the run has the character at `offset`, and says that it came from `span`.
+spec fn Run.gives(self, text: [u8], offset: Int, span: Span) -> Bool {
+  @start <= offset < @end <= text.size
+    and if @is_copy {
+      span.start == @source.start + (offset - @start)
+        and span.end == span.start + utf8_width(text[offset])
+        and span.end <= @source.end
+    } else {
+      offset == @start and span == @source
+    }
+}
+
+// Where in the source the piece starts and ends. Both are 0 if it's empty.
+pub spec fn Piece.start(self) -> Int {
+  if @runs.is_empty() { 0 } else { @runs[0].source.start }
+}
+
+pub spec fn Piece.end(self) -> Int {
+  if @runs.is_empty() { 0 } else { @runs[@runs.size - 1].source.end }
+}
+
 // A decoded character, and the source text that produced it.
 pub data Character { value: Char, source: Span }
 
-internal fn Piece.empty() -> Piece { Piece { text: "", runs: [] } }
+internal fn Piece.empty() -> Piece {
+  claim result.text.is_empty() and result.end() == 0
+
+  Piece { text: "", runs: [] }
+}
 
 // Appends a span of the source, as it's written there.
 internal fn Piece.add_copy(edit self, source: Str, span: Span) {
   require source.is_boundary(span.start) and source.is_boundary(span.end)
+  require span.start < span.end
+  proved require @end() <= span.start
+  claim @text.size > 0 and @end() == span.end
+  claim @start() == if old @text.size == 0 { span.start } else { (old self).start() }
 
   start = @text.size
   @text.add(span.text_in(source))
@@ -31,6 +80,10 @@ internal fn Piece.add_copy(edit self, source: Str, span: Span) {
 
 // Appends the character that a span of the source stands for.
 internal fn Piece.add_decoded(edit self, value: Char, span: Span) {
+  proved require @end() <= span.start < span.end
+  claim @text.size > 0 and @end() == span.end
+  claim @start() == if old @text.size == 0 { span.start } else { (old self).start() }
+
   start = @text.size
   @text.push_char(value)
   @runs.push(Run { start, end: @text.size, source: span, is_copy: false })
@@ -39,12 +92,38 @@ internal fn Piece.add_decoded(edit self, value: Char, span: Span) {
 // Returns the source of the character that starts at byte `offset` of the text, or none if no
 // character starts there.
 pub fn Piece.source_of(self, offset: Int) -> Span? {
+  claim (result is not none) == (offset < @text.size and @text.is_boundary(offset))
+  claim if result is some(span) { @start() <= span.start < span.end <= @end() }
+  claim if result is some(span) {
+    any run in @runs { run.gives(@text.bytes, offset, span) }
+  }
+
+  claim never panics
+
+  prove if offset < @text.size and @text.is_boundary(offset) {
+    utf8_whole(@text.bytes, offset)
+  } by {
+    char_at_boundary(@text, offset)
+  }
+
   (_, size) = try @text.bytes.decode_char(offset)
   run = @runs[@runs.partition_point(run => run.end <= offset)]
   if not run.is_copy { return run.source }
 
   start = run.source.start + (offset - run.start)
   Span { start, end: start + size }
+}
+
+// No two characters share any of the source, and their spans are in the same order as they are.
+pub proof fn sources_are_in_order(piece: Piece, earlier: Int, later: Int) {
+  require earlier < later
+  claim if piece.source_of(earlier) is some(first) and piece.source_of(later) is some(second) {
+    first.end <= second.start
+  }
+
+  if earlier < piece.text.size and piece.text.is_boundary(earlier) {
+    char_at_boundary(piece.text, earlier)
+  }
 }
 
 // Returns the source of `text[start..end]`, from its first character to its last, with any margins

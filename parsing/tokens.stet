@@ -23,6 +23,31 @@ pub type TokenKind =
   | hole(expression: Span)  // A whole hole, once its end has been found.
   | cut_off                 // The source or the line ended while the context was still open.
 
+// True if these could be the tokens between the quotes of a literal, from `start` to `end`.
+pub spec fn is_body(source: Str, tokens: [Token], start: Int, end: Int) -> Bool {
+  (every token in tokens {
+    start <= token.span.start and token.span.end <= end and token.fits(source)
+  })
+    and every later in 0..tokens.size {
+      every earlier in 0..later { tokens[earlier].span.end <= tokens[later].span.start }
+    }
+}
+
+pub spec fn start_of_first(tokens: [Token]) -> Int { tokens.first()?.span.start else 0 }
+pub spec fn end_of_last(tokens: [Token]) -> Int { tokens.last()?.span.end else 0 }
+
+pub spec fn Token.fits(self, source: Str) -> Bool {
+  @span.fits(source) and match @kind {
+    :open(_) | :close | :stray_closer | :cut_off => false
+    :mistake(_) => true
+    :hole(expression) =>
+      @span.start < expression.start and expression.end < @span.end and expression.fits(source)
+    :blanks => @span.start < @span.end
+      and every at in @span.start..@span.end { blanks.has(source[at]) }
+    :plain | :line_break | :line_join | :escaped(_) => @span.start < @span.end
+  }
+}
+
 // Returns the opening quote at `at`, if there is one, and the context that it opens.
 pub fn opening_quote(grammar: Grammar, source: Str, at: Size) -> (Span, Size)? {
   require at <= source.size
@@ -47,11 +72,7 @@ pub fn next_token(context: Context, source: Str, at: Size) -> Token {
 
   claim never panics
   claim terminates
-
-  // What a margin may remove is whitespace in the source, and so is never an escape.
-  claim if result.kind is :blanks | :line_break {
-    every index in at..result.span.end { source[index] is ' ' | '\t' | '\r' | '\n' }
-  }
+  claim result.kind is :open(_) | :close | :stray_closer | :cut_off or result.fits(source)
 
   if at == source.size { return token(:cut_off, at, at) }
   if blanks.has(source[at]) { return token(:blanks, at, source.bytes.skip(at, blanks)) }
