@@ -78,6 +78,13 @@ spec fn Parser.true_end(self, source: Str, at: Int) -> Size? {
   extent.end_of(@grammar, source, style, opener.end)
 }
 
+// The escapes that are written in the literal at `at`, good and bad.
+spec fn Parser.escapes(self, source: Str, at: Int) -> [tokens.Token] {
+  if not 0 <= at <= source.size { return [] }
+  (opener, style) = tokens.opening_quote(@grammar, source, at) else return []
+  extent.escapes_from(@grammar, source, style, opener.end)
+}
+
 // Parses the literal whose opening quote, or that quote's prefix, is at byte `at`. It fails only if
 // there's no such literal, or it has no end. A bad escape is returned as one of its parts.
 pub fn Parser.parse(self, source: Str, at: Int) -> Literal fails ParseError {
@@ -89,6 +96,13 @@ pub fn Parser.parse(self, source: Str, at: Int) -> Literal fails ParseError {
 
   claim if succeeds {
     literal.are_in_order(result.parts, at + 1, result.span.end - 1)
+  }
+
+  // Whatever the margin is, each escape comes out as its character or as a mistake.
+  claim if succeeds {
+    every escape in @escapes(source, at) {
+      any part in result.parts { literal.shows(part, escape) }
+    }
   }
 
   if not 0 <= at <= source.size { fail :no_opening_quote(at) }

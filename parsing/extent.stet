@@ -51,6 +51,22 @@ pub spec fn end_of(grammar: Grammar, source: Str, context: Size, at: Size) -> Si
   }
 }
 
+// The escapes, good and bad, from `at` to the end of a literal, apart from those in its holes.
+pub spec fn escapes_from(grammar: Grammar, source: Str, style: Size, at: Size) -> [Token] {
+  require style < grammar.contexts.size and source.is_boundary(at)
+  decreases source.size - at
+
+  token = next_token(grammar.contexts[style], source, at)
+  if token.kind is :close | :cut_off | :stray_closer { return [] }
+  if token.kind is :open(hole) {
+    hole_end = end_of(grammar, source, hole, token.span.end) else return []
+    return escapes_from(grammar, source, style, hole_end)
+  }
+
+  rest = escapes_from(grammar, source, style, token.span.end)
+  if token.is_escape() { [token] + rest } else { rest }
+}
+
 // Where the first of `outer` is closed, if what's open inside the last of them ends at `inner_end`.
 spec fn end_of_all(grammar: Grammar, source: Str, outer: [Frame], inner_end: Size?) -> Size? {
   require every frame in outer { frame.context < grammar.contexts.size }
@@ -74,12 +90,16 @@ pub fn read_body(grammar: Grammar, source: Str, style: Size, opener: Span) -> Bo
     opener.end <= result.closer.start < result.closer.end and result.closer.fits(source)
   }
 
+  spec escapes = escapes_from(grammar, source, style, opener.end)
+  claim if succeeds { result.tokens.filter(token => token.is_escape()) == escapes }
   claim terminates
 
   var tokens = List<Token>(), at = opener.end
   loop {
     invariant source.is_boundary(at) and end_of(grammar, source, style, at) == end
     invariant opener.end <= at and is_body(source, tokens, opener.end, at)
+    invariant tokens.filter(token => token.is_escape()) + escapes_from(grammar, source, style, at)
+      == escapes
     decreases source.size - at
 
     var token = next_token(grammar.contexts[style], source, at)

@@ -48,6 +48,16 @@ pub spec fn are_in_order(parts: [Part], start: Int, end: Int) -> Bool {
     }
 }
 
+// True if the part has what an escape stands for, which is a character or a mistake, at its span.
+pub spec fn shows(part: Part, escape: Token) -> Bool {
+  match escape.kind {
+    :escaped(value) => part is :text(piece) and piece.has_decoded(value, escape.span)
+    :mistake(problem) => part is :mistake(mistake)
+      and mistake == Mistake { problem, span: escape.span }
+    else => false
+  }
+}
+
 spec fn Part.start(self) -> Int {
   match self {
     :text(piece) => piece.start()
@@ -70,6 +80,11 @@ pub fn decode(source: Str, tokens: [Token]) -> List<Part> {
   proved require is_body(source, tokens, 0, source.size)
   claim are_in_order(result, start, end)
   claim if tokens.is_empty() { result.is_empty() }
+  claim every token in tokens {
+    if token.is_escape() {
+      any part in result { shows(part, token) }
+    }
+  }
 
   var parts = List<Part>(), piece = Piece.empty()
   for index, token in tokens {
@@ -78,6 +93,13 @@ pub fn decode(source: Str, tokens: [Token]) -> List<Part> {
     invariant start <= at and piece.end() <= at
     invariant piece.text.is_empty() or start <= piece.start() <= piece.end()
     invariant are_in_order(parts, start, if piece.text.is_empty() { at } else { piece.start() })
+    invariant every done in 0..index {
+      escape = tokens[done]
+      if escape.is_escape() {
+        (any part in parts { shows(part, escape) })
+          or escape.kind is :escaped(value) and piece.has_decoded(value, escape.span)
+      }
+    }
 
     match token.kind {
       :plain | :blanks => piece.add_copy(source, token.span)

@@ -19,6 +19,9 @@ pub fn remove_margin(source: Str, tokens: [Token], margin: Str) -> List<Token> {
   proved require is_body(source, tokens, 0, source.size)
   claim is_body(source, result, start, end) and (result.is_empty() or not tokens.is_empty())
 
+  // Only whitespace is removed. Every escape, hole and other character is kept.
+  claim every token in tokens { token.kind is :blanks | :line_break or result.has(token) }
+
   var kept = List<Token>()
   for index in content_start(tokens)..content_end(tokens) {
     invariant is_body(
@@ -27,6 +30,10 @@ pub fn remove_margin(source: Str, tokens: [Token], margin: Str) -> List<Token> {
       start,
       if index < tokens.size { tokens[index].span.start } else { end },
     )
+
+    invariant every done in 0..index {
+      tokens[done].kind is :blanks | :line_break or kept.has(tokens[done])
+    }
 
     token = tokens[index]
     if margin.is_empty() or not starts_line(tokens, index) or token.kind is :line_break {

@@ -42,12 +42,29 @@ spec fn Run.gives(self, text: [u8], offset: Int, span: Span) -> Bool {
 }
 
 // Where in the source the piece starts and ends. Both are 0 if it's empty.
-pub spec fn Piece.start(self) -> Int {
+internal spec fn Piece.start(self) -> Int {
   if @runs.is_empty() { 0 } else { @runs[0].source.start }
 }
 
-pub spec fn Piece.end(self) -> Int {
+internal spec fn Piece.end(self) -> Int {
   if @runs.is_empty() { 0 } else { @runs[@runs.size - 1].source.end }
+}
+
+// True if the text has this character, decoded from this span.
+internal spec fn Piece.has_decoded(self, value: Char, span: Span) -> Bool {
+  any run in @runs {
+    not run.is_copy
+      and run.source == span
+      and appears_at(@text.bytes, utf8_of(Int(value)), run.start)
+  }
+}
+
+internal spec fn Piece.keeps_decoded(self, before: Piece) -> Bool {
+  every value: Char {
+    every span: Span {
+      if before.has_decoded(value, span) { @has_decoded(value, span) }
+    }
+  }
 }
 
 // A decoded character, and the source text that produced it.
@@ -64,6 +81,7 @@ internal fn Piece.add_copy(edit self, source: Str, span: Span) {
   require source.is_boundary(span.start) and source.is_boundary(span.end)
   require span.start < span.end
   proved require @end() <= span.start
+  claim @keeps_decoded(old self)
   claim @text.size > 0 and @end() == span.end
   claim @start() == if old @text.size == 0 { span.start } else { (old self).start() }
 
@@ -81,6 +99,7 @@ internal fn Piece.add_copy(edit self, source: Str, span: Span) {
 // Appends the character that a span of the source stands for.
 internal fn Piece.add_decoded(edit self, value: Char, span: Span) {
   proved require @end() <= span.start < span.end
+  claim @has_decoded(value, span) and @keeps_decoded(old self)
   claim @text.size > 0 and @end() == span.end
   claim @start() == if old @text.size == 0 { span.start } else { (old self).start() }
 
@@ -123,6 +142,14 @@ pub proof fn sources_are_in_order(piece: Piece, earlier: Int, later: Int) {
 
   if earlier < piece.text.size and piece.text.is_boundary(earlier) {
     char_at_boundary(piece.text, earlier)
+  }
+}
+
+// What `has_decoded` means to a caller.
+pub proof fn decoded_is_found(piece: Piece, value: Char, span: Span) {
+  require piece.has_decoded(value, span)
+  claim any offset in 0..piece.text.size {
+    appears_at(piece.text.bytes, utf8_of(Int(value)), offset) and piece.source_of(offset) == span
   }
 }
 

@@ -33,6 +33,11 @@ pub spec fn is_body(source: Str, tokens: [Token], start: Int, end: Int) -> Bool 
     }
 }
 
+// True if the token is an escape that stands for a character, or a bad escape.
+pub spec fn Token.is_escape(self) -> Bool {
+  @kind is :escaped(_) | :mistake(_) and @kind is not :mistake(:missing_margin)
+}
+
 pub spec fn start_of_first(tokens: [Token]) -> Int { tokens.first()?.span.start else 0 }
 pub spec fn end_of_last(tokens: [Token]) -> Int { tokens.last()?.span.end else 0 }
 
