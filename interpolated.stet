@@ -6,6 +6,9 @@
 
 pub module
 
+// A parser is given anyone's text, and a compiler or an editor has to survive it.
+must not panic
+
 import ./parsing/extent
 import ./parsing/grammar { Grammar }
 import ./parsing/literal
@@ -88,6 +91,7 @@ spec fn Parser.escapes(self, source: Str, at: Int) -> [tokens.Token] {
 // Parses the literal whose opening quote, or that quote's prefix, is at byte `at`. It fails only if
 // there's no such literal, or it has no end. A bad escape is returned as one of its parts.
 pub fn Parser.parse(self, source: Str, at: Int) -> Literal fails ParseError {
+  claim terminates
   claim if succeeds {
     result.span.start == at and @true_end(source, at) == result.span.end
   } else {

@@ -156,6 +156,8 @@ fn hole_closer(grammar: Grammar, source: Str, hole: Frame) -> Span {
 }
 
 fn stopped(grammar: Grammar, frame: Frame, token: Token, hole: Span?) -> ParseError {
+  require frame.context < grammar.contexts.size
+
   expected = grammar.contexts[frame.context].closer
   unclosed = Unclosed { opener: frame.opener, expected, stopped_at: token.span.start, hole }
   if token.kind is :stray_closer { :mismatched(unclosed) } else { :unclosed(unclosed) }

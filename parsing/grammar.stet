@@ -85,6 +85,7 @@ pub fn Grammar.new(syntax: Syntax) -> Grammar fails SyntaxError {
 // Returns the rules that open these holes or brackets. Inside one, all that matters is what closes
 // it, so there's a context for each of `closers`. They're numbered from `first_code`.
 fn code_rules(pairs: [Pair], edit closers: List<Text>, first_code: Size) -> List<Rule> {
+  require first_code <= 1 << 48  // It's the size of a list.
   claim closers.size >= old closers.size
   claim if succeeds { opens_below(result, first_code + closers.size) }
 
@@ -101,6 +102,7 @@ fn code_rules(pairs: [Pair], edit closers: List<Text>, first_code: Size) -> List
 // Returns the rule that opens a comment. A block comment adds its context to `contexts`, which are
 // numbered from `first_comment`.
 fn comment_rule(comment: Comment, edit contexts: List<Context>, first_comment: Size) -> Rule {
+  require first_comment <= 1 << 49  // It's the size of two lists.
   proved require every context in contexts {
     opens_below(context.rules, first_comment + contexts.size)
   }

@@ -163,6 +163,8 @@ fn plain_end(context: Context, source: Str, at: Size) -> Size {
 }
 
 fn matches(context: Context, source: Str, at: Size, marker: Str) -> Bool {
+  require at <= source.size
+
   is_at(source, at, marker) and not splits_word(context, source, at + marker.size)
 }
 
@@ -176,10 +178,16 @@ fn splits_word(context: Context, source: Str, at: Size) -> Bool {
 
 // Returns the end of the LF or CR LF at `at`, if there is one.
 fn line_break_end(source: Str, at: Size) -> Size? {
+  require at <= source.size
+
   if is_at(source, at, "\n") { at + 1 } else if is_at(source, at, "\r\n") { at + 2 } else { none }
 }
 
-fn is_at(source: Str, at: Size, marker: Str) -> Bool { source.bytes[at..].starts_with(marker) }
+fn is_at(source: Str, at: Size, marker: Str) -> Bool {
+  require at <= source.size
+
+  source.bytes[at..].starts_with(marker)
+}
 
 fn token(kind: TokenKind, start: Size, end: Size) -> Token {
   Token { kind, span: Span { start, end } }
