@@ -118,7 +118,6 @@ pub fn Parser.parse(self, source: Str, at: Int) -> Literal fails ParseError {
     body.tokens = remove_margin(source, body.tokens, margin?.text_in(source) else "")
   }
 
-  prove tokens.is_body(source, body.tokens, opener.end, body.closer.start)
   Literal {
     style,
     span: Span { start: at, end: body.closer.end },

@@ -135,8 +135,6 @@ fn hole_closer(grammar: Grammar, source: Str, hole: Frame) -> Span {
   var frame = hole, outer = List<Frame>(), at = hole.opener.end
   loop {
     invariant hole.opener.end <= at and source.is_boundary(at)
-    invariant frame.context < grammar.contexts.size
-    invariant every each in outer { each.context < grammar.contexts.size }
     invariant end_of_all(grammar, source, outer, end_of(grammar, source, frame.context, at)) == end
     decreases source.size - at
 

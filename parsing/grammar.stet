@@ -49,10 +49,7 @@ pub fn Grammar.new(syntax: Syntax) -> Grammar fails SyntaxError {
 
   var closers = List<Text>(), contexts = List<Context>()
   first_code = syntax.styles.size
-  for index, style in syntax.styles {
-    invariant contexts.size == index
-    invariant every context in contexts { opens_below(context.rules, first_code + closers.size) }
-
+  for style in syntax.styles {
     contexts.push(string_context(style, code_rules(style.holes, edit closers, first_code)))
   }
 
@@ -69,8 +66,7 @@ pub fn Grammar.new(syntax: Syntax) -> Grammar fails SyntaxError {
   }
 
   check_distinct(openers)
-  for index, closer in closers {
-    invariant contexts.size == first_code + index
+  for closer in closers {
     invariant every context in contexts {
       opens_below(context.rules, first_comment + comments.size)
     }

@@ -139,10 +139,6 @@ pub proof fn sources_are_in_order(piece: Piece, earlier: Int, later: Int) {
   claim if piece.source_of(earlier) is some(first) and piece.source_of(later) is some(second) {
     first.end <= second.start
   }
-
-  if earlier < piece.text.size and piece.text.is_boundary(earlier) {
-    char_at_boundary(piece.text, earlier)
-  }
 }
 
 // What `has_decoded` means to a caller.

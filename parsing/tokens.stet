@@ -102,6 +102,7 @@ fn marked_token(rule: Rule, source: Str, at: Size) -> Token {
   claim result.kind is not :hole(_) | :mistake(:missing_margin) | :blanks | :line_break
   claim if result.kind is :open(inner) { rule.action == :open(inner) }
 
+  // A marker is valid UTF-8, so it can only match whole characters of the source.
   proof utf8_match(source.bytes, rule.marker.bytes, at)
   end = at + rule.marker.size
   match rule.action {
