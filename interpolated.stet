@@ -76,6 +76,8 @@ pub fn Parser.opens_at(self, source: Str, at: Int) -> Bool {
 
 // Where the literal at `at` ends, by the recursive definition, or none if it has no end.
 spec fn Parser.true_end(self, source: Str, at: Int) -> Size? {
+  require source.size <= Size.max_items()
+
   if not 0 <= at <= source.size { return none }
   (opener, style) = try tokens.opening_quote(@grammar, source, at)
   extent.end_of(@grammar, source, style, opener.end)
@@ -83,6 +85,8 @@ spec fn Parser.true_end(self, source: Str, at: Int) -> Size? {
 
 // The escapes that are written in the literal at `at`, good and bad.
 spec fn Parser.escapes(self, source: Str, at: Int) -> [tokens.Token] {
+  require source.size <= Size.max_items()
+
   if not 0 <= at <= source.size { return [] }
   (opener, style) = tokens.opening_quote(@grammar, source, at) else return []
   extent.escapes_from(@grammar, source, style, opener.end)

@@ -37,6 +37,8 @@ data Frame { context: Size, opener: Span }
 // Where the context that's open at `at` is closed, or none if it never is. Whatever opens inside it
 // is passed over whole, to its own end, so nothing in there can close the context around it.
 pub spec fn end_of(grammar: Grammar, source: Str, context: Size, at: Size) -> Size? {
+  // Every real text meets this. Without it, a program that imports the package can't be proved.
+  require source.size <= Size.max_items()
   require context < grammar.contexts.size and source.is_boundary(at)
   decreases source.size - at
   claim if result is some(end) { at < end and source.is_boundary(end) }
@@ -53,6 +55,7 @@ pub spec fn end_of(grammar: Grammar, source: Str, context: Size, at: Size) -> Si
 
 // The escapes, good and bad, from `at` to the end of a literal, apart from those in its holes.
 pub spec fn escapes_from(grammar: Grammar, source: Str, style: Size, at: Size) -> [Token] {
+  require source.size <= Size.max_items()
   require style < grammar.contexts.size and source.is_boundary(at)
   decreases source.size - at
 
@@ -69,6 +72,7 @@ pub spec fn escapes_from(grammar: Grammar, source: Str, style: Size, at: Size) -
 
 // Where the first of `outer` is closed, if what's open inside the last of them ends at `inner_end`.
 spec fn end_of_all(grammar: Grammar, source: Str, outer: [Frame], inner_end: Size?) -> Size? {
+  require source.size <= Size.max_items()
   require every frame in outer { frame.context < grammar.contexts.size }
   require if inner_end is some(end) { source.is_boundary(end) }
   decreases outer.size

@@ -15,6 +15,8 @@ pub type Piece { pub readonly text: Text, runs: List<Run> }
     }
   }
 
+Piece is Equal
+
 // The bytes from `start` to `end` of a piece's text. They're either a copy of `source`, or the one
 // character that all of `source` stands for. So text without escapes needs no entry per character.
 data Run { start: Size, end: Size, source: Span, is_copy: Bool }
@@ -161,8 +163,12 @@ pub fn Piece.source_of_range(self, start: Int, end: Int) -> Span? {
 
 // Lists the text's characters, each with its source.
 pub fn Piece.characters(self) -> List<Character> {
+  claim terminates
+
   var characters = List<Character>(), offset = 0
   while @text.bytes.decode_char(offset) is some((value, size)) {
+    decreases @text.size - offset
+
     source = @source_of(offset) else panic("every character has a source")
     characters.push(Character { value, source })
     offset += size
