@@ -11,3 +11,14 @@
 3. Every decoded character maps to exactly one span of the source, which is the text that produced it. No two characters share any of it.
 4. Every bad escape is reported, and none hides the ones after it.
 5. No source text crashes the parser or makes it hang.
+
+## Other rules
+- LF and CR LF both end a line, and decode to LF in every style, raw ones too. A lone CR is an ordinary character.
+- A hole may run over several lines, even in a single-line style. The margin doesn't apply to lines that start inside it.
+- The margin is matched exactly, so a tab doesn't stand for spaces. A blank line that lacks it is empty, and isn't a mistake. One that has it keeps whatever goes beyond it.
+- A line that lacks the margin loses all its indentation, which is the mistake's span. That span is empty if the line has none.
+- Text on the opening quote's line is kept as it's written, and needs no margin.
+- A line that's joined to the one before still loses its margin. Joining the last line to the closing quote's is allowed, and adds nothing.
+- A bad escape stands for no text. An unknown one takes the next character with it, even a quote, but never a line break. An incomplete one ends at its last hex digit, or at its own closing marker if it has no digits.
+- In a hole, a marker isn't recognized if it would start or end in the middle of a word of ASCII letters, digits and underscores. So `or"x"` doesn't hold the raw string `r"x"`.
+- In a hole, a marker that could both close what's open and open something new closes it, as the second bar of `|x|` does.
