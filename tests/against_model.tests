@@ -1,9 +1,10 @@
-import interpolated { Escape, Literal, Pair, Parser, Style, Syntax }
-import random
-import ./model { Item, Parsed, What }
+// Compares the parser with the model, for one syntax that's like a real language's.
 
-// The syntax that the model has built in.
-fn model_parser() -> Parser {
+import interpolated { Escape, Pair, Style, Syntax }
+import random
+import ./comparison { Comparison }
+
+fn usual() -> Comparison {
   holes: List<Pair> = [Pair { open: `${`, close: "}" }]
   escapes: List<Escape> = [
     Escape { marker: `\t`, meaning: :char('\t') },
@@ -14,7 +15,7 @@ fn model_parser() -> Parser {
     Escape { marker: `\`, meaning: :unknown },
   ]
 
-  Parser.new(Syntax {
+  Comparison.new(Syntax {
     styles: [
       Style { open: `"`, close: `"`, escapes, holes },
       Style { open: "<<", close: ">>", lines: :margin, escapes, holes },
@@ -25,62 +26,24 @@ fn model_parser() -> Parser {
   })
 }
 
-fn as_parsed(literal: Literal) -> Parsed {
-  var items = List<Item>()
-  for part in literal.parts {
-    match part {
-      :text(piece) => {
-        expect not piece.text.is_empty()
-        for character in piece.characters() {
-          span = character.source
-          items.push(Item { what: :char(character.value), start: span.start, end: span.end })
-        }
-      }
-      :hole(hole) => {
-        expect hole.expression.start == hole.span.start + 2
-        expect hole.expression.end == hole.span.end - 1
-        items.push(Item { what: :hole, start: hole.span.start, end: hole.span.end })
-      }
-      :mistake(mistake) => {
-        what: What = match mistake.problem {
-          :unknown_escape => :unknown_escape
-          :malformed_escape => :malformed_escape
-          :missing_margin => :missing_margin
-          :not_a_character => panic("any two hex digits are a character")
-        }
-
-        items.push(Item { what, start: mistake.span.start, end: mistake.span.end })
-      }
-    }
-  }
-
-  Parsed { end: literal.span.end, items }
-}
-
-// The source is in the comparison so that a failure shows it.
-fn compare(parser: Parser, source: Str) {
-  parsed: Parsed? = some(as_parsed(parser.parse(source, 0))) catch _ { none }
-  expect (source, parsed) == (source, model.parse(source))
-}
-
 // Compares every way to put up to `most` of the fragments between `before` and `after`.
-fn compare_all(parser: Parser, before: Str, fragments: [Str], most: Int, after: Str) {
-  compare(parser, before + after)
+fn compare_all(comparison: Comparison, before: Str, fragments: [Str], most: Int, after: Str) {
+  comparison.check(before + after)
   if most == 0 { return }
   for fragment in fragments {
-    compare_all(parser, before + fragment, fragments, most - 1, after)
+    compare_all(comparison, before + fragment, fragments, most - 1, after)
   }
 }
 
 test "every short multi-line literal agrees with the model" {
   set_time_limit(120s)
   fragments = [" ", "\t", "\n", "\r", "t", `\`, "$\{\n}"]
-  compare_all(model_parser(), "<<", fragments, 5, each(">>", "\n \t>>"))
+  compare_all(usual(), "<<", fragments, 5, each(">>", "\n \t>>"))
 }
 
 test "every short hole agrees with the model" {
   set_time_limit(120s)
-  compare_all(model_parser(), `"${`, [`"`, "'", `${`, "}", "(", ")", `\`], 5, `}"`)
+  compare_all(usual(), `"${`, [`"`, "'", `${`, "}", "(", ")", `\`], 5, `}"`)
 }
 
 const text_fragments: List<Text> = [
@@ -147,27 +110,27 @@ fn random_code(edit rng: random.Rng, depth: Int) -> Text {
 }
 
 test "a nested literal ends where it was written to, and agrees with the model" (seed: u64) {
-  parser = model_parser()
+  comparison = usual()
   var rng = random.new(seed)
   for _ in 0..20 {
     literal = random_literal(edit rng, 3)
     source = literal + `}">>'`
-    expect parser.parse(source, 0).span.text_in(source) == literal
-    compare(parser, source)
+    expect comparison.parser.parse(source, 0).span.text_in(source) == literal
+    comparison.check(source)
   }
 }
 
 test "a literal with a character missing agrees with the model" (seed: u64) {
-  parser = model_parser()
+  comparison = usual()
   var rng = random.new(seed)
   for _ in 0..20 {
     var chars = random_literal(edit rng, 3).char_list()
     if chars.size > 2 { chars.remove(2 + rng.below(chars.size - 2)) }
-    compare(parser, Text.from_chars(chars))
+    comparison.check(Text.from_chars(chars))
   }
 }
 
 test "any text after a quote agrees with the model" (text: Text) {
   quote = each(`"`, "'", "<<")
-  compare(model_parser(), quote + text + `">>'`)
+  usual().check(quote + text + `">>'`)
 }

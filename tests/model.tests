@@ -1,79 +1,202 @@
-// A slow, plain parser for one fixed syntax, which shares no code with the real one. It follows the
+// A slow, plain parser for any syntax, which shares no code with the real one. It follows the
 // spec's order: find the end by recursion, cut the margin from the lines, and only then decode.
-//
-//   "…"    one line, with escapes and holes     ${…}   a hole, with brackets {…} and (…)
-//   <<…>>  the same, with a margin              #…     a comment in a hole, as is /*…*/
-//   '…'    raw, on any number of lines          \t \\ \" \xHH, and \ to join lines
 
-// One character, hole or mistake, and the bytes of the source that it came from.
-pub data Item { what: What, start: Int, end: Int }
-pub type What = char(Char) | hole | unknown_escape | malformed_escape | missing_margin
+import interpolated { Escape, Pair, ParseError, Problem, Span, Style, Syntax, Unclosed }
+import ./helpers { span }
 
-pub data Parsed { end: Int, items: List<Item> }
+// One character, hole or mistake, and the part of the source that it came from. An item that hasn't
+// been decoded yet is called a cell.
+pub data Item { what: What, span: Span }
+pub type What = char(Char) | hole(expression: Span) | mistake(Problem)
 
-// Parses the literal that starts `source`, or returns none if it has no end.
-pub fn parse(source: Str) -> Parsed? {
-  (end, cells) = try string_at(source, 0)
-  if source.starts_with("'") { return Parsed { end, items: cells } }
+pub data Parsed { style: Size, span: Span, margin: Span?, items: List<Item> }
 
-  Parsed { end, items: decode(if source.starts_with("<<") { dedent(cells) } else { cells }) }
+// Positions in a Scanner count its cells.
+data Scanner { syntax: Syntax, cells: List<Item> }
+
+// Something that's open: the positions of its opening marker, and the marker that closes it.
+data Opened { start: Int, end: Int, closer: Text }
+
+pub fn parse(syntax: Syntax, source: Str, at: Size) -> Parsed {
+  scanner = Scanner { syntax, cells: cells_from(source, at) }
+  style = syntax.styles
+      .filter(each => has(scanner.cells, 0, each.open))
+      .max_by(each => each.open.size)
+    else fail ParseError.no_opening_quote(at)
+
+  (end, cells) = scanner.string(style, 0, hole: none)
+  (lines, margin) = if style.lines is :margin { dedent(cells) } else { (cells, none) }
+  var items = decode(style, lines)
+
+  // The line break before the closing quote goes, unless an escape has already taken it.
+  if margin is some(found) and items.last() is some(last) and last.span.end == found.start {
+    _ = items.pop()
+  }
+
+  Parsed {
+    style: syntax.styles.find(style) else panic("it's one of them"),
+    span: scanner.span(0, end),
+    margin,
+    items,
+  }
 }
 
-fn has(source: Str, at: Int, marker: Str) -> Bool { source.bytes[at..].starts_with(marker) }
+fn cells_from(source: Str, start: Size) -> List<Item> {
+  var cells = List<Item>(), at = start
+  while source.bytes.decode_char(at) is some(written) {
+    (char, size) = if source[at..].starts_with("\r\n") { ('\n', 2) } else { written }
+    cells.push(Item { what: :char(char), span: span(at, at + size) })
+    at += size
+  }
 
-fn cell_at(source: Str, at: Int) -> Item? {
-  if has(source, at, "\r\n") { return Item { what: :char('\n'), start: at, end: at + 2 } }
-  (char, size) = try source.bytes.decode_char(at)
-  Item { what: :char(char), start: at, end: at + size }
+  cells
+}
+
+fn char_at(cells: [Item], at: Int) -> Char? {
+  if cells.get(at)?.what is some(:char(char)) { char } else { none }
+}
+
+fn has(cells: [Item], start: Int, marker: Str) -> Bool {
+  var at = start
+  for char in marker.chars {
+    if char_at(cells, at) != char { return false }
+    at += 1
+  }
+
+  true
+}
+
+fn opened(at: Int, opener: Str, closer: Str) -> Opened {
+  Opened { start: at, end: at + opener.char_count(), closer }
+}
+
+fn Scanner.span(self, start: Int, end: Int) -> Span {
+  span(@cells[start].span.start, @cells[end - 1].span.end)
+}
+
+fn Scanner.unclosed(self, open: Opened, at: Int, hole: Span?) -> Unclosed {
+  opener = @span(open.start, open.end)
+  Unclosed { opener, expected: open.closer, stopped_at: @cells[at - 1].span.end, hole }
 }
 
 // Returns the end of the string at `start`, and its characters and holes as they're written.
-fn string_at(source: Str, start: Int) -> (Int, List<Item>)? {
-  closer = if has(source, start, "<<") { ">>" } else { source[start..start + 1] }
-  var cells = List<Item>(), at = start + closer.size, is_escaped = false
-  while is_escaped or not has(source, at, closer) {
-    var cell = try cell_at(source, at)
-    if not is_escaped and closer != "'" and has(source, at, `${`) {
-      cell = Item { what: :hole, start: at, end: try code_end(source, at + 2, "}") }
+fn Scanner.string(self, style: Style, start: Int, hole: Span?) -> (Int, List<Item>) {
+  quote = opened(start, style.open, style.close)
+  var body = List<Item>(), at = quote.end
+  loop {
+    pair = style.holes.filter(each => has(@cells, at, each.open)).max_by(each => each.open.size)
+    hole_size = pair?.open.size else 0
+    quote_size = if has(@cells, at, style.close) { style.close.size } else { 0 }
+    if escape_at(style, @cells, at) is some(escape)
+        and whole_marker(escape).size > max(hole_size, quote_size) {
+      (_, end) = read_escape(escape, @cells, at)
+      body.extend(@cells[at..end])
+      at = end
+    } else if quote_size > hole_size {
+      return (at + style.close.char_count(), body)
+    } else if pair is some(found) {
+      open = opened(at, found.open, found.close)
+      end = @code_end(open, hole else @span(at, open.end))
+      whole = @span(at, end)
+      expression = span(whole.start + found.open.size, whole.end - found.close.size)
+      body.push(Item { what: :hole(expression), span: whole })
+      at = end
+    } else if at == @cells.size or style.lines is :single and is_break(@cells[at]) {
+      fail ParseError.unclosed(@unclosed(quote, at, hole))
+    } else {
+      body.push(@cells[at])
+      at += 1
     }
-
-    if not is_escaped and closer == `"` and cell.what == :char('\n') { return none }
-    is_escaped = not is_escaped and closer != "'" and cell.what == :char('\\')
-    cells.push(cell)
-    at = cell.end
   }
-
-  (at + closer.size, cells)
 }
 
-fn code_end(source: Str, start: Int, closer: Str) -> Int? {
-  var at = start
-  while not has(source, at, closer) {
-    at = match source.bytes[at..] {
-      [] | ['}', ..] | [')', ..] => return none
-      ['"', ..] | ['\'', ..] | ['<', '<', ..] => (try string_at(source, at)).0
-      ['{', ..] => try code_end(source, at + 1, "}")
-      ['(', ..] => try code_end(source, at + 1, ")")
-      ['#', ..] => at + (try source.bytes[at..].find('\n'))
-      ['/', '*', ..] => at + 4 + (try source.bytes[at + 2..].find_bytes("*/"))
-      else => at + 1
+fn Scanner.code_end(self, open: Opened, hole: Span) -> Int {
+  markers = code_openers(@syntax) + [open.closer]
+  var at = open.end
+  loop {
+    marker = markers.filter(each => @has_in_code(at, each)).max_by(each => each.size) else ""
+    if marker == open.closer { return at + marker.char_count() }
+    if not marker.is_empty() {
+      at = @nested_end(marker, at, hole)
+    } else if @syntax.brackets.any(pair => @has_in_code(at, pair.close)) {
+      fail ParseError.mismatched(@unclosed(open, at, hole))
+    } else if at == @cells.size {
+      fail ParseError.unclosed(@unclosed(open, at, hole))
+    } else {
+      at += 1
+    }
+  }
+}
+
+// Lists the markers that open something in a hole.
+pub fn code_openers(syntax: Syntax) -> List<Text> {
+  comments = syntax.comments.map(comment => match comment {
+    :line(marker) => marker
+    :block(pair) | :nesting_block(pair) => pair.open
+  })
+
+  syntax.styles.map(style => style.open) + syntax.brackets.map(pair => pair.open) + comments
+}
+
+fn Scanner.has_in_code(self, at: Int, marker: Str) -> Bool {
+  has(@cells, at, marker) and not @splits_word(at) and not @splits_word(at + marker.char_count())
+}
+
+fn Scanner.splits_word(self, at: Int) -> Bool {
+  [at - 1, at].all(side => char_at(@cells, side) is some('a'..='z' | 'A'..='Z' | '0'..='9' | '_'))
+}
+
+// Returns the end of the string, bracket or comment that `marker` opens.
+fn Scanner.nested_end(self, marker: Str, at: Int, hole: Span) -> Int {
+  for style in @syntax.styles {
+    if style.open == marker { return @string(style, at, hole).0 }
+  }
+
+  for pair in @syntax.brackets {
+    if pair.open == marker { return @code_end(opened(at, pair.open, pair.close), hole) }
+  }
+
+  for comment in @syntax.comments {
+    match comment {
+      :line(opener) if opener == marker =>
+        return at + (@cells[at..].find_where(is_break) else (@cells.size - at))
+      :block(pair) | :nesting_block(pair) if pair.open == marker =>
+        return @comment_end(pair, comment is :nesting_block(_), at, hole)
+      else => {}
     }
   }
 
-  at + 1
+  panic("the marker opens something")
+}
+
+fn Scanner.comment_end(self, pair: Pair, nests: Bool, start: Int, hole: Span) -> Int {
+  open = opened(start, pair.open, pair.close)
+  var at = open.end
+  while at < @cells.size {
+    closes = has(@cells, at, pair.close)
+    opens = nests and has(@cells, at, pair.open)
+    if closes and not (opens and pair.open.size > pair.close.size) {
+      return at + pair.close.char_count()
+    }
+
+    at = if opens { @comment_end(pair, nests, at, hole) } else { at + 1 }
+  }
+
+  fail ParseError.unclosed(@unclosed(open, at, hole))
 }
 
 fn is_blank(cell: Item) -> Bool { cell.what is :char(' ' | '\t') }
 fn is_break(cell: Item) -> Bool { cell.what is :char('\n') }
 
-fn dedent(cells: [Item]) -> List<Item> {
+// Returns the cells without their margin, and the margin.
+fn dedent(cells: [Item]) -> (List<Item>, Span?) {
   var lines: List<List<Item>> = [[]]  // Each but the last ends with its line break.
   for cell in cells {
     lines[lines.size - 1].push(cell)
     if is_break(cell) { lines.push([]) }
   }
 
-  if lines.size == 1 { return copy cells }
+  if lines.size == 1 { return (copy cells, none) }
 
   has_margin = lines[lines.size - 1].all(is_blank)
   margin: List<Item> = if has_margin { lines.remove(lines.size - 1) } else { [] }
@@ -87,54 +210,98 @@ fn dedent(cells: [Item]) -> List<Item> {
         and every i in 0..margin.size { line[i].what == margin[i].what } {
       kept.extend(line[margin.size..])
     } else {
+      indentation = span(line[0].span.start, line[indent].span.start)
       if not is_empty {
-        kept.push(Item { what: :missing_margin, start: line[0].start, end: line[indent].start })
+        kept.push(Item { what: :mistake(:missing_margin), span: indentation })
       }
 
       kept.extend(line[indent..])
     }
   }
 
-  if has_margin { _ = kept.pop() }  // This is the line break before the closing quote.
-  kept
+  end = cells[cells.size - 1].span.end
+  (kept, if has_margin { span(end - margin.size, end) } else { none })
 }
 
-fn decode(cells: [Item]) -> List<Item> {
+fn decode(style: Style, cells: [Item]) -> List<Item> {
   var items = List<Item>(), at = 0
   while at < cells.size {
-    if cells[at].what != :char('\\') {
+    if escape_at(style, cells, at) is some(escape) {
+      (decoded, end) = read_escape(escape, cells, at)
+      items.extend(decoded)
+      at = end
+    } else {
       items.push(cells[at])
       at += 1
-      continue
     }
-
-    // A backslash with nothing after it joins the last line to the closing quote's.
-    next = cells.get(at + 1) else break
-    var used = 2
-    what: What? = match next.what {
-      :char('\n') => none
-      :char('t') => :char('\t')
-      :char('\\' | '"') => next.what
-      :char('x') => {
-        var code = 0
-        while used < 4
-            and cells.get(at + used)?.what is some(:char(c))
-            and c.to_digit(16) is some(digit) {
-          code = code * 16 + digit
-          used += 1
-        }
-
-        if used == 4 { :char(Char(u8(code))) } else { :malformed_escape }
-      }
-      else => :unknown_escape
-    }
-
-    if what is some(found) {
-      items.push(Item { what: found, start: cells[at].start, end: cells[at + used - 1].end })
-    }
-
-    at += used
   }
 
   items
+}
+
+// Returns all that has to match for the escape to be recognized.
+pub fn whole_marker(escape: Escape) -> Text {
+  if escape.meaning is :line_join { "{escape.marker}\n" } else { escape.marker }
+}
+
+fn escape_at(style: Style, cells: [Item], at: Int) -> Escape? {
+  style.escapes
+    .filter(escape => has(cells, at, whole_marker(escape)))
+    .max_by(escape => whole_marker(escape).size)
+}
+
+// Returns what the escape at `start` stands for, and its end.
+fn read_escape(escape: Escape, cells: [Item], start: Int) -> (List<Item>, Int) {
+  at = start + whole_marker(escape).char_count()
+  (what, end): (What, Int) = match escape.meaning {
+    :line_join => return ([], at)
+    :kept => return (copy cells[start..at], at)
+    :char(char) => (:char(char), at)
+    :unknown =>
+      (:mistake(:unknown_escape), if char_at(cells, at) is none | some('\n') { at } else { at + 1 })
+    :hex(count) => read_fixed(cells, at, count)
+    :hex_until(closer) => read_until(cells, at, closer)
+    :utf16 => read_pair(cells, at, escape.marker) else read_fixed(cells, at, 4)
+  }
+
+  ([Item { what, span: span(cells[start].span.start, cells[end - 1].span.end) }], end)
+}
+
+// Reads up to `most` hex digits, and returns their number and their end. Any number that's too
+// large to be a character is returned as the first such number.
+fn read_digits(cells: [Item], start: Int, most: Int) -> (Int, Int) {
+  var number = 0, at = start
+  while at < start + most
+      and char_at(cells, at) is some(char)
+      and char.to_digit(16) is some(digit) {
+    number = min(number * 16 + digit, 0x11_0000)
+    at += 1
+  }
+
+  (number, at)
+}
+
+fn numbered(number: Int) -> What {
+  if Char.of(u32(number)) is some(char) { :char(char) } else { :mistake(:not_a_character) }
+}
+
+fn read_fixed(cells: [Item], at: Int, count: Int) -> (What, Int) {
+  (number, end) = read_digits(cells, at, count)
+  (if end == at + count { numbered(number) } else { :mistake(:malformed_escape) }, end)
+}
+
+fn read_until(cells: [Item], at: Int, closer: Str) -> (What, Int) {
+  (number, end) = read_digits(cells, at, cells.size)
+  if not has(cells, end, closer) { return (:mistake(:malformed_escape), end) }
+  (if end > at { numbered(number) } else { :mistake(:malformed_escape) }, end + closer.char_count())
+}
+
+fn read_pair(cells: [Item], at: Int, marker: Str) -> (What, Int)? {
+  (high, middle) = read_digits(cells, at, 4)
+  (low, end) = read_digits(cells, middle + marker.char_count(), 4)
+  if high >> 10 != 0b110110 or low >> 10 != 0b110111 or not has(cells, middle, marker) {
+    return none
+  }
+
+  (numbered(0x1_0000 + (((high & 0x3ff) << 10) | (low & 0x3ff))), end)
 }
