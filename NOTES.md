@@ -4,6 +4,7 @@
 - **Does "every bad escape" include those of a string nested in a hole?** Taken as no. The caller parses each expression, and gets them when it calls the parser at that string's quote. Reporting them for the outer literal too would show each one twice.
 - **What if a multi-line literal's closing quote isn't alone on its line?** Taken as setting no margin, so no indentation is removed. A language that forbids this can refuse a literal whose `margin` is none.
 - **What if a line is indented less than the closing quote?** Taken as a mistake, which is returned among the parts as a bad escape is.
+- **If a marker ends with a letter, is that letter part of the next word in a hole?** Taken as no. The caller's lexer starts afresh after a hole's opener or a nested string's closer, and would find a string there, so rule 1 needs the parser to find it too.
 
 ## Rules that must always hold
 1. A brace or quote inside a nested string never closes the outer hole, however deep the nesting goes.
@@ -20,5 +21,7 @@
 - Text on the opening quote's line is kept as it's written, and needs no margin.
 - A line that's joined to the one before still loses its margin. Joining the last line to the closing quote's is allowed, and adds nothing.
 - A bad escape stands for no text. An unknown one takes the next character with it, even a quote, but never a line break. An incomplete one ends at its last hex digit, or at its own closing marker if it has no digits.
-- In a hole, a marker isn't recognized if it would start or end in the middle of a word of ASCII letters, digits and underscores. So `or"x"` doesn't hold the raw string `r"x"`.
+- In a hole, a marker isn't recognized if it would start or end in the middle of a word of ASCII letters, digits and underscores. So `or"x"` doesn't hold the raw string `r"x"`. A new word starts after each marker, so a hole that opens with `%e` does hold one in `%er"x"`.
 - In a hole, a marker that could both close what's open and open something new closes it, as the second bar of `|x|` does.
+- In a hole, a closing bracket that isn't due is only refused if no other marker matches there, even a shorter one. So `${x}}` is a hole and a brace, even if `}}` is a bracket.
+- A `:hex_until` escape takes every hex digit that follows it, so a closing marker that starts with one is never found.

@@ -44,6 +44,11 @@ test "an incomplete escape leaves the closing quote alone" {
   expect parts("\"{escape}\"") == ["malformed_escape({escape})"]
 }
 
+test "an escape's digits run as far as they can, even into its closing marker" {
+  lettered = quoted([Escape { marker: "&", meaning: :hex_until("end") }])
+  expect parts_of(lettered, `"&41end"`) == ["malformed_escape(&41e)", "nd"]
+}
+
 test "a number that's no character is reported" {
   escape = each(`\u{110000}`, `\u{dfff}`, `\u{10000000000000041}`, `\ud800`, `\udc00`)
   expect parts("\"{escape}\"") == ["not_a_character({escape})"]

@@ -59,6 +59,23 @@ test "a marker in an expression isn't part of a word" {
     == ["hole(do undo dot bend end_ } end)"]
 }
 
+test "a marker that ends with a letter doesn't hide the string that follows it" {
+  lettered = parser_of([
+    Style { open: "'", close: "'", holes: [Pair { open: "%e", close: ";" }] },
+    Style { open: "q<", close: ">q" },
+  ])
+
+  // The caller's lexer finds both strings, so neither one's semicolon may close the hole.
+  source = "'%eq<;>qq<;>q;'"
+  expect lettered.opens_at(source, 3) and lettered.opens_at(source, 8)
+  expect parts_of(lettered, source) == ["hole(q<;>qq<;>q)"]
+}
+
+test "a closing bracket that isn't due gives way to any other marker, even a shorter one" {
+  doubled = Parser.new(Syntax { styles: styles(), brackets: [Pair { open: `{{`, close: "}}" }] })
+  expect parts_of(doubled, `"${x}}"`) == ["hole(x)", "}"]
+}
+
 test "a doubled brace can be an escape beside a hole" {
   python = parser_of([
     Style {

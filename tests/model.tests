@@ -112,13 +112,14 @@ fn Scanner.string(self, style: Style, start: Int, hole: Span?) -> (Int, List<Ite
 
 fn Scanner.code_end(self, open: Opened, hole: Span) -> Int {
   markers = code_openers(@syntax) + [open.closer]
-  var at = open.end
+  var start = open.end, at = start
   loop {
-    marker = markers.filter(each => @has_in_code(at, each)).max_by(each => each.size) else ""
+    marker = markers.filter(each => @has_in_code(start, at, each)).max_by(each => each.size) else ""
     if marker == open.closer { return at + marker.char_count() }
     if not marker.is_empty() {
-      at = @nested_end(marker, at, hole)
-    } else if @syntax.brackets.any(pair => @has_in_code(at, pair.close)) {
+      start = @nested_end(marker, at, hole)
+      at = start
+    } else if @syntax.brackets.any(pair => @has_in_code(start, at, pair.close)) {
       fail ParseError.mismatched(@unclosed(open, at, hole))
     } else if at == @cells.size {
       fail ParseError.unclosed(@unclosed(open, at, hole))
@@ -138,8 +139,11 @@ pub fn code_openers(syntax: Syntax) -> List<Text> {
   syntax.styles.map(style => style.open) + syntax.brackets.map(pair => pair.open) + comments
 }
 
-fn Scanner.has_in_code(self, at: Int, marker: Str) -> Bool {
-  has(@cells, at, marker) and not @splits_word(at) and not @splits_word(at + marker.char_count())
+// No word reaches back past `start`, where the last marker ended.
+fn Scanner.has_in_code(self, start: Int, at: Int, marker: Str) -> Bool {
+  has(@cells, at, marker)
+    and (at == start or not @splits_word(at))
+    and not @splits_word(at + marker.char_count())
 }
 
 fn Scanner.splits_word(self, at: Int) -> Bool {
