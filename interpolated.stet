@@ -9,6 +9,7 @@ pub module
 // A parser is given anyone's text, and a compiler or an editor has to survive it.
 must not panic
 
+import ./definition/markers { style_at }
 import ./parsing/extent
 import ./parsing/grammar { Grammar }
 import ./parsing/literal
@@ -65,12 +66,19 @@ pub fn common_escapes() -> List<Escape> {
 
 pub type Parser { grammar: Grammar }
 
+// The Syntax that the parser was made from.
+spec fn Parser.syntax(self) -> Syntax { @grammar.syntax }
+
 pub fn Parser.new(description: Syntax) -> Parser fails SyntaxError {
+  claim if succeeds { result.syntax() == description }
+
   Parser { grammar: Grammar.new(description) }
 }
 
 // Returns true if one of the styles' opening quotes is at byte `at`.
 pub fn Parser.opens_at(self, source: Str, at: Int) -> Bool {
+  claim result == (style_at(@syntax(), source, at) is not none)
+
   0 <= at <= source.size and tokens.opening_quote(@grammar, source, at) is not none
 }
 
@@ -100,6 +108,10 @@ pub fn Parser.parse(self, source: Str, at: Int) -> Literal fails ParseError {
     result.span.start == at and @true_end(source, at) == result.span.end
   } else {
     @true_end(source, at) is none
+  }
+
+  claim if succeeds {
+    @syntax().styles.get(result.style) == style_at(@syntax(), source, at)
   }
 
   claim if succeeds {

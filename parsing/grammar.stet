@@ -1,23 +1,27 @@
 // Checks a Syntax, and arranges it for scanning: which markers mean what, in each place.
 
+part proofs/grammar
+
+import ../definition/markers { Marker, Place, Role }
 import ./syntax { Comment, Escape, Lines, Meaning, Pair, Style, Syntax, SyntaxError }
 
 pub const blanks = ascii_set(" \t")
 
 // The first contexts are the syntax's styles, in its order. `quotes` has the rules that open them.
-pub type Grammar { pub readonly contexts: List<Context>, pub readonly quotes: List<Rule> }
-  claim opens_below(@quotes, @contexts.size)
-  claim every context in @contexts { opens_below(context.rules, @contexts.size) }
-
-// True if the rules only open the first `count` contexts.
-pub spec fn opens_below(rules: [Rule], count: Int) -> Bool {
-  every rule in rules {
-    if rule.action is :open(context) { context < count }
-  }
+pub type Grammar {
+  pub readonly syntax: ProofOnly<Syntax>,
+  pub readonly contexts: List<Context>,
+  pub readonly quotes: List<Rule>,
 }
+  claim is_ranking(markers_of(@quotes), markers.quotes(@syntax))
+  claim opens_among(@quotes, string_places(@syntax.styles))
+  claim string_places(@syntax.styles).is_prefix_of(places_of(@contexts))
+  claim every context in @contexts { context.follows(@syntax) }
+  claim every context in @contexts { opens_among(context.rules, places_of(@contexts)) }
 
 // A place that has its own markers, such as the inside of a string, or of a hole or a bracket.
 pub type Context {
+  pub readonly place: ProofOnly<Place>,
   pub readonly kind: ContextKind,
   pub readonly closer: Text,
   pub readonly rules: List<Rule>,             // The first that matches wins.
@@ -25,71 +29,91 @@ pub type Context {
 }
   // No token starts in the middle of a character.
   claim every byte in 0x80..0xc0 { not @may_start_token[byte] }
-
-// True if the only rules that open a context are among `openers`.
-spec fn opens_no_more(rules: [Rule], openers: [Rule]) -> Bool {
-  every rule in rules {
-    if rule.action is :open(_) { openers.has(rule) }
-  }
-}
+  // Plain text never runs over a marker or a line break.
+  claim every rule in @rules { @may_start_token[rule.marker[0]] }
+  claim @may_start_token['\n'] and @may_start_token['\r']
 
 pub type ContextKind = string(Lines) | code | comment
 
-pub data Rule { marker: Text, action: Action } where marker.size > 0
+pub data Rule { marker: Text, action: Action } where marker.size > 0 and not blanks.has(marker[0])
 
-pub type Action = close | open(context: Size) | escape(Meaning) | stray_closer | line_comment
+pub type Action =
+  | close
+  | open(context: Size, place: ProofOnly<Place>)
+  | escape(Meaning)
+  | stray_closer
+  | line_comment
 
 pub fn Grammar.new(syntax: Syntax) -> Grammar fails SyntaxError {
+  claim if succeeds { result.syntax == syntax }
+
+  spec strings = string_places(syntax.styles)
   var quotes = List<Rule>()
   for index, style in syntax.styles {
-    invariant opens_below(quotes, index)
+    invariant opens_among(quotes, strings)
+    invariant markers_of(quotes) == markers.quotes(syntax)[..index]
 
-    quotes.push(Rule.new(style.open, :open(index)))
+    quotes.push(Rule.new(style.open, :open(index, proof_only(:string(style)))))
   }
 
   var closers = List<Text>(), contexts = List<Context>()
   first_code = syntax.styles.size
-  for style in syntax.styles {
-    contexts.push(string_context(style, code_rules(style.holes, edit closers, first_code)))
+  for index, style in syntax.styles {
+    invariant places_of(contexts) == strings[..index]
+    invariant all_follow(contexts, syntax, strings + code_places(closers))
+
+    holes = code_rules(style.holes, edit closers, first_code)
+    contexts.push(string_context(proof_only(syntax), style, holes))
   }
 
   var openers = quotes + code_rules(syntax.brackets, edit closers, first_code)
   var comments = List<Context>()
   first_comment = first_code + closers.size
-  for comment in syntax.comments {
-    invariant opens_below(openers, first_comment + comments.size)
-    invariant every context in comments {
-      opens_below(context.rules, first_comment + comments.size)
-    }
+  spec before_comments = strings + code_places(closers)
+  prove all_follow(contexts, syntax, before_comments)
+  for index, comment in syntax.comments {
+    invariant opens_among(openers, before_comments + places_of(comments))
+    invariant all_follow(comments, syntax, before_comments + places_of(comments))
+    invariant markers_of(openers)
+      == markers.quotes(syntax)
+        + markers.code_openers(syntax.brackets)
+        + syntax.comments[..index].map(markers.comment_opener)
 
-    openers.push(comment_rule(comment, edit comments, first_comment))
+    openers.push(comment_rule(proof_only(syntax), comment, edit comments, first_comment))
   }
 
   check_distinct(openers)
-  for closer in closers {
-    invariant every context in contexts {
-      opens_below(context.rules, first_comment + comments.size)
-    }
+  spec places = before_comments + places_of(comments)
+  for index, closer in closers {
+    invariant places_of(contexts) == strings + code_places(closers[..index])
+    invariant all_follow(contexts, syntax, places)
 
-    contexts.push(code_context(closer, openers, syntax.brackets))
+    contexts.push(code_context(syntax, closer, openers))
   }
 
   contexts.append(comments)
-  Grammar { contexts, quotes: longest_first(quotes) }
+  prove places_of(contexts) == places
+  prove all_follow(contexts, syntax, places)
+  Grammar { syntax: proof_only(syntax), contexts, quotes: longest_first(quotes) }
 }
 
 // Returns the rules that open these holes or brackets. Inside one, all that matters is what closes
 // it, so there's a context for each of `closers`. They're numbered from `first_code`.
 fn code_rules(pairs: [Pair], edit closers: List<Text>, first_code: Size) -> List<Rule> {
   require first_code <= 1 << 48  // It's the size of a list.
-  claim closers.size >= old closers.size
-  claim if succeeds { opens_below(result, first_code + closers.size) }
+  claim (old closers).is_prefix_of(closers)
+  claim if succeeds { opens_from(result, code_places(closers), first_code) }
+  claim if succeeds { markers_of(result) == markers.code_openers(pairs) }
 
   var rules = List<Rule>()
-  for pair in pairs {
+  for done, pair in pairs {
+    invariant (old closers).is_prefix_of(closers)
+    invariant opens_from(rules, code_places(closers), first_code)
+    invariant markers_of(rules) == markers.code_openers(pairs[..done])
+
     index = closers.find(pair.close) else closers.size
     if index == closers.size { closers.push(pair.close) }
-    rules.push(Rule.new(pair.open, :open(first_code + index)))
+    rules.push(Rule.new(pair.open, :open(first_code + index, proof_only(:code(pair.close)))))
   }
 
   rules
@@ -97,54 +121,98 @@ fn code_rules(pairs: [Pair], edit closers: List<Text>, first_code: Size) -> List
 
 // Returns the rule that opens a comment. A block comment adds its context to `contexts`, which are
 // numbered from `first_comment`.
-fn comment_rule(comment: Comment, edit contexts: List<Context>, first_comment: Size) -> Rule {
+fn comment_rule(
+  syntax: ProofOnly<Syntax>,
+  comment: Comment,
+  edit contexts: List<Context>,
+  first_comment: Size,
+) -> Rule {
   require first_comment <= 1 << 49  // It's the size of two lists.
-  proved require every context in contexts {
-    opens_below(context.rules, first_comment + contexts.size)
+  claim (old contexts).is_prefix_of(contexts)
+  claim if succeeds { result.as_marker() == markers.comment_opener(comment) }
+  claim if succeeds { opens_from([result], places_of(contexts), first_comment) }
+  claim if succeeds {
+    every index in old contexts.size..contexts.size {
+      contexts[index].follows(syntax) and opens_no_more(contexts[index].rules, [result])
+    }
   }
-
-  claim contexts.size >= old contexts.size
-  claim if succeeds { opens_below([result], first_comment + contexts.size) }
-  claim every context in contexts { opens_below(context.rules, first_comment + contexts.size) }
 
   pair = match comment {
     :line(marker) => return Rule.new(marker, :line_comment)
     :block(block) | :nesting_block(block) => block
   }
 
-  opener = Rule.new(pair.open, :open(first_comment + contexts.size))
+  nests = comment is :nesting_block(_)
+  place: ProofOnly<Place> = proof_only(:comment(pair, nests))
+  opener = Rule.new(pair.open, :open(first_comment + contexts.size, place))
   var rules: List<Rule> = [Rule.new(pair.close, :close)]
-  if comment is :nesting_block(_) { rules.push(opener) }
+  if nests { rules.push(opener) }
 
+  prove markers_of(rules) == markers.markers_in(syntax, place)
   check_distinct(rules)
-  contexts.push(Context.new(:comment, pair.close, longest_first(rules)))
+  contexts.push(Context.new(place, :comment, pair.close, longest_first(rules)))
   opener
 }
 
-fn code_context(closer: Str, openers: [Rule], brackets: [Pair]) -> Context {
-  claim if succeeds { opens_no_more(result.rules, openers) }
+fn code_context(syntax: Syntax, closer: Str, openers: [Rule]) -> Context {
+  claim if succeeds {
+    result.place == :code(closer) and opens_no_more(result.rules, openers)
+  }
 
-  // The sort is stable, so a marker that both closes and opens, as in `|x|`, closes.
+  claim if succeeds
+      and markers_of(openers) == markers.openers(syntax)
+      and is_unambiguous(markers_of(openers)) {
+    result.follows(syntax)
+  }
+
+  // A marker that both closes and opens, as in `|x|`, closes.
   var rules: List<Rule> = [Rule.new(closer, :close)]
-  rules.extend(openers)
+  rules.append(openers.filter(opener => opener.marker != closer))
+  prove markers_of(rules)
+    == [markers.closing(closer)] + markers_of(openers).filter(opener => opener.text != closer)
+  prove if is_unambiguous(markers_of(openers)) { is_unambiguous(markers_of(rules)) }
   rules = longest_first(rules)
 
-  for bracket in brackets { rules.push(Rule.new(bracket.close, :stray_closer)) }
-  Context.new(:code, closer, rules)
+  spec ranked = rules
+  for index, bracket in syntax.brackets {
+    invariant opens_no_more(rules, openers)
+    invariant markers_of(rules)
+      == markers_of(ranked) + markers.stray_closers(syntax, :code(closer))[..index]
+
+    rules.push(Rule.new(bracket.close, :stray_closer))
+  }
+
+  prove markers_of(rules)[..ranked.size] == markers_of(ranked)
+  Context.new(proof_only(:code(closer)), :code, closer, rules)
 }
 
-fn string_context(style: Style, holes: [Rule]) -> Context {
-  claim if succeeds { opens_no_more(result.rules, holes) }
+fn string_context(syntax: ProofOnly<Syntax>, style: Style, holes: [Rule]) -> Context {
+  claim if succeeds {
+    result.place == :string(style) and opens_no_more(result.rules, holes)
+  }
+
+  claim if succeeds and markers_of(holes) == markers.code_openers(style.holes) {
+    result.follows(syntax)
+  }
 
   var rules: List<Rule> = [Rule.new(style.close, :close)]
   rules.extend(holes)
-  for escape in style.escapes { rules.append(escape_rules(escape)) }
+  for index, escape in style.escapes {
+    invariant opens_no_more(rules, holes)
+    invariant markers_of(rules)
+      == [markers.closing(style.close)]
+        + markers_of(holes)
+        + style.escapes[..index].flat_map(markers.escape_markers)
+
+    rules.append(escape_rules(escape))
+  }
 
   check_distinct(rules)
-  Context.new(:string(style.lines), style.close, longest_first(rules))
+  Context.new(proof_only(:string(style)), :string(style.lines), style.close, longest_first(rules))
 }
 
 fn escape_rules(escape: Escape) -> List<Rule> {
+  claim if succeeds { markers_of(result) == markers.escape_markers(escape) }
   claim if succeeds {
     every rule in result { rule.action is :escape(_) }
   }
@@ -157,15 +225,20 @@ fn escape_rules(escape: Escape) -> List<Rule> {
   [Rule { ..rule, marker: "{rule.marker}\n" }, Rule { ..rule, marker: "{rule.marker}\r\n" }]
 }
 
-fn Context.new(kind: ContextKind, closer: Str, take rules: List<Rule>) -> Context {
-  claim result.rules == old rules
+fn Context.new(
+  place: ProofOnly<Place>,
+  kind: ContextKind,
+  closer: Str,
+  take rules: List<Rule>,
+) -> Context {
+  claim result.rules == old rules and result.place == place and result.kind == kind
 
   var may_start_token = [false; 256]
   may_start_token['\n'] = true
   may_start_token['\r'] = true
   for rule in rules { may_start_token[rule.marker[0]] = true }
 
-  Context { kind, closer, rules, may_start_token }
+  Context { place, kind, closer, rules, may_start_token }
 }
 
 fn Rule.new(marker: Str, take action: Action) -> Rule {
@@ -181,11 +254,23 @@ fn check_marker(marker: Str) {
 }
 
 fn check_distinct(rules: [Rule]) {
+  claim if succeeds { is_unambiguous(markers_of(rules)) }
+
   var seen = Set<Text>()
-  for rule in rules {
+  for index, rule in rules {
+    invariant every earlier in 0..index { seen.has(rules[earlier].marker) }
+    invariant every later in 0..index {
+      every earlier in 0..later { rules[earlier].marker != rules[later].marker }
+    }
+
     if seen.has(rule.marker) { fail SyntaxError.ambiguous_marker(rule.marker) }
     seen.add(rule.marker)
   }
 }
 
-fn longest_first(rules: [Rule]) -> List<Rule> { rules.sorted_by(rule => -rule.marker.size) }
+fn longest_first(rules: [Rule]) -> List<Rule> {
+  claim is_permutation(result, rules)
+  claim if is_unambiguous(markers_of(rules)) { is_ranking(markers_of(result), markers_of(rules)) }
+
+  rules.sorted_by(rule => -rule.marker.size)
+}

@@ -1,6 +1,7 @@
 // Reads the source one token at a time.
 
-import ./grammar { Context, Grammar, Rule, blanks }
+import ../definition/markers
+import ./grammar { Context, Grammar, Rule, blanks, first_is_longest, markers_of }
 import ./hex
 import ./mistake { Problem }
 import ./span { Span, char_at_boundary }
@@ -60,8 +61,24 @@ pub fn opening_quote(grammar: Grammar, source: Str, at: Size) -> (Span, Size)? {
     at == quote.start < quote.end and quote.fits(source) and context < grammar.contexts.size
   }
 
+  claim match markers.style_at(grammar.syntax, source, at) {
+    none => result is none
+    some(style) => result is some((quote, context))
+      and quote.end == at + style.open.size
+      and grammar.syntax.styles.get(context) == style
+      and grammar.contexts[context].place == :string(style)
+  }
+
+  proof first_is_longest(
+    markers_of(grammar.quotes),
+    markers.quotes(grammar.syntax),
+    source,
+    at,
+    false,
+  )
   rule = try grammar.quotes.first_where(rule => is_at(source, at, rule.marker))
-  :open(context) = rule.action else return none
+  proof utf8_match(source.bytes, rule.marker.bytes, at)
+  :open(context, _) = rule.action else return none
   (Span { start: at, end: at + rule.marker.size }, context)
 }
 
@@ -72,7 +89,7 @@ pub fn next_token(context: Context, source: Str, at: Size) -> Token {
   claim result.kind is :cut_off or at < result.span.end
   claim result.kind is not :hole(_) | :mistake(:missing_margin)
   claim if result.kind is :open(inner) {
-    any rule in context.rules { rule.action == :open(inner) }
+    any rule in context.rules { rule.action is :open(opened, _) and opened == inner }
   }
 
   claim never panics
@@ -100,7 +117,7 @@ fn marked_token(rule: Rule, source: Str, at: Size) -> Token {
   proved require at <= source.size and is_at(source, at, rule.marker)
   claim at == result.span.start < result.span.end and result.span.fits(source)
   claim result.kind is not :hole(_) | :mistake(:missing_margin) | :blanks | :line_break
-  claim if result.kind is :open(inner) { rule.action == :open(inner) }
+  claim if result.kind is :open(inner) { rule.action is :open(opened, _) and opened == inner }
 
   // A marker is valid UTF-8, so it can only match whole characters of the source.
   proof utf8_match(source.bytes, rule.marker.bytes, at)
@@ -108,7 +125,7 @@ fn marked_token(rule: Rule, source: Str, at: Size) -> Token {
   match rule.action {
     :close => token(:close, at, end)
     :stray_closer => token(:stray_closer, at, end)
-    :open(context) => token(:open(context), at, end)
+    :open(context, _) => token(:open(context), at, end)
     :line_comment => token(:plain, at, end + source.bytes[end..].find_or_end('\n'))
     :escape(meaning) => escape_token(meaning, source, Span { start: at, end })
   }

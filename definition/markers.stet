@@ -1,0 +1,101 @@
+// Which marker is recognized at each place, by the Syntax as its author wrote it. The files in this
+// folder define what a literal means. They never run, and the parser is proved to agree with them.
+
+import ../parsing/syntax { Comment, Escape, Meaning, Pair, Style, Syntax }
+
+// The innermost thing that's open. Holes and brackets both hold code.
+pub spec type Place = string(Style) | code(closer: List<u8>) | comment(pair: Pair, nests: Bool)
+
+pub spec data Marker { text: List<u8>, role: Role }
+pub spec type Role = close | open(Place) | escape(Meaning) | stray_closer | line_comment
+
+// The style whose opening quote is at `at`.
+pub spec fn style_at(syntax: Syntax, source: [u8], at: Int) -> Style? {
+  quote = try longest_at(quotes(syntax), source, at, whole_words: false)
+  if quote.role is :open(:string(style)) { style } else { none }
+}
+
+// The marker that's recognized at `at`.
+pub spec fn marker_at(syntax: Syntax, place: Place, source: [u8], at: Int) -> Marker? {
+  opaque
+
+  claim if result is some(marker) { marker.is_at(source, at, place is :code(_)) }
+
+  longest_at(markers_in(syntax, place), source, at, place is :code(_))
+    else first_at(stray_closers(syntax, place), source, at, place is :code(_))
+}
+
+pub spec fn markers_in(syntax: Syntax, place: Place) -> [Marker] {
+  match place {
+    :string(style) =>
+      [closing(style.close)] + code_openers(style.holes) + style.escapes.flat_map(escape_markers)
+    :code(closer) => [closing(closer)] + openers(syntax).filter(opener => opener.text != closer)
+    :comment(pair, false) => [closing(pair.close)]
+    :comment(pair, true) => [closing(pair.close), Marker { text: pair.open, role: :open(place) }]
+  }
+}
+
+pub spec fn stray_closers(syntax: Syntax, place: Place) -> [Marker] {
+  if place is not :code(_) { return [] }
+  syntax.brackets.map(pair => Marker { text: pair.close, role: :stray_closer })
+}
+
+// All that can be opened in code.
+pub spec fn openers(syntax: Syntax) -> [Marker] {
+  quotes(syntax) + code_openers(syntax.brackets) + syntax.comments.map(comment_opener)
+}
+
+pub spec fn quotes(syntax: Syntax) -> [Marker] {
+  syntax.styles.map(style => Marker { text: style.open, role: :open(:string(style)) })
+}
+
+pub spec fn code_openers(pairs: [Pair]) -> [Marker] {
+  pairs.map(pair => Marker { text: pair.open, role: :open(:code(pair.close)) })
+}
+
+pub spec fn comment_opener(comment: Comment) -> Marker {
+  match comment {
+    :line(text) => Marker { text, role: :line_comment }
+    :block(pair) => Marker { text: pair.open, role: :open(:comment(pair, false)) }
+    :nesting_block(pair) => Marker { text: pair.open, role: :open(:comment(pair, true)) }
+  }
+}
+
+pub spec fn escape_markers(escape: Escape) -> List<Marker> {
+  role = Role.escape(escape.meaning)
+  if escape.meaning is not :line_join { return [Marker { text: escape.marker, role }] }
+  [Marker { text: escape.marker + "\n", role }, Marker { text: escape.marker + "\r\n", role }]
+}
+
+pub spec fn closing(text: [u8]) -> Marker { Marker { text, role: :close } }
+
+pub spec fn longest_at(markers: [Marker], source: [u8], at: Int, whole_words: Bool) -> Marker? {
+  opaque
+
+  claim if result is some(found) { markers.has(found) and found.is_at(source, at, whole_words) }
+  claim every marker in markers {
+    if marker.is_at(source, at, whole_words) {
+      result is some(found) and marker.text.size <= found.text.size
+    }
+  }
+
+  first = try markers.first()
+  rest = longest_at(markers[1..], source, at, whole_words)
+  is_longest = first.text.size >= (rest?.text.size else 0)
+  if first.is_at(source, at, whole_words) and is_longest { first } else { rest }
+}
+
+pub spec fn first_at(markers: [Marker], source: [u8], at: Int, whole_words: Bool) -> Marker? {
+  markers.first_where(marker => marker.is_at(source, at, whole_words))
+}
+
+pub spec fn Marker.is_at(self, source: [u8], at: Int, whole_words: Bool) -> Bool {
+  end = at + @text.size
+  at < end
+    and appears_at(source, @text, at)
+    and not (whole_words and is_in_word(source, end - 1) and is_in_word(source, end))
+}
+
+pub spec fn is_in_word(source: [u8], at: Int) -> Bool {
+  0 <= at < source.size and source[at] is 'a'..='z' | 'A'..='Z' | '0'..='9' | '_'
+}

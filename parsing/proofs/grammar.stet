@@ -1,0 +1,103 @@
+// What it means for a Grammar to follow its Syntax.
+
+part of grammar
+
+pub spec fn Rule.as_marker(self) -> Marker {
+  role: Role = match @action {
+    :close => :close
+    :open(_, place) => :open(place)
+    :escape(meaning) => :escape(meaning)
+    :stray_closer => :stray_closer
+    :line_comment => :line_comment
+  }
+
+  Marker { text: @marker, role }
+}
+
+pub spec fn markers_of(rules: [Rule]) -> [Marker] { rules.map(rule => rule.as_marker()) }
+
+// True if the context has its place's markers, longest first, and then its stray closers.
+pub spec fn Context.follows(self, syntax: Syntax) -> Bool {
+  opaque
+
+  kind: ContextKind = match @place {
+    :string(style) => :string(style.lines)
+    :code(_) => :code
+    :comment(_, _) => :comment
+  }
+
+  written = markers.markers_in(syntax, @place)
+  @kind == kind
+    and written.size <= @rules.size
+    and is_ranking(markers_of(@rules)[..written.size], written)
+    and markers_of(@rules)[written.size..] == markers.stray_closers(syntax, @place)
+}
+
+// True if `ranked` has the markers that were written, longest first, and none has two meanings.
+pub spec fn is_ranking(ranked: [Marker], written: [Marker]) -> Bool {
+  opaque
+
+  is_unambiguous(written)
+    and (every marker in ranked { written.has(marker) })
+    and (every marker in written { ranked.has(marker) })
+    and every later in 0..ranked.size {
+      every earlier in 0..later { ranked[earlier].text.size >= ranked[later].text.size }
+    }
+}
+
+spec fn is_unambiguous(written: [Marker]) -> Bool {
+  every one in written {
+    every other in written {
+      if one.text == other.text { one == other }
+    }
+  }
+}
+
+pub proof fn first_is_longest(
+  ranked: [Marker],
+  written: [Marker],
+  source: [u8],
+  at: Int,
+  whole_words: Bool,
+) {
+  require is_ranking(ranked, written)
+  claim markers.first_at(ranked, source, at, whole_words)
+    == markers.longest_at(written, source, at, whole_words)
+
+  unfold is_ranking(ranked, written)
+  if markers.first_at(ranked, source, at, whole_words) is some(first)
+      and markers.longest_at(written, source, at, whole_words) is some(longest) {
+    prove written.has(first) and ranked.has(longest)
+    prove first.text.size == longest.text.size
+    prove first.text == longest.text
+  }
+}
+
+// True if each rule that opens a place has that place's position among these.
+pub spec fn opens_among(rules: [Rule], places: [Place]) -> Bool { opens_from(rules, places, 0) }
+
+// The same, for places that are numbered from `first`.
+spec fn opens_from(rules: [Rule], places: [Place], first: Int) -> Bool {
+  every rule in rules {
+    if rule.action is :open(context, place) {
+      first <= context < first + places.size and places[context - first] == place
+    }
+  }
+}
+
+// True if the only rules that open a context are among `openers`.
+spec fn opens_no_more(rules: [Rule], openers: [Rule]) -> Bool {
+  every rule in rules {
+    if rule.action is :open(_, _) { openers.has(rule) }
+  }
+}
+
+spec fn all_follow(contexts: [Context], syntax: Syntax, places: [Place]) -> Bool {
+  every context in contexts {
+    context.follows(syntax) and opens_among(context.rules, places)
+  }
+}
+
+pub spec fn places_of(contexts: [Context]) -> [Place] { contexts.map(context => context.place) }
+pub spec fn string_places(styles: [Style]) -> [Place] { styles.map(style => Place.string(style)) }
+spec fn code_places(closers: [Text]) -> [Place] { closers.map(closer => Place.code(closer)) }
