@@ -9,6 +9,7 @@ pub module
 // A parser is given anyone's text, and a compiler or an editor has to survive it.
 must not panic
 
+import ./definition/ends { true_end }
 import ./definition/markers { style_at }
 import ./parsing/extent
 import ./parsing/grammar { Grammar }
@@ -82,15 +83,6 @@ pub fn Parser.opens_at(self, source: Str, at: Int) -> Bool {
   0 <= at <= source.size and tokens.opening_quote(@grammar, source, at) is not none
 }
 
-// Where the literal at `at` ends, by the recursive definition, or none if it has no end.
-spec fn Parser.true_end(self, source: Str, at: Int) -> Size? {
-  require source.size <= Size.max_items()
-
-  if not 0 <= at <= source.size { return none }
-  (opener, style) = try tokens.opening_quote(@grammar, source, at)
-  extent.end_of(@grammar, source, style, opener.end)
-}
-
 // The escapes that are written in the literal at `at`, good and bad.
 spec fn Parser.escapes(self, source: Str, at: Int) -> [tokens.Token] {
   require source.size <= Size.max_items()
@@ -105,9 +97,9 @@ spec fn Parser.escapes(self, source: Str, at: Int) -> [tokens.Token] {
 pub fn Parser.parse(self, source: Str, at: Int) -> Literal fails ParseError {
   claim terminates
   claim if succeeds {
-    result.span.start == at and @true_end(source, at) == result.span.end
+    result.span.start == at and true_end(@syntax(), source, at) == result.span.end
   } else {
-    @true_end(source, at) is none
+    true_end(@syntax(), source, at) is none
   }
 
   claim if succeeds {

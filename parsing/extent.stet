@@ -1,8 +1,12 @@
 // Finds where a literal ends.
 
+part proofs/extent
+
+import ../definition/ends { Range, closer_from }
+import ../definition/steps { Scope }
 import ./grammar { Grammar }
 import ./span { Span }
-import ./tokens { Token, is_body, next_token }
+import ./tokens { Token, is_body, is_text, next_token }
 
 // Why a literal has no end.
 pub type ParseError =
@@ -34,58 +38,30 @@ pub data Body { tokens: List<Token>, closer: Span }
 // Something that has been opened, and not yet closed.
 data Frame { context: Size, opener: Span }
 
-// Where the context that's open at `at` is closed, or none if it never is. Whatever opens inside it
-// is passed over whole, to its own end, so nothing in there can close the context around it.
-pub spec fn end_of(grammar: Grammar, source: Str, context: Size, at: Size) -> Size? {
-  // Every real text meets this. Without it, a program that imports the package can't be proved.
-  require source.size <= Size.max_items()
-  require context < grammar.contexts.size and source.is_boundary(at)
-  decreases source.size - at
-  claim if result is some(end) { at < end and source.is_boundary(end) }
-
-  token = next_token(grammar.contexts[context], source, at)
-  match token.kind {
-    :close => token.span.end
-    :cut_off | :stray_closer => none
-    :open(inner) =>
-      end_of(grammar, source, context, try end_of(grammar, source, inner, token.span.end))
-    else => end_of(grammar, source, context, token.span.end)
-  }
-}
-
 // The escapes, good and bad, from `at` to the end of a literal, apart from those in its holes.
 pub spec fn escapes_from(grammar: Grammar, source: Str, style: Size, at: Size) -> [Token] {
   require source.size <= Size.max_items()
   require style < grammar.contexts.size and source.is_boundary(at)
   decreases source.size - at
 
-  token = next_token(grammar.contexts[style], source, at)
+  scope = scope_of(grammar, source, style)
+  token = next_token(proof_only(scope), grammar.contexts[style], source, at)
   if token.kind is :close | :cut_off | :stray_closer { return [] }
-  if token.kind is :open(hole) {
-    hole_end = end_of(grammar, source, hole, token.span.end) else return []
-    return escapes_from(grammar, source, style, hole_end)
+  if token.kind is :open(_, place) {
+    closer = closer_from(Scope { ..scope, place }, token.span.end) else return []
+    if not source.is_boundary(closer.end) { return [] }
+    return escapes_from(grammar, source, style, closer.end)
   }
 
   rest = escapes_from(grammar, source, style, token.span.end)
   if token.is_escape() { [token] + rest } else { rest }
 }
 
-// Where the first of `outer` is closed, if what's open inside the last of them ends at `inner_end`.
-spec fn end_of_all(grammar: Grammar, source: Str, outer: [Frame], inner_end: Size?) -> Size? {
-  require source.size <= Size.max_items()
-  require every frame in outer { frame.context < grammar.contexts.size }
-  require if inner_end is some(end) { source.is_boundary(end) }
-  decreases outer.size
-
-  at = try inner_end
-  frame = outer.last() else return at
-  end_of_all(grammar, source, outer[..outer.size - 1], end_of(grammar, source, frame.context, at))
-}
-
 pub fn read_body(grammar: Grammar, source: Str, style: Size, opener: Span) -> Body {
   require style < grammar.contexts.size and source.is_boundary(opener.end)
-  spec end = end_of(grammar, source, style, opener.end)
-  claim if succeeds { end == result.closer.end } else { end is none }
+  spec scope = scope_of(grammar, source, style)
+  spec end = closer_from(scope, opener.end)
+  claim if succeeds { end == range_of(result.closer) } else { end is none }
   claim if succeeds {
     is_body(source, result.tokens, opener.end, result.closer.start)
   }
@@ -100,18 +76,19 @@ pub fn read_body(grammar: Grammar, source: Str, style: Size, opener: Span) -> Bo
 
   var tokens = List<Token>(), at = opener.end
   loop {
-    invariant source.is_boundary(at) and end_of(grammar, source, style, at) == end
+    invariant source.is_boundary(at) and closer_from(scope, at) == end
     invariant opener.end <= at and is_body(source, tokens, opener.end, at)
     invariant tokens.filter(token => token.is_escape()) + escapes_from(grammar, source, style, at)
       == escapes
     decreases source.size - at
 
-    var token = next_token(grammar.contexts[style], source, at)
+    var token = next_token(proof_only(scope), grammar.contexts[style], source, at)
+    proof closer_after(grammar, source, style, token)
     match token.kind {
       :close => return Body { tokens, closer: token.span }
       :cut_off | :stray_closer =>
         fail stopped(grammar, Frame { context: style, opener }, token, hole: none)
-      :open(context) => {
+      :open(context, _) => {
         closer = hole_closer(grammar, source, Frame { context, opener: token.span })
         token = Token {
           kind: :hole(Span { start: token.span.end, end: closer.start }),
@@ -130,23 +107,26 @@ pub fn read_body(grammar: Grammar, source: Str, style: Size, opener: Span) -> Bo
 // parsed by itself. The frames are in a list, so that deep nesting can't overflow the stack.
 fn hole_closer(grammar: Grammar, source: Str, hole: Frame) -> Span {
   require hole.context < grammar.contexts.size and source.is_boundary(hole.opener.end)
-  spec end = end_of(grammar, source, hole.context, hole.opener.end)
-  claim if succeeds { end == result.end } else { end is none }
+  spec end = closer_from(scope_of(grammar, source, hole.context), hole.opener.end)
+  claim if succeeds { end == range_of(result) } else { end is none }
   claim if succeeds {
     hole.opener.end <= result.start < result.end and result.fits(source)
   }
 
   var frame = hole, outer = List<Frame>(), at = hole.opener.end
   loop {
+    spec scope = scope_of(grammar, source, frame.context)
+
     invariant hole.opener.end <= at and source.is_boundary(at)
-    invariant end_of_all(grammar, source, outer, end_of(grammar, source, frame.context, at)) == end
+    invariant outermost_closer(grammar, source, outer, closer_from(scope, at)) == end
     decreases source.size - at
 
-    token = next_token(grammar.contexts[frame.context], source, at)
+    token = next_token(proof_only(scope), grammar.contexts[frame.context], source, at)
+    proof closer_after(grammar, source, frame.context, token)
     match token.kind {
       :close => frame = outer.pop() else return token.span
       :cut_off | :stray_closer => fail stopped(grammar, frame, token, hole: hole.opener)
-      :open(context) => {
+      :open(context, _) => {
         outer.push(frame)
         frame = Frame { context, opener: token.span }
       }

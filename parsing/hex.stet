@@ -1,7 +1,9 @@
 // Reads the escapes that give a character by its number. Each function starts just after the
 // escape's marker. A bad escape ends at its last digit, so it can't swallow a quote or a hole.
 
+import ../definition/steps { Step, StepKind }
 import ./mistake { Problem }
+import ./syntax { DigitCount }
 
 const hex_digits = ascii_set("0123456789abcdefABCDEF")
 const last_code_point = 0x10_ffff
@@ -10,9 +12,19 @@ const last_code_point = 0x10_ffff
 pub data Reading { value: Value, end: Size }
 pub type Value = char(Char) | bad(Problem)
 
-pub fn read_fixed(source: Str, at: Size, count: u8) -> Reading {
+spec fn Reading.as_step(self) -> Step { Step { kind: @value.as_kind(), end: @end } }
+
+spec fn Value.as_kind(self) -> StepKind {
+  match self {
+    :char(char) => :escaped(Int(char))
+    :bad(problem) => :mistake(problem)
+  }
+}
+
+pub fn read_fixed(source: Str, at: Size, count: DigitCount) -> Reading {
   require source.is_boundary(at)
   claim at <= result.end and source.is_boundary(result.end)
+  claim result.as_step() == steps.fixed_hex(source, at, count)
 
   end = digits_end(source, at, count)
   if end - at < count { return Reading { value: :bad(:malformed_escape), end } }
@@ -23,8 +35,10 @@ pub fn read_fixed(source: Str, at: Size, count: u8) -> Reading {
 pub fn read_until(source: Str, at: Size, closer: Str) -> Reading {
   require source.is_boundary(at)
   claim at <= result.end and source.is_boundary(result.end)
+  claim result.as_step() == steps.closed_hex(source, at, closer)
 
   end = source.bytes.skip(at, hex_digits)
+  prove end == steps.hex_end(source, at)
   if not source.bytes[end..].starts_with(closer) {
     return Reading { value: :bad(:malformed_escape), end }
   }
@@ -42,6 +56,8 @@ pub fn read_until(source: Str, at: Size, closer: Str) -> Reading {
 pub fn read_utf16(source: Str, at: Size, marker: Str) -> Reading {
   require source.is_boundary(at)
   claim at <= result.end and source.is_boundary(result.end)
+  claim result.as_step()
+    == (steps.surrogate_pair(source, at, marker) else steps.fixed_hex(source, at, 4))
 
   if utf16_unit(source, at) is some(high)
       and high is 0xd800..=0xdbff
@@ -57,6 +73,8 @@ pub fn read_utf16(source: Str, at: Size, marker: Str) -> Reading {
 }
 
 fn utf16_unit(source: Str, at: Size) -> Int? {
+  claim if at <= source.size { result == steps.code_unit(source, at) }
+
   (try source.bytes.slice(at, at + 4)).parse_digits_max(16, 0xffff)
 }
 
@@ -64,6 +82,7 @@ fn utf16_unit(source: Str, at: Size) -> Int? {
 fn digits_end(source: Str, at: Size, limit: u8) -> Size {
   require source.is_boundary(at)
   claim at <= result and source.is_boundary(result)
+  claim result == min(steps.hex_end(source, at), at + limit)
 
   var end = at
   while end - at < limit and end < source.size and hex_digits.has(source[end]) { end += 1 }
@@ -71,6 +90,10 @@ fn digits_end(source: Str, at: Size, limit: u8) -> Size {
 }
 
 fn character_of(digits: [u8]) -> Value {
+  claim if digits.size > 0 and digits.all(digit => digit_of(digit) < 16) {
+    result.as_kind() == steps.numbered(value_of_digits(digits, 16))
+  }
+
   character_at(digits.parse_digits_max(16, last_code_point) else return :bad(:not_a_character))
 }
 

@@ -114,7 +114,7 @@ pub fn decode(source: Str, tokens: [Token]) -> List<Part> {
         end_piece(edit parts, edit piece)
         parts.push(:hole(Hole { span: token.span, expression }))
       }
-      :open(_) | :close | :stray_closer | :cut_off => panic("a literal's body has no such token")
+      :open(_, _) | :close | :stray_closer | :cut_off => panic("a literal's body has no such token")
     }
   }
 

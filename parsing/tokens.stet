@@ -1,6 +1,9 @@
 // Reads the source one token at a time.
 
-import ../definition/markers
+part proofs/tokens
+
+import ../definition/markers { Marker, Place, is_in_word }
+import ../definition/steps { Scope, Step }
 import ./grammar { Context, Grammar, Rule, blanks, first_is_longest, markers_of }
 import ./hex
 import ./mistake { Problem }
@@ -18,7 +21,7 @@ pub type TokenKind =
   | line_join
   | escaped(Char)
   | mistake(Problem)
-  | open(context: Size)
+  | open(context: Size, place: ProofOnly<Place>)
   | close
   | stray_closer            // A closing bracket that isn't the one that's due.
   | hole(expression: Span)  // A whole hole, once its end has been found.
@@ -44,7 +47,7 @@ pub spec fn end_of_last(tokens: [Token]) -> Int { tokens.last()?.span.end else 0
 
 pub spec fn Token.fits(self, source: Str) -> Bool {
   @span.fits(source) and match @kind {
-    :open(_) | :close | :stray_closer | :cut_off => false
+    :open(_, _) | :close | :stray_closer | :cut_off => false
     :mistake(_) => true
     :hole(expression) =>
       @span.start < expression.start and expression.end < @span.end and expression.fits(source)
@@ -83,41 +86,55 @@ pub fn opening_quote(grammar: Grammar, source: Str, at: Size) -> (Span, Size)? {
 }
 
 // Returns the token that starts at `at`.
-pub fn next_token(context: Context, source: Str, at: Size) -> Token {
+pub fn next_token(scope: ProofOnly<Scope>, context: Context, source: Str, at: Size) -> Token {
   require source.is_boundary(at)
+  claim if is_context_for(context, source, scope) { result.is_read_in(scope) }
   claim result.span.start == at and source.is_boundary(result.span.end)
   claim result.kind is :cut_off or at < result.span.end
   claim result.kind is not :hole(_) | :mistake(:missing_margin)
-  claim if result.kind is :open(inner) {
-    any rule in context.rules { rule.action is :open(opened, _) and opened == inner }
+  claim if result.kind is :open(inner, place) {
+    any rule in context.rules { rule.opens(inner, place) }
   }
 
   claim never panics
   claim terminates
-  claim result.kind is :open(_) | :close | :stray_closer | :cut_off or result.fits(source)
+  claim result.kind is :open(_, _) | :close | :stray_closer | :cut_off or result.fits(source)
 
   if at == source.size { return token(:cut_off, at, at) }
-  if blanks.has(source[at]) { return token(:blanks, at, source.bytes.skip(at, blanks)) }
+
+  spec is_in_scope = is_context_for(context, source, scope)
+  proof if is_in_scope { first_rule_wins(context, source, scope, at) }
+  proof unfold scope.step_at(at)
+  if blanks.has(source[at]) {
+    end = source.bytes.skip(at, blanks)
+    proof if is_in_scope { blanks_are_text(context, source, scope, at, end) }
+    return token(:blanks, at, end)
+  }
 
   if context.may_start_token[source[at]] {
     if context.rules.first_where(rule => matches(context, source, at, rule.marker)) is some(rule) {
+      prove first_rule(context, source, at) == rule.as_marker()
       return marked_token(rule, source, at)
     }
 
+    prove first_rule(context, source, at) is none
     if line_break_end(source, at) is some(end) {
       if context.kind is :string(:single) { return token(:cut_off, at, at) }
       return token(:line_break, at, end)
     }
   }
 
-  token(:plain, at, plain_end(context, source, at))
+  end = plain_end(context, source, at)
+  proof if is_in_scope { plain_is_text(context, source, scope, at, end) }
+  token(:plain, at, end)
 }
 
 fn marked_token(rule: Rule, source: Str, at: Size) -> Token {
   proved require at <= source.size and is_at(source, at, rule.marker)
+  claim result.is_step(steps.marked_step(rule.as_marker(), source, at + rule.marker.size))
   claim at == result.span.start < result.span.end and result.span.fits(source)
   claim result.kind is not :hole(_) | :mistake(:missing_margin) | :blanks | :line_break
-  claim if result.kind is :open(inner) { rule.action is :open(opened, _) and opened == inner }
+  claim if result.kind is :open(inner, place) { rule.opens(inner, place) }
 
   // A marker is valid UTF-8, so it can only match whole characters of the source.
   proof utf8_match(source.bytes, rule.marker.bytes, at)
@@ -125,7 +142,7 @@ fn marked_token(rule: Rule, source: Str, at: Size) -> Token {
   match rule.action {
     :close => token(:close, at, end)
     :stray_closer => token(:stray_closer, at, end)
-    :open(context, _) => token(:open(context), at, end)
+    :open(context, place) => token(:open(context, place), at, end)
     :line_comment => token(:plain, at, end + source.bytes[end..].find_or_end('\n'))
     :escape(meaning) => escape_token(meaning, source, Span { start: at, end })
   }
@@ -133,6 +150,9 @@ fn marked_token(rule: Rule, source: Str, at: Size) -> Token {
 
 fn escape_token(meaning: Meaning, source: Str, marker: Span) -> Token {
   proved require marker.fits(source)
+  claim result.is_step(
+    steps.escape_step(meaning, source.bytes[marker.start..marker.end], source, marker.end)
+  )
   claim result.span.start == marker.start
     and marker.end <= result.span.end
     and result.span.fits(source)
@@ -159,6 +179,7 @@ fn escape_token(meaning: Meaning, source: Str, marker: Span) -> Token {
 fn char_end(source: Str, at: Size) -> Size {
   require source.is_boundary(at)
   claim at <= result and source.is_boundary(result)
+  claim result == steps.unknown_escape(source, at).end
 
   if line_break_end(source, at) is not none { return at }
   (_, size) = source.bytes.decode_char(at) else return at
@@ -170,6 +191,7 @@ fn char_end(source: Str, at: Size) -> Size {
 fn plain_end(context: Context, source: Str, at: Size) -> Size {
   require at < source.size
   claim at < result and source.is_boundary(result)
+  claim is_unbroken(context, source, at, result)
 
   var end = at + 1
   while end < source.size {
@@ -182,6 +204,8 @@ fn plain_end(context: Context, source: Str, at: Size) -> Size {
 
 fn matches(context: Context, source: Str, at: Size, marker: Str) -> Bool {
   require at <= source.size
+  claim result
+    == (appears_at(source, marker, at) and not is_inside_word(context, source, at + marker.size))
 
   is_at(source, at, marker) and not splits_word(context, source, at + marker.size)
 }

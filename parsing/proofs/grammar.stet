@@ -14,6 +14,10 @@ pub spec fn Rule.as_marker(self) -> Marker {
   Marker { text: @marker, role }
 }
 
+pub spec fn Rule.opens(self, context: Int, place: Place) -> Bool {
+  @action is :open(its_context, its_place) and its_context == context and its_place == place
+}
+
 pub spec fn markers_of(rules: [Rule]) -> [Marker] { rules.map(rule => rule.as_marker()) }
 
 // True if the context has its place's markers, longest first, and then its stray closers.

@@ -1,0 +1,106 @@
+// How tokens relate to the definition's steps. A token of text may be many steps long.
+
+part of tokens
+
+// True if the context is the one for reading `source` in this scope.
+pub spec fn is_context_for(context: Context, source: Str, scope: Scope) -> Bool {
+  scope.source == source and scope.place == context.place and context.follows(scope.syntax)
+}
+
+// True if the token is what the definition reads at its span.
+pub spec fn Token.is_read_in(self, scope: Scope) -> Bool {
+  if @kind is :plain | :blanks {
+    is_text(scope, @span.start, @span.end)
+  } else {
+    @is_step(scope.step_at(@span.start))
+  }
+}
+
+pub spec fn Token.is_step(self, step: Step) -> Bool {
+  step.end == @span.end and match @kind {
+    :plain | :blanks => step.kind is :text
+    :line_break => step.kind is :line_break
+    :line_join => step.kind is :line_join
+    :escaped(value) => step.kind == :escaped(Int(value))
+    :mistake(problem) => step.kind == :mistake(problem)
+    :open(_, place) => step.kind == :open(place)
+    :close => step.kind is :close
+    :stray_closer => step.kind is :stray_closer
+    :cut_off => step.kind is :cut_off
+    :hole(_) => false
+  }
+}
+
+// True if steps of text lead from `start` to exactly `end`.
+pub spec fn is_text(scope: Scope, start: Int, end: Int) -> Bool {
+  decreases max(end - start, 0)
+
+  if start >= end { return start == end }
+  step = scope.step_at(start)
+  step.kind is :text and is_text(scope, step.end, end)
+}
+
+spec fn first_rule(context: Context, source: [u8], at: Int) -> Marker? {
+  markers.first_at(markers_of(context.rules), source, at, context.kind is :code)
+}
+
+proof fn first_rule_wins(context: Context, source: Str, scope: Scope, at: Int) {
+  require is_context_for(context, source, scope)
+  claim first_rule(context, source, at) == markers.marker_at(scope.syntax, scope.place, source, at)
+  claim (context.kind is :code) == (scope.place is :code(_))
+  claim (context.kind is :string(:single))
+    == (scope.place is :string(style) and style.lines is :single)
+
+  unfold context.follows(scope.syntax)
+  unfold markers.marker_at(scope.syntax, scope.place, source, at)
+  written = markers.markers_in(scope.syntax, scope.place)
+  ranked = markers_of(context.rules)[..written.size]
+  prove markers_of(context.rules) == ranked + markers.stray_closers(scope.syntax, scope.place)
+  first_is_longest(ranked, written, source, at, context.kind is :code)
+}
+
+proof fn blanks_are_text(context: Context, source: Str, scope: Scope, start: Int, end: Int) {
+  require is_context_for(context, source, scope) and 0 <= start <= end <= source.size
+  require every at in start..end { blanks.has(source[at]) }
+  decreases end - start
+  claim is_text(scope, start, end)
+
+  if start < end {
+    first_rule_wins(context, source, scope, start)
+    prove first_rule(context, source, start) is none
+    prove scope.step_at(start) == steps.step(:text, start + 1) by { unfold scope.step_at(start) }
+    blanks_are_text(context, source, scope, start + 1, end)
+  }
+}
+
+spec fn is_inside_word(context: Context, source: [u8], at: Int) -> Bool {
+  context.kind is :code and is_in_word(source, at - 1) and is_in_word(source, at)
+}
+
+// True if no token could start between `start` and `end`, and no word runs past `end`.
+spec fn is_unbroken(context: Context, source: [u8], start: Int, end: Int) -> Bool {
+  0 <= start < end <= source.size
+    and not is_inside_word(context, source, end)
+    and every at in start + 1..end {
+      not context.may_start_token[source[at]] or is_inside_word(context, source, at)
+    }
+}
+
+proof fn plain_is_text(context: Context, source: Str, scope: Scope, start: Int, end: Int) {
+  require is_context_for(context, source, scope) and is_unbroken(context, source, start, end)
+  require not context.may_start_token[source[start]]
+    or first_rule(context, source, start) is none and steps.line_break_size(source, start) == 0
+  decreases end - start
+  claim is_text(scope, start, end)
+
+  first_rule_wins(context, source, scope, start)
+  prove first_rule(context, source, start) is none
+  step = scope.step_at(start)
+  prove step.kind is :text
+      and step.end <= end
+      and not is_inside_word(context, source, step.end) by {
+    unfold scope.step_at(start)
+  }
+
+  if step.end < end { plain_is_text(context, source, scope, step.end, end) }
+}
