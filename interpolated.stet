@@ -20,6 +20,13 @@ import ./parsing/piece
 import ./parsing/span
 import ./parsing/syntax
 import ./parsing/tokens
+import ./definition/items
+
+pub type Range = ends.Range
+
+pub type What = items.What
+
+pub type Item = items.Item
 
 // How a language writes its strings.
 pub type Syntax = syntax.Syntax

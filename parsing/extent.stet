@@ -61,7 +61,7 @@ pub fn read_body(grammar: Grammar, source: Str, style: Size, opener: Span) -> Bo
   require style < grammar.contexts.size and source.is_boundary(opener.end)
   spec scope = scope_of(grammar, source, style)
   spec end = closer_from(scope, opener.end)
-  claim if succeeds { end == range_of(result.closer) } else { end is none }
+  claim if succeeds { end == result.closer.range() } else { end is none }
   claim if succeeds {
     is_body(source, result.tokens, opener.end, result.closer.start)
   }
@@ -108,7 +108,7 @@ pub fn read_body(grammar: Grammar, source: Str, style: Size, opener: Span) -> Bo
 fn hole_closer(grammar: Grammar, source: Str, hole: Frame) -> Span {
   require hole.context < grammar.contexts.size and source.is_boundary(hole.opener.end)
   spec end = closer_from(scope_of(grammar, source, hole.context), hole.opener.end)
-  claim if succeeds { end == range_of(result) } else { end is none }
+  claim if succeeds { end == result.range() } else { end is none }
   claim if succeeds {
     hole.opener.end <= result.start < result.end and result.fits(source)
   }

@@ -1,9 +1,10 @@
 // What the parser returns, and how it's put together from tokens.
 
+import ../definition/items { Item }
 import ./mistake { Mistake }
 import ./piece { Piece }
 import ./span { Span }
-import ./tokens { Token, end_of_last, is_body, start_of_first }
+import ./tokens { Token, end_of_last, is_body, items_of, start_of_first }
 
 pub data Literal {
   style: Size,        // Its position in the Syntax's styles.
@@ -58,6 +59,17 @@ pub spec fn shows(part: Part, escape: Token) -> Bool {
   }
 }
 
+// Each character, hole and mistake in the parts, in order.
+pub spec fn items_in(parts: [Part]) -> [Item] { parts.flat_map(part => part.items()) }
+
+spec fn Part.items(self) -> List<Item> {
+  match self {
+    :text(piece) => piece.items()
+    :hole(hole) => [hole.span.item(:hole(hole.expression.range()))]
+    :mistake(mistake) => [mistake.span.item(:mistake(mistake.problem))]
+  }
+}
+
 spec fn Part.start(self) -> Int {
   match self {
     :text(piece) => piece.start()
@@ -78,6 +90,7 @@ pub fn decode(source: Str, tokens: [Token]) -> List<Part> {
   spec start = start_of_first(tokens)
   spec end = end_of_last(tokens)
   proved require is_body(source, tokens, 0, source.size)
+  claim items_in(result) == items_of(source, tokens)
   claim are_in_order(result, start, end)
   claim if tokens.is_empty() { result.is_empty() }
   claim every token in tokens {
@@ -90,6 +103,7 @@ pub fn decode(source: Str, tokens: [Token]) -> List<Part> {
   for index, token in tokens {
     spec at = if index == 0 { start } else { tokens[index - 1].span.end }
 
+    invariant items_in(parts) + piece.items() == items_of(source, tokens[..index])
     invariant start <= at and piece.end() <= at
     invariant piece.text.is_empty() or start <= piece.start() <= piece.end()
     invariant are_in_order(parts, start, if piece.text.is_empty() { at } else { piece.start() })

@@ -1,5 +1,8 @@
 // Decoded text that remembers where each of its characters came from.
 
+part proofs/piece
+
+import ../definition/items { Item, as_written, code_point_at }
 import ./span { Span, char_at_boundary }
 
 // A stretch of decoded text, with no hole or mistake in it. The runs cover the text, in order.
@@ -69,8 +72,23 @@ internal spec fn Piece.keeps_decoded(self, before: Piece) -> Bool {
   }
 }
 
+// The text's characters, each with the span that `source_of` gives it.
+pub spec fn Piece.items(self) -> List<Item> { @items_before(@text.size) }
+
+spec fn Piece.items_before(self, end: Size) -> List<Item> {
+  if end == 0 { [] } else { @items_before(end - 1) + @item_at(end - 1) }
+}
+
+spec fn Piece.item_at(self, offset: Size) -> List<Item> {
+  code_point = code_point_at(@text.bytes, offset) else return []
+  source = @source_of(offset) else return []
+  [source.item(:char(code_point))]
+}
+
 // A decoded character, and the source text that produced it.
 pub data Character { value: Char, source: Span }
+
+spec fn Character.as_item(self) -> Item { @source.item(:char(Int(@value))) }
 
 internal fn Piece.empty() -> Piece {
   claim result.text.is_empty() and result.end() == 0
@@ -83,6 +101,7 @@ internal fn Piece.add_copy(edit self, source: Str, span: Span) {
   require source.is_boundary(span.start) and source.is_boundary(span.end)
   require span.start < span.end
   proved require @end() <= span.start
+  claim @items() == (old self).items() + as_written(source, span.start, span.end)
   claim @keeps_decoded(old self)
   claim @text.size > 0 and @end() == span.end
   claim @start() == if old @text.size == 0 { span.start } else { (old self).start() }
@@ -96,11 +115,15 @@ internal fn Piece.add_copy(edit self, source: Str, span: Span) {
   } else {
     @runs.push(Run { start, end: @text.size, source: span, is_copy: true })
   }
+
+  proof earlier_items_stay(old self, self, start)
+  proof copy_is_as_written(self, start, source, span, span.end - span.start)
 }
 
 // Appends the character that a span of the source stands for.
 internal fn Piece.add_decoded(edit self, value: Char, span: Span) {
   proved require @end() <= span.start < span.end
+  claim @items() == (old self).items() + [span.item(:char(Int(value)))]
   claim @has_decoded(value, span) and @keeps_decoded(old self)
   claim @text.size > 0 and @end() == span.end
   claim @start() == if old @text.size == 0 { span.start } else { (old self).start() }
@@ -108,6 +131,13 @@ internal fn Piece.add_decoded(edit self, value: Char, span: Span) {
   start = @text.size
   @text.push_char(value)
   @runs.push(Run { start, end: @text.size, source: span, is_copy: false })
+
+  proof {
+    earlier_items_stay(old self, self, start)
+    encoding_reads_back((old self).text.bytes, value)
+    source_is_in_run(self, @runs.size - 1, start)
+    one_item_per_character(self, start)
+  }
 }
 
 // Returns the source of the character that starts at byte `offset` of the text, or none if no
@@ -163,16 +193,26 @@ pub fn Piece.source_of_range(self, start: Int, end: Int) -> Span? {
 
 // Lists the text's characters, each with its source.
 pub fn Piece.characters(self) -> List<Character> {
+  claim result.map(character => character.as_item()) == @items()
   claim terminates
 
   var characters = List<Character>(), offset = 0
   while @text.bytes.decode_char(offset) is some((value, size)) {
+    invariant @text.is_boundary(offset)
+    invariant characters.map(character => character.as_item()) == @items_before(offset)
     decreases @text.size - offset
+
+    proof char_at_boundary(@text, offset)
+    proof one_item_per_character(self, offset)
+    prove code_point_at(@text.bytes, offset) == Int(value) by {
+      unfold code_point_at(@text.bytes, offset)
+    }
 
     source = @source_of(offset) else panic("every character has a source")
     characters.push(Character { value, source })
     offset += size
   }
 
+  proof if offset < @text.size { char_at_boundary(@text, offset) }
   characters
 }

@@ -1,3 +1,6 @@
+import ../definition/ends { Range }
+import ../definition/items { Item, What }
+
 // A range of the source, in bytes. It includes `start`, and doesn't include `end`.
 pub data Span { start: Size, end: Size } where start <= end
 
@@ -5,6 +8,9 @@ pub data Span { start: Size, end: Size } where start <= end
 pub spec fn Span.fits(self, source: Str) -> Bool {
   source.is_boundary(@start) and source.is_boundary(@end)
 }
+
+pub spec fn Span.range(self) -> Range { Range { start: @start, end: @end } }
+pub spec fn Span.item(self, what: What) -> Item { Item { what, start: @start, end: @end } }
 
 // Returns the text that the span covers. `source` has to be the text that the span came from.
 pub fn Span.text_in(self, source: Str) -> Str {

@@ -2,6 +2,7 @@
 
 part proofs/tokens
 
+import ../definition/items { Item, as_written }
 import ../definition/markers { Marker, Place, is_in_word }
 import ../definition/steps { Scope, Step }
 import ./grammar { Context, Grammar, Rule, blanks, first_is_longest, markers_of }
@@ -40,6 +41,22 @@ pub spec fn is_body(source: Str, tokens: [Token], start: Int, end: Int) -> Bool 
 // True if the token is an escape that stands for a character, or a bad escape.
 pub spec fn Token.is_escape(self) -> Bool {
   @kind is :escaped(_) | :mistake(_) and @kind is not :mistake(:missing_margin)
+}
+
+// The characters, holes and mistakes that the tokens stand for.
+pub spec fn items_of(source: [u8], tokens: [Token]) -> [Item] {
+  tokens.flat_map(token => token.items(source))
+}
+
+pub spec fn Token.items(self, source: [u8]) -> List<Item> {
+  match @kind {
+    :plain | :blanks => as_written(source, @span.start, @span.end)
+    :line_break => [@span.item(:char(Int('\n')))]
+    :escaped(value) => [@span.item(:char(Int(value)))]
+    :mistake(problem) => [@span.item(:mistake(problem))]
+    :hole(expression) => [@span.item(:hole(expression.range()))]
+    :line_join | :open(_, _) | :close | :stray_closer | :cut_off => []
+  }
 }
 
 pub spec fn start_of_first(tokens: [Token]) -> Int { tokens.first()?.span.start else 0 }

@@ -8,8 +8,6 @@ pub spec fn scope_of(grammar: Grammar, source: Str, context: Size) -> Scope {
   Scope { syntax: grammar.syntax, source, place: grammar.contexts[context].place }
 }
 
-spec fn range_of(span: Span) -> Range { Range { start: span.start, end: span.end } }
-
 // The marker that closes the first of `outer`, if `inner` closes what's open in the last of them.
 spec fn outermost_closer(grammar: Grammar, source: Str, outer: [Frame], inner: Range?) -> Range? {
   require every frame in outer { frame.context < grammar.contexts.size }
@@ -45,7 +43,7 @@ proof fn closer_after(grammar: Grammar, source: Str, context: Size, token: Token
   }
 
   claim closer_from(scope, token.span.start) == match token.kind {
-    :close => some(range_of(token.span))
+    :close => some(token.span.range())
     :cut_off | :stray_closer => none
     :open(_, place) => match closer_from(Scope { ..scope, place }, token.span.end) {
       some(inner) => closer_from(scope, inner.end)
