@@ -9,7 +9,8 @@ pub module
 // A parser is given anyone's text, and a compiler or an editor has to survive it.
 must not panic
 
-import ./definition/ends { true_end }
+import ./definition/ends { inside, true_end }
+import ./definition/items { items_from }
 import ./definition/markers { style_at }
 import ./parsing/extent
 import ./parsing/grammar { Grammar }
@@ -117,6 +118,12 @@ pub fn Parser.parse(self, source: Str, at: Int) -> Literal fails ParseError {
     literal.are_in_order(result.parts, at + 1, result.span.end - 1)
   }
 
+  claim if succeeds
+      and inside(@syntax(), source, at) is some((scope, start))
+      and @syntax().styles[result.style].lines is not :margin {
+    literal.items_in(result.parts) == items_from(scope, start)
+  }
+
   // Whatever the margin is, each escape comes out as its character or as a mistake.
   claim if succeeds {
     every escape in @escapes(source, at) {
@@ -128,6 +135,14 @@ pub fn Parser.parse(self, source: Str, at: Int) -> Literal fails ParseError {
   (opener, style) = tokens.opening_quote(@grammar, source, at) else fail :no_opening_quote(at)
 
   var body = extent.read_body(@grammar, source, style, opener), margin: Span? = none
+  spec interior = tokens.Interior {
+    scope: extent.scope_of(@grammar, source, style),
+    start: opener.end,
+    end: body.closer.start,
+  }
+
+  proof unfold @grammar.contexts[style].follows(@syntax())
+  proof tokens.tokens_have_the_items(interior, body.tokens, body.tokens.size)
   if @grammar.contexts[style].kind is :string(:margin) {
     margin = find_margin(body.tokens, body.closer.start)
     body.tokens = remove_margin(source, body.tokens, margin?.text_in(source) else "")

@@ -1,11 +1,45 @@
 // What a literal holds, a character at a time.
 
 import ../parsing/mistake { Problem }
-import ./ends { Range }
+import ./ends { Range, closer_from }
+import ./steps { Scope }
 
 // One character, hole or mistake, and the bytes of the source that it came from.
 pub spec data Item { what: What, start: Int, end: Int }
 pub spec type What = char(code_point: Int) | hole(expression: Range) | mistake(Problem)
+
+// All that's written from `at` to the end of a string, with no margin removed.
+pub spec fn items_from(scope: Scope, at: Int) -> [Item] {
+  decreases max(scope.source.size - at, 0)
+
+  element = element_at(scope, at) else return []
+  element.items + items_from(scope, element.end)
+}
+
+// A step in a string, or a whole hole, and what it stands for.
+pub spec data Element { items: List<Item>, end: Int, ends_line: Bool = false }
+
+// The element that starts at `at`, or none if the string stops there.
+pub spec fn element_at(scope: Scope, at: Int) -> Element? {
+  claim if result is some(element) { 0 <= at < element.end <= scope.source.size }
+
+  step = scope.step_at(at)
+  items: List<Item> = match step.kind {
+    :text => as_written(scope.source, at, step.end)
+    :line_break => [Item { what: :char(Int('\n')), start: at, end: step.end }]
+    :line_join => []
+    :escaped(code_point) => [Item { what: :char(code_point), start: at, end: step.end }]
+    :mistake(problem) => [Item { what: :mistake(problem), start: at, end: step.end }]
+    :open(place) => {
+      closer = try closer_from(Scope { ..scope, place }, step.end)
+      what = What.hole(Range { start: step.end, end: closer.start })
+      return Element { items: [Item { what, start: at, end: closer.end }], end: closer.end }
+    }
+    :close | :stray_closer | :cut_off => return none
+  }
+
+  Element { items, end: step.end, ends_line: step.kind is :line_break | :line_join }
+}
 
 // The characters that are written from `start` to `end`, each mapped to itself.
 pub spec fn as_written(source: [u8], start: Int, end: Int) -> List<Item> {

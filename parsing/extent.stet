@@ -6,7 +6,7 @@ import ../definition/ends { Range, closer_from }
 import ../definition/steps { Scope }
 import ./grammar { Grammar }
 import ./span { Span }
-import ./tokens { Token, is_body, is_text, next_token }
+import ./tokens { Interior, Token, is_body, is_text, next_token }
 
 // Why a literal has no end.
 pub type ParseError =
@@ -70,6 +70,10 @@ pub fn read_body(grammar: Grammar, source: Str, style: Size, opener: Span) -> Bo
     opener.end <= result.closer.start < result.closer.end and result.closer.fits(source)
   }
 
+  claim if succeeds {
+    Interior { scope, start: opener.end, end: result.closer.start }.is_read_as(result.tokens)
+  }
+
   spec escapes = escapes_from(grammar, source, style, opener.end)
   claim if succeeds { result.tokens.filter(token => token.is_escape()) == escapes }
   claim terminates
@@ -77,6 +81,7 @@ pub fn read_body(grammar: Grammar, source: Str, style: Size, opener: Span) -> Bo
   var tokens = List<Token>(), at = opener.end
   loop {
     invariant source.is_boundary(at) and closer_from(scope, at) == end
+    invariant Interior { scope, start: opener.end, end: at }.is_covered_by(tokens)
     invariant opener.end <= at and is_body(source, tokens, opener.end, at)
     invariant tokens.filter(token => token.is_escape()) + escapes_from(grammar, source, style, at)
       == escapes
@@ -98,6 +103,7 @@ pub fn read_body(grammar: Grammar, source: Str, style: Size, opener: Span) -> Bo
       else => {}
     }
 
+    prove token.is_element_in(scope) by { unfold token.is_element_in(scope) }
     at = token.span.end
     tokens.push(token)
   }

@@ -2,7 +2,7 @@
 
 part proofs/tokens
 
-import ../definition/items { Item, as_written }
+import ../definition/items { Element, Item, as_written, element_at, items_from }
 import ../definition/markers { Marker, Place, is_in_word }
 import ../definition/steps { Scope, Step }
 import ./grammar { Context, Grammar, Rule, blanks, first_is_longest, markers_of }

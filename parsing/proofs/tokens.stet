@@ -104,3 +104,69 @@ proof fn plain_is_text(context: Context, source: Str, scope: Scope, start: Int, 
 
   if step.end < end { plain_is_text(context, source, scope, step.end, end) }
 }
+
+// What's between a literal's quotes.
+pub spec data Interior { scope: Scope, start: Int, end: Int }
+
+// True if the tokens are all of the interior, as the definition reads it.
+pub spec fn Interior.is_read_as(self, tokens: [Token]) -> Bool {
+  @is_covered_by(tokens) and @scope.step_at(@end).kind is :close
+}
+
+pub spec fn Interior.is_covered_by(self, tokens: [Token]) -> Bool {
+  @position(tokens, tokens.size) == @end and every index, token in tokens {
+    token.span.start == @position(tokens, index) and token.is_element_in(@scope)
+  }
+}
+
+// Where the first `count` tokens end.
+pub spec fn Interior.position(self, tokens: [Token], count: Int) -> Int {
+  if 0 < count <= tokens.size { tokens[count - 1].span.end } else { @start }
+}
+
+// True if the token is one of the definition's elements, or a run of those that are text.
+pub spec fn Token.is_element_in(self, scope: Scope) -> Bool {
+  opaque
+
+  if @kind is :plain | :blanks { return @span.start < @span.end and @is_read_in(scope) }
+  ends_line = @kind is :line_break | :line_join
+  element_at(scope, @span.start)
+    == Element { items: @items(scope.source), end: @span.end, ends_line }
+}
+
+pub proof fn written_parts_join(source: [u8], start: Int, middle: Int, end: Int) {
+  require start <= middle <= end
+  decreases end - middle
+  claim as_written(source, start, middle) + as_written(source, middle, end)
+    == as_written(source, start, end)
+
+  if middle < end { written_parts_join(source, start, middle, end - 1) }
+}
+
+proof fn text_is_as_written(scope: Scope, start: Int, end: Int) {
+  require is_text(scope, start, end)
+  decreases max(end - start, 0)
+  claim items_from(scope, start) == as_written(scope.source, start, end) + items_from(scope, end)
+
+  if start < end {
+    next = scope.step_at(start).end
+    text_is_as_written(scope, next, end)
+    written_parts_join(scope.source, start, next, end)
+  }
+}
+
+pub proof fn tokens_have_the_items(interior: Interior, tokens: [Token], count: Int) {
+  require interior.is_covered_by(tokens) and 0 <= count <= tokens.size
+  decreases count
+  claim items_from(interior.scope, interior.start)
+    == items_of(interior.scope.source, tokens[..count])
+      + items_from(interior.scope, interior.position(tokens, count))
+
+  if count == 0 { return }
+  tokens_have_the_items(interior, tokens, count - 1)
+  last = tokens[count - 1]
+  unfold last.is_element_in(interior.scope)
+  if last.kind is :plain | :blanks {
+    text_is_as_written(interior.scope, last.span.start, last.span.end)
+  }
+}
