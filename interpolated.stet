@@ -9,8 +9,7 @@ pub module
 // A parser is given anyone's text, and a compiler or an editor has to survive it.
 must not panic
 
-import ./definition/ends { inside, true_end }
-import ./definition/items { items_from }
+import ./definition/literals { true_end, true_items, true_margin }
 import ./definition/markers { style_at }
 import ./parsing/extent
 import ./parsing/grammar { Grammar }
@@ -21,13 +20,6 @@ import ./parsing/piece
 import ./parsing/span
 import ./parsing/syntax
 import ./parsing/tokens
-import ./definition/items
-
-pub type Range = ends.Range
-
-pub type What = items.What
-
-pub type Item = items.Item
 
 // How a language writes its strings.
 pub type Syntax = syntax.Syntax
@@ -118,10 +110,13 @@ pub fn Parser.parse(self, source: Str, at: Int) -> Literal fails ParseError {
     literal.are_in_order(result.parts, at + 1, result.span.end - 1)
   }
 
-  claim if succeeds
-      and inside(@syntax(), source, at) is some((scope, start))
-      and @syntax().styles[result.style].lines is not :margin {
-    literal.items_in(result.parts) == items_from(scope, start)
+  // Its characters, holes and mistakes are just those that are written, each at its own span.
+  claim if succeeds {
+    literal.items_in(result.parts) == true_items(@syntax(), source, at)
+  }
+
+  claim if succeeds {
+    span.range_of(result.margin) == true_margin(@syntax(), source, at)
   }
 
   // Whatever the margin is, each escape comes out as its character or as a mistake.
@@ -144,8 +139,9 @@ pub fn Parser.parse(self, source: Str, at: Int) -> Literal fails ParseError {
   proof unfold @grammar.contexts[style].follows(@syntax())
   proof tokens.tokens_have_the_items(interior, body.tokens, body.tokens.size)
   if @grammar.contexts[style].kind is :string(:margin) {
-    margin = find_margin(body.tokens, body.closer.start)
-    body.tokens = remove_margin(source, body.tokens, margin?.text_in(source) else "")
+    margin = find_margin(proof_only(interior), body.tokens, body.closer.start)
+    body.tokens =
+      remove_margin(proof_only(interior), source, body.tokens, margin?.text_in(source) else "")
   }
 
   Literal {

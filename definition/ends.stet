@@ -1,7 +1,5 @@
 // Where a string, a hole, a bracket or a comment ends.
 
-import ../parsing/syntax { Syntax }
-import ./markers { style_at }
 import ./steps { Scope }
 
 pub spec data Range { start: Int, end: Int }
@@ -20,16 +18,4 @@ pub spec fn closer_from(scope: Scope, at: Int) -> Range? {
     :open(place) => closer_from(scope, (try closer_from(Scope { ..scope, place }, step.end)).end)
     else => closer_from(scope, step.end)
   }
-}
-
-// The scope inside the literal at `at`, and the end of its opening quote.
-pub spec fn inside(syntax: Syntax, source: [u8], at: Int) -> (Scope, Int)? {
-  style = try style_at(syntax, source, at)
-  (Scope { syntax, source, place: :string(style) }, at + style.open.size)
-}
-
-// Where the literal at `at` ends, or none if there's no literal there, or it has no end.
-pub spec fn true_end(syntax: Syntax, source: [u8], at: Int) -> Int? {
-  (scope, start) = try inside(syntax, source, at)
-  closer_from(scope, start)?.end
 }

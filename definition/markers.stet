@@ -1,5 +1,4 @@
-// Which marker is recognized at each place, by the Syntax as its author wrote it. The files in this
-// folder define what a literal means. They never run, and the parser is proved to agree with them.
+// Which marker is recognized at each place.
 
 import ../parsing/syntax { Comment, Escape, Meaning, Pair, Style, Syntax }
 

@@ -1,11 +1,25 @@
 // Removes a multi-line literal's margin. This works on tokens, before they're decoded, and only
 // touches blanks and line breaks that are written as themselves. An escape is never one of those.
 
+part proofs/margin
+
+import ../definition/ends { Range }
+import ../definition/items { Item, What, as_written }
+import ../definition/margins { blanks_end, dedented_from, is_closing_line, margin_from }
+import ../definition/steps { Scope }
 import ./span { Span }
-import ./tokens { Token, end_of_last, is_body, start_of_first }
+import ./tokens {
+  Interior, Token, end_of_last, is_body, is_text, items_of, start_of_first, written_parts_join,
+}
 
 // Returns the blanks before the closing quote, which starts at `end`, if it's alone on its line.
-pub fn find_margin(tokens: [Token], end: Size) -> Span? {
+pub fn find_margin(interior: ProofOnly<Interior>, tokens: [Token], end: Size) -> Span? {
+  claim if interior.is_read_as(tokens) and interior.end == end {
+    result?.range() == margin_from(interior.scope, interior.start)
+  } by {
+    margin_is_on_last_line(interior, tokens, 0)
+  }
+
   last = try tokens.last()
   if last.kind is :blanks and starts_line(tokens, tokens.size - 1) { return last.span }
   if starts_line(tokens, tokens.size) { Span { start: end, end } } else { none }
@@ -13,14 +27,31 @@ pub fn find_margin(tokens: [Token], end: Size) -> Span? {
 
 // Takes the margin off each line. It also drops the rest of the opening quote's line if that's
 // blank, and the closing quote's line if that sets the margin.
-pub fn remove_margin(source: Str, tokens: [Token], margin: Str) -> List<Token> {
+pub fn remove_margin(
+  interior: ProofOnly<Interior>,
+  source: Str,
+  tokens: [Token],
+  margin: Str,
+) -> List<Token> {
   spec start = start_of_first(tokens)
   spec end = end_of_last(tokens)
   proved require is_body(source, tokens, 0, source.size)
   claim is_body(source, result, start, end) and (result.is_empty() or not tokens.is_empty())
 
+  spec is_read = interior.is_read_as(tokens)
+    and interior.scope.source == source
+    and margins.margin_text(interior.scope, interior.start) == margin
+  spec dedented = margins.dedented(interior.scope, interior.start)
+  claim if is_read { items_of(source, result) == dedented }
+
   // Only whitespace is removed. Every escape, hole and other character is kept.
   claim every token in tokens { token.kind is :blanks | :line_break or result.has(token) }
+
+  prove if is_read {
+    remaining(interior, tokens, margin, content_start(tokens)) == dedented
+  } by {
+    line_at(interior, tokens, 0)
+  }
 
   var kept = List<Token>()
   for index in content_start(tokens)..content_end(tokens) {
@@ -35,6 +66,12 @@ pub fn remove_margin(source: Str, tokens: [Token], margin: Str) -> List<Token> {
       tokens[done].kind is :blanks | :line_break or kept.has(tokens[done])
     }
 
+    invariant if is_read {
+      items_of(source, kept) + remaining(interior, tokens, margin, index) == dedented
+    }
+
+    proof if is_read { content_follows_token(interior, tokens, margin, index) }
+    spec before = kept
     token = tokens[index]
     if margin.is_empty() or not starts_line(tokens, index) or token.kind is :line_break {
       kept.push(token)
@@ -48,8 +85,13 @@ pub fn remove_margin(source: Str, tokens: [Token], margin: Str) -> List<Token> {
       // A blank line doesn't need the margin, since editors trim and reindent those.
       kept.push(missing_margin(token.span))
     }
+
+    prove items_of(source, kept)
+      == items_of(source, before) + left_of(source, tokens, margin, index)
   }
 
+  spec stop = max(content_start(tokens), content_end(tokens))
+  proof if is_read { nothing_follows_content(interior, tokens, margin, stop) }
   kept
 }
 

@@ -73,7 +73,7 @@ internal spec fn Piece.keeps_decoded(self, before: Piece) -> Bool {
 }
 
 // The text's characters, each with the span that `source_of` gives it.
-pub spec fn Piece.items(self) -> List<Item> { @items_before(@text.size) }
+internal spec fn Piece.items(self) -> List<Item> { @items_before(@text.size) }
 
 spec fn Piece.items_before(self, end: Size) -> List<Item> {
   if end == 0 { [] } else { @items_before(end - 1) + @item_at(end - 1) }

@@ -9,8 +9,10 @@ pub spec fn Span.fits(self, source: Str) -> Bool {
   source.is_boundary(@start) and source.is_boundary(@end)
 }
 
-pub spec fn Span.range(self) -> Range { Range { start: @start, end: @end } }
-pub spec fn Span.item(self, what: What) -> Item { Item { what, start: @start, end: @end } }
+pub spec fn range_of(span: Span?) -> Range? { span?.range() }
+
+internal spec fn Span.range(self) -> Range { Range { start: @start, end: @end } }
+internal spec fn Span.item(self, what: What) -> Item { Item { what, start: @start, end: @end } }
 
 // Returns the text that the span covers. `source` has to be the text that the span came from.
 pub fn Span.text_in(self, source: Str) -> Str {

@@ -3,6 +3,7 @@
 part proofs/tokens
 
 import ../definition/items { Element, Item, as_written, element_at, items_from }
+import ../definition/margins { blanks_end, is_blank }
 import ../definition/markers { Marker, Place, is_in_word }
 import ../definition/steps { Scope, Step }
 import ./grammar { Context, Grammar, Rule, blanks, first_is_longest, markers_of }
@@ -105,7 +106,10 @@ pub fn opening_quote(grammar: Grammar, source: Str, at: Size) -> (Span, Size)? {
 // Returns the token that starts at `at`.
 pub fn next_token(scope: ProofOnly<Scope>, context: Context, source: Str, at: Size) -> Token {
   require source.is_boundary(at)
-  claim if is_context_for(context, source, scope) { result.is_read_in(scope) }
+  claim if is_context_for(context, source, scope) {
+    result.is_read_in(scope) and result.is_layout_in(scope)
+  }
+
   claim result.span.start == at and source.is_boundary(result.span.end)
   claim result.kind is :cut_off or at < result.span.end
   claim result.kind is not :hole(_) | :mistake(:missing_margin)
@@ -124,7 +128,13 @@ pub fn next_token(scope: ProofOnly<Scope>, context: Context, source: Str, at: Si
   proof unfold scope.step_at(at)
   if blanks.has(source[at]) {
     end = source.bytes.skip(at, blanks)
-    proof if is_in_scope { blanks_are_text(context, source, scope, at, end) }
+    prove end == blanks_end(source, at)
+    prove every start in at..end + 1 {
+      if is_in_scope { is_text(scope, start, end) }
+    } by {
+      blanks_are_text(context, source, scope, start, end)
+    }
+
     return token(:blanks, at, end)
   }
 

@@ -110,12 +110,16 @@ pub spec data Interior { scope: Scope, start: Int, end: Int }
 
 // True if the tokens are all of the interior, as the definition reads it.
 pub spec fn Interior.is_read_as(self, tokens: [Token]) -> Bool {
-  @is_covered_by(tokens) and @scope.step_at(@end).kind is :close
+  @is_covered_by(tokens)
+    and @scope.step_at(@end).kind is :close
+    and not is_blank(@scope.source, @end)
 }
 
 pub spec fn Interior.is_covered_by(self, tokens: [Token]) -> Bool {
   @position(tokens, tokens.size) == @end and every index, token in tokens {
-    token.span.start == @position(tokens, index) and token.is_element_in(@scope)
+    token.span.start == @position(tokens, index)
+      and token.is_element_in(@scope)
+      and token.is_layout_in(@scope)
   }
 }
 
@@ -129,9 +133,26 @@ pub spec fn Token.is_element_in(self, scope: Scope) -> Bool {
   opaque
 
   if @kind is :plain | :blanks { return @span.start < @span.end and @is_read_in(scope) }
-  ends_line = @kind is :line_break | :line_join
+  ends_line = @ends_line()
   element_at(scope, @span.start)
     == Element { items: @items(scope.source), end: @span.end, ends_line }
+}
+
+pub spec fn Token.ends_line(self) -> Bool { @kind is :line_break | :line_join }
+
+// True if the token's kind tells whether a line break or a run of blanks starts where it does.
+pub spec fn Token.is_layout_in(self, scope: Scope) -> Bool {
+  opaque
+
+  if @kind is :blanks {
+    return @span.end == blanks_end(scope.source, @span.start)
+      and @span.start < @span.end
+      and every at in @span.start..@span.end + 1 { is_text(scope, at, @span.end) }
+  }
+
+  step = scope.step_at(@span.start)
+  not is_blank(scope.source, @span.start)
+    and if @kind is :line_break { @is_step(step) } else { step.kind is not :line_break }
 }
 
 pub proof fn written_parts_join(source: [u8], start: Int, middle: Int, end: Int) {

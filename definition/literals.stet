@@ -1,0 +1,36 @@
+// What the literal at an offset means, by the Syntax as its author wrote it. Nothing in this folder
+// runs, or calls the parser's code. `Parser.parse` is proved to agree with it.
+
+import ../parsing/syntax { Syntax }
+import ./ends { Range, closer_from }
+import ./items { Item, items_from }
+import ./margins { dedented, margin_from }
+import ./markers { style_at }
+import ./steps { Scope }
+
+// Where the literal at `at` ends, or none if there's no literal there, or it has no end.
+pub spec fn true_end(syntax: Syntax, source: [u8], at: Int) -> Int? {
+  (scope, start) = try inside(syntax, source, at)
+  closer_from(scope, start)?.end
+}
+
+pub spec fn true_margin(syntax: Syntax, source: [u8], at: Int) -> Range? {
+  (scope, start) = try inside(syntax, source, at)
+  if has_margin(scope) { margin_from(scope, start) } else { none }
+}
+
+// Each of the literal's characters, holes and mistakes, in order.
+pub spec fn true_items(syntax: Syntax, source: [u8], at: Int) -> [Item] {
+  (scope, start) = inside(syntax, source, at) else return []
+  if has_margin(scope) { dedented(scope, start) } else { items_from(scope, start) }
+}
+
+// The scope inside the literal at `at`, and the end of its opening quote.
+pub spec fn inside(syntax: Syntax, source: [u8], at: Int) -> (Scope, Int)? {
+  style = try style_at(syntax, source, at)
+  (Scope { syntax, source, place: :string(style) }, at + style.open.size)
+}
+
+spec fn has_margin(scope: Scope) -> Bool {
+  scope.place is :string(style) and style.lines is :margin
+}
