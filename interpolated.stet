@@ -9,7 +9,7 @@ pub module
 // A parser is given anyone's text, and a compiler or an editor has to survive it.
 must not panic
 
-import ./definition/literals { true_end, true_items, true_margin }
+import ./definition/literals { true_end, true_items, true_margin, written_items }
 import ./definition/markers { style_at }
 import ./parsing/extent
 import ./parsing/grammar { Grammar }
@@ -117,6 +117,13 @@ pub fn Parser.parse(self, source: Str, at: Int) -> Literal fails ParseError {
 
   claim if succeeds {
     span.range_of(result.margin) == true_margin(@syntax(), source, at)
+  }
+
+  // A margin never costs a literal anything but whitespace that's written as itself.
+  claim if succeeds {
+    every item in written_items(@syntax(), source, at) {
+      item.is_whitespace_in(source) or literal.items_in(result.parts).has(item)
+    }
   }
 
   // Whatever the margin is, each escape comes out as its character or as a mistake.

@@ -8,6 +8,13 @@ import ./steps { Scope }
 pub spec data Item { what: What, start: Int, end: Int }
 pub spec type What = char(code_point: Int) | hole(expression: Range) | mistake(Problem)
 
+// True if the item is a space, a tab or a line break, and isn't written as an escape.
+pub spec fn Item.is_whitespace_in(self, source: [u8]) -> Bool {
+  @what is :char(_)
+    and 0 <= @start <= @end <= source.size
+    and source[@start..@end] is [' '] | ['\t'] | ['\n'] | ['\r', '\n']
+}
+
 // All that's written from `at` to the end of a string, with no margin removed.
 pub spec fn items_from(scope: Scope, at: Int) -> [Item] {
   decreases max(scope.source.size - at, 0)
@@ -44,6 +51,9 @@ pub spec fn element_at(scope: Scope, at: Int) -> Element? {
 // The characters that are written from `start` to `end`, each mapped to itself.
 pub spec fn as_written(source: [u8], start: Int, end: Int) -> List<Item> {
   decreases max(end - start, 0)
+  claim every item in result {
+    start <= item.start < end and written_at(source, item.start) == [item]
+  }
 
   if end <= start {
     []

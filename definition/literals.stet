@@ -25,8 +25,14 @@ pub spec fn true_items(syntax: Syntax, source: [u8], at: Int) -> [Item] {
   if has_margin(scope) { dedented(scope, start) } else { items_from(scope, start) }
 }
 
+// The same, as they're written, before any margin is removed.
+pub spec fn written_items(syntax: Syntax, source: [u8], at: Int) -> [Item] {
+  (scope, start) = inside(syntax, source, at) else return []
+  items_from(scope, start)
+}
+
 // The scope inside the literal at `at`, and the end of its opening quote.
-pub spec fn inside(syntax: Syntax, source: [u8], at: Int) -> (Scope, Int)? {
+spec fn inside(syntax: Syntax, source: [u8], at: Int) -> (Scope, Int)? {
   style = try style_at(syntax, source, at)
   (Scope { syntax, source, place: :string(style) }, at + style.open.size)
 }

@@ -162,3 +162,34 @@ proof fn content_follows_token(interior: Interior, tokens: [Token], margin: [u8]
     text_is_kept(interior.scope, margin, token.span.start + margin.size, token.span.end)
   }
 }
+
+proof fn layout_is_whitespace(interior: Interior, tokens: [Token]) {
+  require interior.is_read_as(tokens)
+
+  spec source = interior.scope.source
+  claim every token in tokens {
+    if token.kind is :blanks | :line_break {
+      every item in token.items(source) { item.is_whitespace_in(source) }
+    }
+  } by {
+    unfold token.is_layout_in(interior.scope)
+    unfold interior.scope.step_at(token.span.start)
+  }
+}
+
+proof fn items_come_from_tokens(source: [u8], tokens: [Token]) {
+  decreases tokens.size
+  claim every item in items_of(source, tokens) {
+    any token in tokens { token.items(source).has(item) }
+  }
+
+  claim every token in tokens {
+    every item in token.items(source) { items_of(source, tokens).has(item) }
+  }
+
+  if tokens.last() is some(last) {
+    earlier = tokens[..tokens.size - 1]
+    items_come_from_tokens(source, earlier)
+    prove items_of(source, tokens) == items_of(source, earlier) + last.items(source)
+  }
+}
