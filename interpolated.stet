@@ -108,6 +108,7 @@ pub fn Parser.parse(self, source: Str, at: Int) -> Literal fails ParseError {
 
   claim if succeeds {
     literal.are_in_order(result.parts, at + 1, result.span.end - 1)
+      and literal.has_whole_pieces(result.parts)
   }
 
   // Its characters, holes and mistakes are just those that are written, each at its own span.

@@ -22,18 +22,27 @@ pub data Hole { span: Span, expression: Span }
 
 // Lists the span of each hole's expression, in order.
 pub fn Literal.expressions(self) -> List<Span> {
+  spec holes = @parts.filter(part => part is :hole(_))
+  claim result.size == holes.size
+  claim every index, part in holes { part is :hole(hole) and result.get(index) == hole.expression }
+
   @parts.filter_map(part => if part is :hole(hole) { hole.expression } else { none })
 }
 
 // Lists every mistake, in order. A string that's nested in a hole has its own, which you get by
 // parsing that string.
 pub fn Literal.mistakes(self) -> List<Mistake> {
+  claim result.map(mistake => Part.mistake(mistake)) == @parts.filter(part => part is :mistake(_))
+
   @parts.filter_map(part => if part is :mistake(mistake) { mistake } else { none })
 }
 
 // Returns the literal's value if it's nothing but text, as a file name or a map's key might have to
 // be.
 pub fn Literal.plain_text(self) -> Str? {
+  claim if has_whole_pieces(@parts) { (result is not none) == @parts.all(part => part is :text(_)) }
+  claim if result is some(text) { text == @parts.flat_map(part => part.bytes()) }
+
   match @parts {
     [] => ""
     [:text(piece)] => piece.text[..]
@@ -47,6 +56,15 @@ pub spec fn are_in_order(parts: [Part], start: Int, end: Int) -> Bool {
     and every later in 0..parts.size {
       every earlier in 0..later { parts[earlier].end() <= parts[later].start() }
     }
+}
+
+// True if no piece of text is empty, or straight after another.
+pub spec fn has_whole_pieces(parts: [Part]) -> Bool {
+  every index, part in parts {
+    if part is :text(piece) {
+      piece.text.size > 0 and (index == 0 or parts[index - 1] is not :text(_))
+    }
+  }
 }
 
 // True if the part has what an escape stands for, which is a character or a mistake, at its span.
@@ -70,6 +88,10 @@ spec fn Part.items(self) -> List<Item> {
   }
 }
 
+spec fn Part.bytes(self) -> List<u8> {
+  if self is :text(piece) { piece.text.bytes } else { [] }
+}
+
 spec fn Part.start(self) -> Int {
   match self {
     :text(piece) => piece.start()
@@ -91,7 +113,7 @@ pub fn decode(source: Str, tokens: [Token]) -> List<Part> {
   spec end = end_of_last(tokens)
   proved require is_body(source, tokens, 0, source.size)
   claim items_in(result) == items_of(source, tokens)
-  claim are_in_order(result, start, end)
+  claim are_in_order(result, start, end) and has_whole_pieces(result)
   claim if tokens.is_empty() { result.is_empty() }
   claim every token in tokens {
     if token.is_escape() {
@@ -104,6 +126,7 @@ pub fn decode(source: Str, tokens: [Token]) -> List<Part> {
     spec at = if index == 0 { start } else { tokens[index - 1].span.end }
 
     invariant items_in(parts) + piece.items() == items_of(source, tokens[..index])
+    invariant has_whole_pieces(parts) and parts.last() is not some(:text(_))
     invariant start <= at and piece.end() <= at
     invariant piece.text.is_empty() or start <= piece.start() <= piece.end()
     invariant are_in_order(parts, start, if piece.text.is_empty() { at } else { piece.start() })

@@ -184,6 +184,16 @@ pub proof fn decoded_is_found(piece: Piece, value: Char, span: Span) {
 // Returns the source of `text[start..end]`, from its first character to its last, with any margins
 // between them. Returns none unless that's one or more whole characters.
 pub fn Piece.source_of_range(self, start: Int, end: Int) -> Span? {
+  claim (result is not none)
+    == (start < end and @text.is_boundary(start) and @text.is_boundary(end))
+  claim if result is some(span) {
+    @source_of(start)?.start == span.start and every last in start..end {
+      if @text.is_boundary(last) and last + utf8_width(@text[last]) == end {
+        @source_of(last)?.end == span.end
+      }
+    }
+  }
+
   var range = try @text.slice(start, end)
   _ = try range.next_back()
   first = try @source_of(start)
