@@ -103,7 +103,7 @@ pub fn read_body(grammar: Grammar, source: Str, style: Size, opener: Span) -> Bo
       else => {}
     }
 
-    prove token.is_element_in(scope) by { unfold token.is_element_in(scope) }
+    prove token.is_element_in(scope)
     at = token.span.end
     tokens.push(token)
   }
@@ -123,7 +123,6 @@ fn hole_closer(grammar: Grammar, source: Str, hole: Frame) -> Span {
   loop {
     spec scope = scope_of(grammar, source, frame.context)
 
-    invariant hole.opener.end <= at and source.is_boundary(at)
     invariant outermost_closer(grammar, source, outer, closer_from(scope, at)) == end
     decreases source.size - at
 

@@ -70,7 +70,6 @@ pub fn Grammar.new(syntax: Syntax) -> Grammar fails SyntaxError {
   var comments = List<Context>()
   first_comment = first_code + closers.size
   spec before_comments = strings + code_places(closers)
-  prove all_follow(contexts, syntax, before_comments)
   for index, comment in syntax.comments {
     invariant opens_among(openers, before_comments + places_of(comments))
     invariant all_follow(comments, syntax, before_comments + places_of(comments))
@@ -84,8 +83,7 @@ pub fn Grammar.new(syntax: Syntax) -> Grammar fails SyntaxError {
 
   check_distinct(openers)
   spec places = before_comments + places_of(comments)
-  for index, closer in closers {
-    invariant places_of(contexts) == strings + code_places(closers[..index])
+  for closer in closers {
     invariant all_follow(contexts, syntax, places)
 
     contexts.push(code_context(syntax, closer, openers))
@@ -93,7 +91,6 @@ pub fn Grammar.new(syntax: Syntax) -> Grammar fails SyntaxError {
 
   contexts.append(comments)
   prove places_of(contexts) == places
-  prove all_follow(contexts, syntax, places)
   Grammar { syntax: proof_only(syntax), contexts, quotes: longest_first(quotes) }
 }
 
@@ -106,11 +103,7 @@ fn code_rules(pairs: [Pair], edit closers: List<Text>, first_code: Size) -> List
   claim if succeeds { markers_of(result) == markers.code_openers(pairs) }
 
   var rules = List<Rule>()
-  for done, pair in pairs {
-    invariant (old closers).is_prefix_of(closers)
-    invariant opens_from(rules, code_places(closers), first_code)
-    invariant markers_of(rules) == markers.code_openers(pairs[..done])
-
+  for pair in pairs {
     index = closers.find(pair.close) else closers.size
     if index == closers.size { closers.push(pair.close) }
     rules.push(Rule.new(pair.open, :open(first_code + index, proof_only(:code(pair.close)))))
@@ -175,14 +168,12 @@ fn code_context(syntax: Syntax, closer: Str, openers: [Rule]) -> Context {
 
   spec ranked = rules
   for index, bracket in syntax.brackets {
-    invariant opens_no_more(rules, openers)
     invariant markers_of(rules)
       == markers_of(ranked) + markers.stray_closers(syntax, :code(closer))[..index]
 
     rules.push(Rule.new(bracket.close, :stray_closer))
   }
 
-  prove markers_of(rules)[..ranked.size] == markers_of(ranked)
   Context.new(proof_only(:code(closer)), :code, closer, rules)
 }
 

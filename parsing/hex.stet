@@ -38,7 +38,6 @@ pub fn read_until(source: Str, at: Size, closer: Str) -> Reading {
   claim result.as_step() == steps.closed_hex(source, at, closer)
 
   end = source.bytes.skip(at, hex_digits)
-  prove end == steps.hex_end(source, at)
   if not source.bytes[end..].starts_with(closer) {
     return Reading { value: :bad(:malformed_escape), end }
   }

@@ -135,7 +135,6 @@ internal fn Piece.add_decoded(edit self, value: Char, span: Span) {
   proof {
     earlier_items_stay(old self, self, start)
     encoding_reads_back((old self).text.bytes, value)
-    source_is_in_run(self, @runs.size - 1, start)
     one_item_per_character(self, start)
   }
 }
@@ -214,15 +213,12 @@ pub fn Piece.characters(self) -> List<Character> {
 
     proof char_at_boundary(@text, offset)
     proof one_item_per_character(self, offset)
-    prove code_point_at(@text.bytes, offset) == Int(value) by {
-      unfold code_point_at(@text.bytes, offset)
-    }
+    prove code_point_at(@text.bytes, offset) == Int(value)
 
     source = @source_of(offset) else panic("every character has a source")
     characters.push(Character { value, source })
     offset += size
   }
 
-  proof if offset < @text.size { char_at_boundary(@text, offset) }
   characters
 }

@@ -68,11 +68,9 @@ pub proof fn first_is_longest(
   claim markers.first_at(ranked, source, at, whole_words)
     == markers.longest_at(written, source, at, whole_words)
 
-  unfold is_ranking(ranked, written)
   if markers.first_at(ranked, source, at, whole_words) is some(first)
       and markers.longest_at(written, source, at, whole_words) is some(longest) {
-    prove written.has(first) and ranked.has(longest)
-    prove first.text.size == longest.text.size
+    // Neither is shorter than the other, and both are written at the same position.
     prove first.text == longest.text
   }
 }

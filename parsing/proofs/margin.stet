@@ -16,9 +16,6 @@ proof fn line_at(interior: Interior, tokens: [Token], index: Size) {
   claim if next < tokens.size and tokens[next].kind is :line_break {
     interior.scope.step_at(end).end == tokens[next].span.end
   }
-
-  if index < tokens.size { unfold tokens[index].is_layout_in(interior.scope) }
-  if next < tokens.size { unfold tokens[next].is_layout_in(interior.scope) }
 }
 
 spec fn after_blanks(tokens: [Token], index: Size) -> Int {
@@ -34,7 +31,6 @@ proof fn text_is_kept(scope: Scope, margin: [u8], start: Int, end: Int) {
 
   if start < end {
     next = scope.step_at(start).end
-    unfold dedented_from(scope, margin, start, false)
     text_is_kept(scope, margin, next, end)
     written_parts_join(scope.source, start, next, end)
   }
@@ -68,7 +64,6 @@ proof fn margin_is_on_last_line(interior: Interior, tokens: [Token], index: Size
   token = tokens[index]
   margin_is_on_last_line(interior, tokens, index + 1)
   line_at(interior, tokens, index + 1)
-  unfold token.is_element_in(interior.scope)
   if token.kind is :plain | :blanks {
     text_is_kept(interior.scope, [], token.span.start, token.span.end)
   }
@@ -92,11 +87,9 @@ proof fn within_line(interior: Interior, tokens: [Token], margin: [u8], index: S
       == tokens[index].items(interior.scope.source) + remaining(interior, tokens, margin, index + 1)
   }
 
-  unfold dedented_from(interior.scope, margin, interior.position(tokens, index), false)
   if index == tokens.size { return }
   token = tokens[index]
   line_at(interior, tokens, index + 1)
-  unfold token.is_element_in(interior.scope)
   if token.kind is :plain | :blanks {
     text_is_kept(interior.scope, margin, token.span.start, token.span.end)
   }
@@ -108,10 +101,6 @@ proof fn nothing_follows_content(interior: Interior, tokens: [Token], margin: [u
     or ends_last_line(tokens, index - 1)
     or ends_last_line(tokens, index) and tokens[index].kind is :line_break
   claim remaining(interior, tokens, margin, index).is_empty()
-
-  line_at(interior, tokens, index)
-  within_line(interior, tokens, margin, index)
-  unfold dedented_from(interior.scope, margin, interior.position(tokens, index), true)
 }
 
 // What's left of the token at `index`, once the margin is removed.
@@ -173,7 +162,6 @@ proof fn layout_is_whitespace(interior: Interior, tokens: [Token]) {
     }
   } by {
     unfold token.is_layout_in(interior.scope)
-    unfold interior.scope.step_at(token.span.start)
   }
 }
 
@@ -190,6 +178,5 @@ proof fn items_come_from_tokens(source: [u8], tokens: [Token]) {
   if tokens.last() is some(last) {
     earlier = tokens[..tokens.size - 1]
     items_come_from_tokens(source, earlier)
-    prove items_of(source, tokens) == items_of(source, earlier) + last.items(source)
   }
 }

@@ -34,16 +34,7 @@ proof fn same_code_point(original: Str, at: Int, copied: [u8], offset: Int, size
   claim code_point_at(copied, offset) == code_point_at(original, at)
   claim copied[offset] == original[at]
 
-  unfold code_point_at(copied, offset)
-  unfold code_point_at(original, at)
-  prove copied[offset] == original[at]
-  if original.is_boundary(at) {
-    char_at_boundary(original, at)
-    prove utf8_width(original[at]) <= size
-    prove if size > 1 { copied[offset + 1] == original[at + 1] }
-    prove if size > 2 { copied[offset + 2] == original[at + 2] }
-    prove if size > 3 { copied[offset + 3] == original[at + 3] }
-  }
+  if original.is_boundary(at) { char_at_boundary(original, at) }
 }
 
 proof fn earlier_items_stay(before: Piece, after: Piece, end: Size) {
@@ -59,8 +50,6 @@ proof fn earlier_items_stay(before: Piece, after: Piece, end: Size) {
       and before.runs.find_where(run => run.gives(before.text.bytes, offset, span)) is some(index) {
     source_is_in_run(after, index, offset)
   }
-
-  prove after.item_at(offset) == before.item_at(offset)
 }
 
 // True if the piece's text from `offset` on is a copy of the span, and its last run says so.
@@ -82,20 +71,10 @@ proof fn copy_is_as_written(piece: Piece, start: Size, source: Str, span: Span, 
 
   if size == 0 { return }
   copy_is_as_written(piece, start, source, span, size - 1)
-  offset = start + size - 1
-  at = span.start + size - 1
-  same_code_point(source, at, piece.text.bytes, offset, span.end - at)
-  if piece.text.is_boundary(offset) { source_is_in_run(piece, piece.runs.size - 1, offset) }
-  prove piece.item_at(offset) == items.written_at(source, at)
 }
 
 proof fn encoding_reads_back(before: [u8], value: Char) {
   claim code_point_at(before + utf8_of(Int(value)), before.size) == Int(value)
-
-  encoded = utf8_of(Int(value))
-  utf8_one(Int(value))
-  prove code_point_at(encoded, 0) == Int(value) by { unfold code_point_at(encoded, 0) }
-  same_code_point(encoded, 0, before + encoded, before.size, encoded.size)
 }
 
 proof fn one_item_per_character(piece: Piece, offset: Size) {
@@ -105,7 +84,6 @@ proof fn one_item_per_character(piece: Piece, offset: Size) {
   claim piece.items_before(end) == piece.items_before(offset) + piece.item_at(offset)
 
   char_at_boundary(piece.text, offset)
-  prove every inner in offset + 1..end { piece.item_at(inner).is_empty() }
   prove every inner in offset + 1..end + 1 {
     piece.items_before(inner) == piece.items_before(offset + 1)
   }

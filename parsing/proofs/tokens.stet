@@ -51,11 +51,8 @@ proof fn first_rule_wins(context: Context, source: Str, scope: Scope, at: Int) {
   claim (context.kind is :string(:single))
     == (scope.place is :string(style) and style.lines is :single)
 
-  unfold context.follows(scope.syntax)
-  unfold markers.marker_at(scope.syntax, scope.place, source, at)
   written = markers.markers_in(scope.syntax, scope.place)
   ranked = markers_of(context.rules)[..written.size]
-  prove markers_of(context.rules) == ranked + markers.stray_closers(scope.syntax, scope.place)
   first_is_longest(ranked, written, source, at, context.kind is :code)
 }
 
@@ -67,8 +64,6 @@ proof fn blanks_are_text(context: Context, source: Str, scope: Scope, start: Int
 
   if start < end {
     first_rule_wins(context, source, scope, start)
-    prove first_rule(context, source, start) is none
-    prove scope.step_at(start) == steps.step(:text, start + 1) by { unfold scope.step_at(start) }
     blanks_are_text(context, source, scope, start + 1, end)
   }
 }
@@ -96,12 +91,9 @@ proof fn plain_is_text(context: Context, source: Str, scope: Scope, start: Int, 
   first_rule_wins(context, source, scope, start)
   prove first_rule(context, source, start) is none
   step = scope.step_at(start)
-  prove step.kind is :text
-      and step.end <= end
-      and not is_inside_word(context, source, step.end) by {
-    unfold scope.step_at(start)
-  }
 
+  // A step takes a whole word, so it passes over the same false starts that the token does.
+  prove step.kind is :text and step.end <= end and not is_inside_word(context, source, step.end)
   if step.end < end { plain_is_text(context, source, scope, step.end, end) }
 }
 
@@ -186,7 +178,6 @@ pub proof fn tokens_have_the_items(interior: Interior, tokens: [Token], count: I
   if count == 0 { return }
   tokens_have_the_items(interior, tokens, count - 1)
   last = tokens[count - 1]
-  unfold last.is_element_in(interior.scope)
   if last.kind is :plain | :blanks {
     text_is_as_written(interior.scope, last.span.start, last.span.end)
   }
