@@ -1,0 +1,39 @@
+import interpolated { Escape, Pair, Parser, Style, Syntax }
+import ./helpers { parser_of }
+
+fn quoted() -> Style {
+  Style { open: "'", close: "'", holes: [Pair { open: "<", close: ">" }] }
+}
+
+// The proofs hold for any syntax that's accepted, so they don't say that these are refused.
+test "no hole, bracket, comment or escape can have a marker that could be taken for layout" {
+  marker = each("", " #", "\t#", "\n", "#\n#", "#\r")
+  pair = each(Pair { open: marker, close: ";" }, Pair { open: ";", close: marker })
+  syntax = each(
+    Syntax { styles: [Style { ..quoted(), holes: [pair] }] },
+    Syntax { styles: [Style { ..quoted(), escapes: [Escape { marker, meaning: :line_join }] }] },
+    Syntax {
+      styles: [
+        Style { ..quoted(), escapes: [Escape { marker: "&", meaning: :hex_until(marker) }] },
+      ],
+    },
+    Syntax { styles: [quoted()], brackets: [pair] },
+    Syntax { styles: [quoted()], comments: [:line(marker)] },
+    Syntax { styles: [quoted()], comments: [:block(pair)] },
+    Syntax { styles: [quoted()], comments: [:nesting_block(pair)] },
+  )
+
+  expect Parser.new(syntax) fails :invalid_marker(marker)
+}
+
+fn message(source: Str) -> Text {
+  parser = parser_of([quoted()])
+  _ = parser.parse(source, 1) catch e { return "{e}" }
+  "it has an end"
+}
+
+test message {
+  "=x"     => "no string starts at byte 1"
+  "='a<b"  => "what opens at byte 3 has no closing >"
+  "='<(b]" => "expected ) before the bracket at byte 5"
+}
