@@ -83,19 +83,26 @@ To parse a string that's nested in a hole, call `parse` at its quote, in the sam
 In a `:margin` style, a closing quote that's alone on its line sets the margin. The spaces and tabs before it are removed from each line, and so is the line break before it. The opening quote's line is dropped if the rest of it is blank. NOTES.md has the finer rules.
 
 ## What's proved
-These hold for every syntax and every source. They take as given which marker is recognized at each place, and what each escape means, which are only tested.
-- A literal ends at its true end. Whatever opens in a hole is passed over whole, so a brace or quote inside a nested string never closes the outer hole. `parse` fails only if there's no such end.
-- Every escape that stands for a character comes out as that character, mapped to that escape, whatever the margin is. So an escaped tab always survives.
-- Every bad escape in the literal's own text is reported, with its span.
+The folder definition/ says what a literal means, from your `Syntax` and the source alone. It never runs, and calls none of the parser's code. The parser is proved to agree with it, for every source and every syntax that `Parser.new` accepts.
+- **Markers.** The parser recognizes just the markers that you wrote for each place, and the longest wins, with the exceptions in a hole that NOTES.md gives. `opens_at` and `literal.style` follow the longest opening quote.
+- **The end.** A literal ends at its true end. Whatever opens in a hole is passed over whole, so a brace or quote inside a nested string never closes the outer hole. `parse` fails only if there's no such end.
+- **The parts.** They hold exactly what's written, less any margin. Ordinary text comes out with each character mapped to itself, and a line break as LF. Each escape comes out as what it means, each hole with both of its spans, and each bad escape in the literal's own text as a mistake. Nothing else does.
+- **The margin.** `literal.margin`, the whitespace that's removed and the lines that are reported for lacking it are as described above and in NOTES.md.
+
+These have claims of their own, which would catch some slips in that definition.
+- A margin never removes anything but spaces, tabs and line breaks that are written as themselves. Every escape that stands for a character comes out, so an escaped tab always survives.
 - Every decoded character has exactly one span, which isn't empty and lies between the quotes. The spans of the characters, holes and mistakes are in order, and never overlap.
+- No piece of text is empty, or straight after another.
 - `parse` always ends, and never panics, short of running out of memory.
 
-## What's only tested
-- Recognizing markers, and working out an escape's value.
-- Which whitespace a margin removes, and which lines are reported for lacking it.
-- That the rest of the text comes out as it's written, with each character mapped to itself, and that no mistake is reported where there's none.
-- That each hole is returned with the right spans, and what a failure says.
+`mistakes`, `expressions`, `plain_text`, `characters` and `source_of_range` are proved to agree with the parts and with `source_of`.
 
-The tests have examples of each. They also compare the parser with a slow, separate one that cuts the margin from the lines before it decodes anything, on short literals exhaustively and on random nested ones. test/large.stet parses a million lines, escapes, holes and levels of nesting.
+## What's only tested
+- That the definition says what this page and NOTES.md do. A slip that's in both it and the parser could pass the proofs.
+- Which syntaxes `Parser.new` accepts, and why it refuses the others.
+- What a failure of `parse` says.
+- What `common_escapes()` and the default brackets hold.
+
+Beside their examples, the tests compare the parser's results and failures with those of a slow, separate one that cuts the margin from the lines before it decodes anything. They do that on every short literal from a few fragments and on random nested ones in one usual syntax, and on random literals in random syntaxes. test/large.stet parses a million lines, escapes, holes and levels of nesting, though nothing bounds the time in general. test/importer.sh proves and runs two programs that import the package, one of which is the example above.
 
 `span.text_in(source)` checks on every call that the span fits the text, and panics if it doesn't.
