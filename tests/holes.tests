@@ -71,6 +71,12 @@ test "a marker that ends with a letter doesn't hide the string that follows it" 
   expect parts_of(lettered, source) == ["hole(q<;>qq<;>q)"]
 }
 
+test "a quote that ends with a letter opens a nested string, even if its text starts with one" {
+  lettered = parser_of(styles() + [Style { open: "%q", close: ";" }])
+  expect parts_of(lettered, `%qa}"b;`) == [`a}"b`]
+  expect parts_of(lettered, `"${%qa}"b;}"`) == [`hole(%qa}"b;)`]
+}
+
 test "a closing bracket that isn't due gives way to any other marker, even a shorter one" {
   doubled = Parser.new(Syntax { styles: styles(), brackets: [Pair { open: `{{`, close: "}}" }] })
   expect parts_of(doubled, `"${x}}"`) == ["hole(x)", "}"]
