@@ -3,9 +3,12 @@
 part proofs/extent
 
 import ../definition/ends { Range, closer_from }
+import ../definition/literals { true_end }
+import ../definition/markers
 import ../definition/steps { Scope }
-import ./grammar { Grammar }
+import ./grammar { Grammar, is_ranking, markers_of }
 import ./span { Span }
+import ./syntax { Style, Syntax }
 import ./tokens { Interior, Token, is_body, is_text, next_token }
 
 // Why a literal has no end.

@@ -186,6 +186,31 @@ test "a damaged literal in a random syntax agrees with the model, from every off
   }
 }
 
+// This uses no model, which could share a wrong rule with the parser. No random marker has any of
+// the outer style's characters, but a literal's text often has the © that closes its hole.
+test "a literal that parses by itself is passed over whole in a hole" (seed: u64) {
+  set_time_limit(120s)
+  outer = Style { open: "<", close: ">", holes: [Pair { open: "[", close: "©" }] }
+  var seeds = random.new(seed)
+  for _ in 0..10 {
+    var writer = Writer.new(seeds.next())
+    parser = Parser.new(Syntax { ..writer.syntax, styles: writer.syntax.styles + [outer] })
+    for _ in 0..20 {
+      nested = writer.next_literal()
+      source = "<[{nested}©>"
+      alone = parser.parse(source, 2) catch _ { continue }
+      if alone.span.text_in(source) != nested { continue }
+
+      // The longest marker wins, so the text may spell a bracket or a comment instead.
+      quote = writer.syntax.styles[alone.style].open
+      longer = code_openers(writer.syntax).filter(marker => marker.size > quote.size)
+      if longer.any(marker => nested.starts_with(marker)) { continue }
+
+      expect parser.parse(source, 0).expressions() == [alone.span]
+    }
+  }
+}
+
 test "most random literals have an end, so that their parts are compared" {
   var ended = 0
   for seed in 0..200 {

@@ -54,3 +54,38 @@ proof fn closer_after(grammar: Grammar, source: Str, context: Size, token: Token
 
   if token.kind is :plain | :blanks { text_closes_nothing(scope, token.span.start, token.span.end) }
 }
+
+// A literal that parses by itself is passed over whole in a hole or a bracket, so nothing in it can
+// close that. Only another kind of marker, that's written there and is as long, can hide its quote.
+pub proof fn nested_literal_is_passed_over(grammar: Grammar, source: Str, at: Int, closer: Str) {
+  spec syntax = grammar.syntax
+  spec code = Scope { syntax, source, place: :code(closer) }
+  claim if markers.style_at(syntax, source, at) is some(style)
+      and true_end(syntax, source, at) is some(end)
+      and not is_quote_hidden(syntax, source, at, closer, style) {
+    closer_from(code, at) == closer_from(code, end)
+  }
+
+  style = markers.style_at(syntax, source, at) else return
+  if is_quote_hidden(syntax, source, at, closer, style) { return }
+  quote = markers.longest_at(markers.quotes(syntax), source, at, false) else return
+  unfold is_ranking(markers_of(grammar.quotes), markers.quotes(syntax))
+  prove quote.text == style.open and quote.is_at(source, at, true)
+  prove quote.text != closer
+  prove markers.markers_in(syntax, code.place).has(quote)
+  found = markers.longest_at(markers.markers_in(syntax, code.place), source, at, true) else return
+  prove markers.quotes(syntax).has(found)
+  prove found.is_at(source, at, false)
+  prove found.text == quote.text
+  prove markers.marker_at(syntax, code.place, source, at) == quote
+  prove code.step_at(at) == steps.step(:open(:string(style)), at + style.open.size)
+}
+
+spec fn is_quote_hidden(syntax: Syntax, source: [u8], at: Int, closer: [u8], style: Style) -> Bool {
+  others = [markers.closing(closer)]
+    + markers.code_openers(syntax.brackets)
+    + syntax.comments.map(markers.comment_opener)
+  any other in others {
+    other.text.size >= style.open.size and appears_at(source, other.text, at)
+  }
+}
