@@ -22,6 +22,7 @@
 - A line that's joined to the one before still loses its margin. Joining the last line to the closing quote's is allowed, and adds nothing.
 - A bad escape stands for no text. An unknown one takes the next character with it, even a quote, but never a line break. An incomplete one ends at its last hex digit, or at its own closing marker if it has no digits.
 - In a hole, a marker isn't recognized if it would start or end in the middle of a word of ASCII letters, digits and underscores. So `or"x"` doesn't hold the raw string `r"x"`. A new word starts after each marker, so a hole that opens with `%e` does hold one in `%er"x"`.
+- An opening quote may end in the middle of a word, in a hole too, since what follows it is text. So the quote `%q` opens a string in `%qabc;`.
 - In a hole, a marker that could both close what's open and open something new closes it, as the second bar of `|x|` does.
 - In a hole, a closing bracket that isn't due is only refused if no other marker matches there, even a shorter one. So `${x}}` is a hole and a brace, even if `}}` is a bracket.
 - A `:hex_until` escape takes every hex digit that follows it, so a closing marker that starts with one is never found.

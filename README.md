@@ -90,6 +90,7 @@ The folder definition/ says what a literal means, from your `Syntax` and the sou
 - **The margin.** `literal.margin`, the whitespace that's removed and the lines that are reported for lacking it are as described above and in NOTES.md.
 
 These have claims of their own, which would catch some slips in that definition.
+- A literal that parses by itself is passed over whole when the scan of a hole reaches its quote. The exception is where a bracket's or a comment's longer marker starts there, or a closing marker that's due and is at least as long.
 - A margin never removes anything but spaces, tabs and line breaks that are written as themselves. Every escape that stands for a character comes out, so an escaped tab always survives.
 - Every decoded character has exactly one span, which isn't empty and lies between the quotes. The spans of the characters, holes and mistakes are in order, and never overlap.
 - No piece of text is empty, or straight after another.

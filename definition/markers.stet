@@ -5,7 +5,7 @@ import ../parsing/syntax { Comment, Escape, Meaning, Pair, Style, Syntax }
 // The innermost thing that's open. Holes and brackets both hold code.
 pub spec type Place = string(Style) | code(closer: List<u8>) | comment(pair: Pair, nests: Bool)
 
-pub spec data Marker { text: List<u8>, role: Role }
+pub spec data Marker { text: List<u8>, role: Role, is_quote: Bool = false }
 pub spec type Role = close | open(Place) | escape(Meaning) | stray_closer | line_comment
 
 // The style whose opening quote is at `at`.
@@ -45,7 +45,11 @@ pub spec fn openers(syntax: Syntax) -> [Marker] {
 }
 
 pub spec fn quotes(syntax: Syntax) -> [Marker] {
-  syntax.styles.map(style => Marker { text: style.open, role: :open(:string(style)) })
+  syntax.styles.map(style => Marker {
+    text: style.open,
+    role: :open(:string(style)),
+    is_quote: true,
+  })
 }
 
 pub spec fn code_openers(pairs: [Pair]) -> [Marker] {
@@ -88,11 +92,15 @@ pub spec fn first_at(markers: [Marker], source: [u8], at: Int, whole_words: Bool
   markers.first_where(marker => marker.is_at(source, at, whole_words))
 }
 
+// What follows an opening quote is text, so the quote never runs into a word of code.
 pub spec fn Marker.is_at(self, source: [u8], at: Int, whole_words: Bool) -> Bool {
   end = at + @text.size
   at < end
     and appears_at(source, @text, at)
-    and not (whole_words and is_in_word(source, end - 1) and is_in_word(source, end))
+    and not (whole_words
+      and not @is_quote
+      and is_in_word(source, end - 1)
+      and is_in_word(source, end))
 }
 
 pub spec fn is_in_word(source: [u8], at: Int) -> Bool {

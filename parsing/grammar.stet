@@ -35,7 +35,8 @@ pub type Context {
 
 pub type ContextKind = string(Lines) | code | comment
 
-pub data Rule { marker: Text, action: Action } where marker.size > 0 and not blanks.has(marker[0])
+pub data Rule { marker: Text, action: Action, is_quote: Bool = false }
+  where marker.size > 0 and not blanks.has(marker[0])
 
 pub type Action =
   | close
@@ -53,7 +54,8 @@ pub fn Grammar.new(syntax: Syntax) -> Grammar fails SyntaxError {
     invariant opens_among(quotes, strings)
     invariant markers_of(quotes) == markers.quotes(syntax)[..index]
 
-    quotes.push(Rule.new(style.open, :open(index, proof_only(:string(style)))))
+    opener = Rule.new(style.open, :open(index, proof_only(:string(style))))
+    quotes.push(Rule { ..opener, is_quote: true })
   }
 
   var closers = List<Text>(), contexts = List<Context>()

@@ -139,7 +139,7 @@ pub fn next_token(scope: ProofOnly<Scope>, context: Context, source: Str, at: Si
   }
 
   if context.may_start_token[source[at]] {
-    if context.rules.first_where(rule => matches(context, source, at, rule.marker)) is some(rule) {
+    if context.rules.first_where(rule => matches(context, source, at, rule)) is some(rule) {
       prove first_rule(context, source, at) == rule.as_marker()
       return marked_token(rule, source, at)
     }
@@ -229,12 +229,13 @@ fn plain_end(context: Context, source: Str, at: Size) -> Size {
   end
 }
 
-fn matches(context: Context, source: Str, at: Size, marker: Str) -> Bool {
+// An opening quote matches whatever its text starts with, as it does outside a hole.
+fn matches(context: Context, source: Str, at: Size, rule: Rule) -> Bool {
   require at <= source.size
-  claim result
-    == (appears_at(source, marker, at) and not is_inside_word(context, source, at + marker.size))
+  claim result == rule.as_marker().is_at(source, at, context.kind is :code)
 
-  is_at(source, at, marker) and not splits_word(context, source, at + marker.size)
+  is_at(source, at, rule.marker)
+    and (rule.is_quote or not splits_word(context, source, at + rule.marker.size))
 }
 
 // In code, a marker can't be part of a word. Otherwise `or"\""` would start the raw string `r"\"`.

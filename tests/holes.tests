@@ -77,6 +77,13 @@ test "a quote that ends with a letter opens a nested string, even if its text st
   expect parts_of(lettered, `"${%qa}"b;}"`) == [`hole(%qa}"b;)`]
 }
 
+test "a quote that's a word opens a string at the start of a longer one, in a hole as outside" {
+  wordy = parser_of(styles() + [Style { open: "text", close: ";" }])
+  source = `"${texture};}"`
+  expect wordy.opens_at(source, 3)
+  expect parts_of(wordy, source) == ["hole(texture};)"]
+}
+
 test "a closing bracket that isn't due gives way to any other marker, even a shorter one" {
   doubled = Parser.new(Syntax { styles: styles(), brackets: [Pair { open: `{{`, close: "}}" }] })
   expect parts_of(doubled, `"${x}}"`) == ["hole(x)", "}"]

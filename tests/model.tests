@@ -112,9 +112,11 @@ fn Scanner.string(self, style: Style, start: Int, hole: Span?) -> (Int, List<Ite
 
 fn Scanner.code_end(self, open: Opened, hole: Span) -> Int {
   markers = code_openers(@syntax) + [open.closer]
+  quotes = @syntax.styles.map(style => style.open).filter(quote => quote != open.closer)
   var start = open.end, at = start
   loop {
-    marker = markers.filter(each => @has_in_code(start, at, each)).max_by(each => each.size) else ""
+    found = markers.filter(each => @has_in_code(start, at, each, is_quote: quotes.has(each)))
+    marker = found.max_by(each => each.size) else ""
     if marker == open.closer { return at + marker.char_count() }
     if not marker.is_empty() {
       start = @nested_end(marker, at, hole)
@@ -140,10 +142,10 @@ pub fn code_openers(syntax: Syntax) -> List<Text> {
 }
 
 // No word reaches back past `start`, where the last marker ended.
-fn Scanner.has_in_code(self, start: Int, at: Int, marker: Str) -> Bool {
+fn Scanner.has_in_code(self, start: Int, at: Int, marker: Str, is_quote: Bool = false) -> Bool {
   has(@cells, at, marker)
     and (at == start or not @splits_word(at))
-    and not @splits_word(at + marker.char_count())
+    and (is_quote or not @splits_word(at + marker.char_count()))
 }
 
 fn Scanner.splits_word(self, at: Int) -> Bool {

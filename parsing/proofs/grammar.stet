@@ -11,7 +11,7 @@ pub spec fn Rule.as_marker(self) -> Marker {
     :line_comment => :line_comment
   }
 
-  Marker { text: @marker, role }
+  Marker { text: @marker, role, is_quote: @is_quote }
 }
 
 pub spec fn Rule.opens(self, context: Int, place: Place) -> Bool {
