@@ -44,9 +44,9 @@ test "an incomplete escape leaves the closing quote alone" {
   expect parts("\"{escape}\"") == ["malformed_escape({escape})"]
 }
 
-test "an escape's digits run as far as they can, even into its closing marker" {
-  lettered = quoted([Escape { marker: "&", meaning: :hex_until("end") }])
-  expect parts_of(lettered, `"&41end"`) == ["malformed_escape(&41e)", "nd"]
+test "an escape's closing marker can't start with a hex digit" {
+  closer = each("end", "F", "0;")
+  expect quoted([Escape { marker: "&", meaning: :hex_until(closer) }]) fails _
 }
 
 test "a number that's no character is reported" {
