@@ -164,6 +164,26 @@ test "a syntax is refused only if a marker has two meanings in one place" (seed:
   }
 }
 
+test "an escape that's accepted decodes when it's written correctly" (seed: u64) {
+  var rng = random.new(seed)
+  for _ in 0..20 {
+    escape = random_escape(edit rng)
+    (rest, value): (Text, Text) = match escape.meaning {
+      :char(char) => ("", "{char}")
+      :hex(count) => ("9".pad_start(count, '0'), "\t")
+      :hex_until(closer) => ("9{closer}", "\t")
+      :utf16 => ("0009", "\t")
+      :line_join => ("\n", "")
+      :kept => ("", escape.marker)
+      :unknown => continue
+    }
+
+    style = Style { open: "<", close: ">", escapes: [escape] }
+    parser = Parser.new(Syntax { styles: [style] }) catch _ { continue }
+    expect parser.parse("<{escape.marker}{rest}>", 0).plain_text() == value
+  }
+}
+
 test "a literal in a random syntax agrees with the model" (seed: u64) {
   set_time_limit(120s)
   var seeds = random.new(seed)
