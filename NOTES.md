@@ -25,4 +25,3 @@
 - An opening quote may end in the middle of a word, in a hole too, since what follows it is text. So the quote `%q` opens a string in `%qabc;`.
 - In a hole, a marker that could both close what's open and open something new closes it, as the second bar of `|x|` does.
 - In a hole, a closing bracket that isn't due is only refused if no other marker matches there, even a shorter one. So `${x}}` is a hole and a brace, even if `}}` is a bracket.
-- A `:hex_until` escape takes every hex digit that follows it, so a closing marker that starts with one is never found.

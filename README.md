@@ -48,7 +48,7 @@ demo/main.stet is a tiny language that evaluates nested strings, and reports mis
 ## Describing a language
 A `Syntax` has `styles`, and the `brackets` and `comments` that can appear in a hole. The brackets are `()`, `[]` and `{}` unless you list others. A `Style` has its `open` and `close` quotes, and any `escapes` and `holes`. Its `lines` are `:single`, `:verbatim` or `:margin`.
 
-Where several markers match, the longest wins, so `"""` can stand beside `"`, `\(` beside `\`, and `{{` beside `{`. `Parser.new` fails if a marker has two meanings in one place, is empty, starts with a space or a tab, or has a line break.
+Where several markers match, the longest wins, so `"""` can stand beside `"`, `\(` beside `\`, and `{{` beside `{`. `Parser.new` fails if a marker has two meanings in one place, is empty, starts with a space or a tab, or has a line break. It also fails if a `:hex_until` escape's closing marker starts with a hex digit.
 
 An `Escape` is a marker and one of these meanings. `common_escapes()` has the usual ones.
 

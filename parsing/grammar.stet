@@ -3,6 +3,7 @@
 part proofs/grammar
 
 import ../definition/markers { Marker, Place, Role }
+import ./hex { hex_digits }
 import ./syntax { Comment, Escape, Lines, Meaning, Pair, Style, Syntax, SyntaxError }
 
 pub const blanks = ascii_set(" \t")
@@ -210,7 +211,13 @@ fn escape_rules(escape: Escape) -> List<Rule> {
     every rule in result { rule.action is :escape(_) }
   }
 
-  if escape.meaning is :hex_until(closer) { check_marker(closer) }
+  if escape.meaning is :hex_until(closer) {
+    check_marker(closer)
+
+    // It would be read as one of the digits, so the escape could never be closed.
+    if hex_digits.has(closer[0]) { fail SyntaxError.closer_like_digit(closer) }
+  }
+
   rule = Rule.new(escape.marker, :escape(escape.meaning))
   if escape.meaning is not :line_join { return [rule] }
 

@@ -5,7 +5,7 @@ import ../definition/steps { Step, StepKind }
 import ./mistake { Problem }
 import ./syntax { DigitCount }
 
-const hex_digits = ascii_set("0123456789abcdefABCDEF")
+pub const hex_digits = ascii_set("0123456789abcdefABCDEF")
 const last_code_point = 0x10_ffff
 
 // What an escape stands for, and where it ends.

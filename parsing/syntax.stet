@@ -48,8 +48,9 @@ pub type Lines =
 
 // Why a Syntax can't be used.
 pub type SyntaxError =
-  | invalid_marker(Text)    // It's empty, starts with a space or a tab, or has a line break.
-  | ambiguous_marker(Text)  // It has two meanings in the same place.
+  | invalid_marker(Text)     // It's empty, starts with a space or a tab, or has a line break.
+  | ambiguous_marker(Text)   // It has two meanings in the same place.
+  | closer_like_digit(Text)  // It closes an escape's hex digits, but starts with one.
 
 SyntaxError is Shown {
   fn text(self) -> Text {
@@ -57,6 +58,8 @@ SyntaxError is Shown {
       :invalid_marker(marker) =>
         "the marker '{marker}' is empty, starts with a space or a tab, or has a line break"
       :ambiguous_marker(marker) => "the marker '{marker}' has two meanings in the same place"
+      :closer_like_digit(marker) =>
+        "the marker '{marker}' starts with a hex digit, so it can't close an escape's digits"
     }
   }
 }

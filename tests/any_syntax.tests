@@ -72,6 +72,11 @@ fn is_ambiguous(syntax: Syntax) -> Bool {
     or syntax.comments.any(comment => comment is :nesting_block(pair) and pair.open == pair.close)
 }
 
+fn has_closer_like_digit(syntax: Syntax) -> Bool {
+  escapes = syntax.styles.flat_map(style => style.escapes)
+  escapes.any(escape => escape.meaning is :hex_until(closer) and closer[0].to_digit(16) is not none)
+}
+
 // Writes text that's meant to be a literal, though its markers may run together into others.
 data Writer { syntax: Syntax, rng: Rng, text: Text = "" }
 
@@ -79,7 +84,9 @@ fn Writer.new(seed: u64) -> Writer {
   var rng = random.new(seed)
   loop {
     syntax = random_syntax(edit rng)
-    if not is_ambiguous(syntax) { return Writer { syntax, rng } }
+    if not is_ambiguous(syntax) and not has_closer_like_digit(syntax) {
+      return Writer { syntax, rng }
+    }
   }
 }
 
@@ -152,14 +159,17 @@ fn Writer.add_filler(edit self) {
   @text.add(pick(edit @rng, fillers))
 }
 
-test "a syntax is refused only if a marker has two meanings in one place" (seed: u64) {
+test "a syntax is refused only if a marker has two meanings, or would be read as a digit" (
+  seed: u64,
+) {
   var rng = random.new(seed)
   for _ in 0..20 {
     syntax = random_syntax(edit rng)
-    if is_ambiguous(syntax) {
-      expect Parser.new(syntax) fails :ambiguous_marker(_)
-    } else {
-      expect Parser.new(syntax) succeeds
+    match (is_ambiguous(syntax), has_closer_like_digit(syntax)) {
+      (false, false) => expect Parser.new(syntax) succeeds
+      (true, false) => expect Parser.new(syntax) fails :ambiguous_marker(_)
+      (false, true) => expect Parser.new(syntax) fails :closer_like_digit(_)
+      (true, true) => expect Parser.new(syntax) fails :ambiguous_marker(_) | :closer_like_digit(_)
     }
   }
 }

@@ -46,7 +46,8 @@ test "an incomplete escape leaves the closing quote alone" {
 
 test "an escape's closing marker can't start with a hex digit" {
   closer = each("end", "F", "0;")
-  expect quoted([Escape { marker: "&", meaning: :hex_until(closer) }]) fails _
+  escape = Escape { marker: "&", meaning: :hex_until(closer) }
+  expect quoted([escape]) fails :closer_like_digit(closer)
 }
 
 test "a number that's no character is reported" {

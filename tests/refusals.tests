@@ -1,4 +1,4 @@
-import interpolated { Escape, Pair, Parser, Style, Syntax }
+import interpolated { Escape, Pair, Parser, Style, Syntax, SyntaxError }
 import ./helpers { parser_of }
 
 fn quoted() -> Style {
@@ -24,6 +24,14 @@ test "no hole, bracket, comment or escape can have a marker that could be taken 
   )
 
   expect Parser.new(syntax) fails :invalid_marker(marker)
+}
+
+fn refusal(error: SyntaxError) -> Text { "{error}" }
+
+test refusal {
+  :invalid_marker(" #")   => "the marker ' #' is empty, starts with a space or a tab, or has a line break"
+  :ambiguous_marker("#")  => "the marker '#' has two meanings in the same place"
+  :closer_like_digit("e") => "the marker 'e' starts with a hex digit, so it can't close an escape's digits"
 }
 
 fn message(source: Str) -> Text {
