@@ -94,6 +94,7 @@ These have claims of their own, which would catch some slips in that definition.
 - A margin never removes anything but spaces, tabs and line breaks that are written as themselves. Every escape that stands for a character comes out, so an escaped tab always survives.
 - Every decoded character has exactly one span, which isn't empty and lies between the quotes. The spans of the characters, holes and mistakes are in order, and never overlap.
 - No piece of text is empty, or straight after another.
+- `parse` fails with `:no_opening_quote` just where `opens_at` is false. Any other failure's spans lie between `at` and where it stopped, and cut no character, so they're safe to pass to `text_in`.
 - `parse` always ends, and never panics, short of running out of memory.
 
 `mistakes`, `expressions`, `plain_text`, `characters` and `source_of_range` are proved to agree with the parts and with `source_of`.
@@ -101,7 +102,7 @@ These have claims of their own, which would catch some slips in that definition.
 ## What's only tested
 - That the definition says what this page and NOTES.md do. A slip that's in both it and the parser could pass the proofs.
 - Which syntaxes `Parser.new` accepts, and why it refuses the others.
-- What a failure of `parse` says.
+- Which opener, closer and stopping place a failure of `parse` names, and whether it's `:unclosed` or `:mismatched`.
 - What `common_escapes()` and the default brackets hold.
 
 Beside their examples, the tests compare the parser's results and failures with those of a slow, separate one that cuts the margin from the lines before it decodes anything. They do that on every short literal from a few fragments and on random nested ones in one usual syntax, and on random literals in random syntaxes. test/large.stet parses a million lines, escapes, holes and levels of nesting, though nothing bounds the time in general. test/importer.sh proves and runs two programs that import the package, one of which is the example above.

@@ -102,6 +102,16 @@ pub fn Parser.parse(self, source: Str, at: Int) -> Literal fails ParseError {
     true_end(@syntax(), source, at) is none
   }
 
+  // A failure only denies that there's a quote if there's none, and otherwise its spans are safe to
+  // show.
+  claim if fails error {
+    if @opens_at(source, at) {
+      extent.points_into(error, source, at)
+    } else {
+      error == :no_opening_quote(at)
+    }
+  }
+
   claim if succeeds {
     @syntax().styles.get(result.style) == style_at(@syntax(), source, at)
   }

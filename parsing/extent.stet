@@ -25,6 +25,21 @@ pub data Unclosed {
   hole: Span?,  // The opening marker of the literal's own hole, if the parser stopped in one.
 }
 
+// True if the error is about something that opens at or after `start`, and its spans and its
+// stopping place are in order and cut no character of the source.
+pub spec fn points_into(error: ParseError, source: Str, start: Int) -> Bool {
+  match error {
+    :no_opening_quote(_) => false
+    :unclosed(open) | :mismatched(open) => source.is_boundary(open.stopped_at)
+      and is_marker_between(open.opener, source, start, open.stopped_at)
+      and if open.hole is some(hole) { is_marker_between(hole, source, start, open.opener.end) }
+  }
+}
+
+spec fn is_marker_between(marker: Span, source: Str, start: Int, end: Int) -> Bool {
+  start <= marker.start < marker.end <= end and marker.fits(source)
+}
+
 ParseError is Shown {
   fn text(self) -> Text {
     match self {
@@ -61,10 +76,12 @@ pub spec fn escapes_from(grammar: Grammar, source: Str, style: Size, at: Size) -
 }
 
 pub fn read_body(grammar: Grammar, source: Str, style: Size, opener: Span) -> Body {
-  require style < grammar.contexts.size and source.is_boundary(opener.end)
+  require style < grammar.contexts.size
+  proved require opener.fits(source) and opener.start < opener.end
   spec scope = scope_of(grammar, source, style)
   spec end = closer_from(scope, opener.end)
   claim if succeeds { end == result.closer.range() } else { end is none }
+  claim if fails error { points_into(error, source, opener.start) }
   claim if succeeds {
     is_body(source, result.tokens, opener.end, result.closer.start)
   }
@@ -115,9 +132,11 @@ pub fn read_body(grammar: Grammar, source: Str, style: Size, opener: Span) -> Bo
 // Finds the marker that closes a hole. A nested string is read by the same rules as one that's
 // parsed by itself. The frames are in a list, so that deep nesting can't overflow the stack.
 fn hole_closer(grammar: Grammar, source: Str, hole: Frame) -> Span {
-  require hole.context < grammar.contexts.size and source.is_boundary(hole.opener.end)
+  require hole.context < grammar.contexts.size
+  proved require hole.opener.fits(source) and hole.opener.start < hole.opener.end
   spec end = closer_from(scope_of(grammar, source, hole.context), hole.opener.end)
   claim if succeeds { end == result.range() } else { end is none }
+  claim if fails error { points_into(error, source, hole.opener.start) }
   claim if succeeds {
     hole.opener.end <= result.start < result.end and result.fits(source)
   }
@@ -127,6 +146,11 @@ fn hole_closer(grammar: Grammar, source: Str, hole: Frame) -> Span {
     spec scope = scope_of(grammar, source, frame.context)
 
     invariant outermost_closer(grammar, source, outer, closer_from(scope, at)) == end
+    invariant every open in outer + [frame] {
+      is_marker_between(open.opener, source, hole.opener.start, at)
+        and hole.opener.end <= open.opener.end
+    }
+
     decreases source.size - at
 
     token = next_token(proof_only(scope), grammar.contexts[frame.context], source, at)
