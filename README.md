@@ -48,7 +48,7 @@ demo/main.stet is a tiny language that evaluates nested strings, and reports mis
 ## Describing a language
 A `Syntax` has `styles`, and the `brackets` and `comments` that can appear in a hole. The brackets are `()`, `[]` and `{}` unless you list others. A `Style` has its `open` and `close` quotes, and any `escapes` and `holes`. Its `lines` are `:single`, `:verbatim` or `:margin`.
 
-Where several markers match, the longest wins, so `"""` can stand beside `"`, `\(` beside `\`, and `{{` beside `{`. `Parser.new` fails if a marker has two meanings in one place, is empty, starts with a space or a tab, or has a line break. It also fails if a `:hex_until` escape's closing marker starts with a hex digit.
+Where several markers match, the longest wins, so `"""` can stand beside `"`, `\(` beside `\`, and `{{` beside `{`. `Parser.new` fails if a marker has two meanings in one place, is empty, starts with a space or a tab, or has a line break. It also fails if a `:hex_until` escape's closing marker starts with a hex digit. One place is a style's text, with its closing quote, holes and escapes. Another is the inside of a nesting comment. All the markers that open a string, a bracket or a comment share a third, so a style that opens with `[` needs `brackets` without it. Listing a marker twice counts as two meanings.
 
 An `Escape` is a marker and one of these meanings. `common_escapes()` has the usual ones.
 
@@ -84,6 +84,7 @@ In a `:margin` style, a closing quote that's alone on its line sets the margin. 
 
 ## What's proved
 The folder definition/ says what a literal means, from your `Syntax` and the source alone. It never runs, and calls none of the parser's code. The parser is proved to agree with it, for every source and every syntax that `Parser.new` accepts.
+- **Syntaxes.** `Parser.new` accepts every syntax but those that are described above as failing, and refuses all of those.
 - **Markers.** The parser recognizes just the markers that you wrote for each place, and the longest wins, with the exceptions in a hole that NOTES.md gives. `opens_at` and `literal.style` follow the longest opening quote.
 - **The end.** A literal ends at its true end. Whatever opens in a hole is passed over whole, so a brace or quote inside a nested string never closes the outer hole. `parse` fails only if there's no such end.
 - **The parts.** They hold exactly what's written, less any margin. Ordinary text comes out with each character mapped to itself, and a line break as LF. Each escape comes out as what it means, each hole with both of its spans, and each bad escape in the literal's own text as a mistake. Nothing else does.
@@ -101,7 +102,7 @@ These have claims of their own, which would catch some slips in that definition.
 
 ## What's only tested
 - That the definition says what this page and NOTES.md do. A slip that's in both it and the parser could pass the proofs.
-- Which syntaxes `Parser.new` accepts, and why it refuses the others.
+- Which reason `Parser.new` gives for refusing a syntax.
 - Which opener, closer and stopping place a failure of `parse` names, and whether it's `:unclosed` or `:mismatched`.
 - What `common_escapes()` and the default brackets hold.
 

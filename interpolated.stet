@@ -11,6 +11,7 @@ must not panic
 
 import ./definition/literals { true_end, true_items, true_margin, written_items }
 import ./definition/markers { style_at }
+import ./definition/syntaxes { is_usable }
 import ./parsing/extent
 import ./parsing/grammar { Grammar }
 import ./parsing/literal
@@ -71,6 +72,7 @@ pub type Parser { grammar: Grammar }
 spec fn Parser.syntax(self) -> Syntax { @grammar.syntax }
 
 pub fn Parser.new(description: Syntax) -> Parser fails SyntaxError {
+  claim succeeds == is_usable(description)
   claim if succeeds { result.syntax() == description }
 
   Parser { grammar: Grammar.new(description) }

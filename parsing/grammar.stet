@@ -3,6 +3,7 @@
 part proofs/grammar
 
 import ../definition/markers { Marker, Place, Role }
+import ../definition/syntaxes { are_distinct, are_usable_pairs, is_marker }
 import ./hex { hex_digits }
 import ./syntax { Comment, Escape, Lines, Meaning, Pair, Style, Syntax, SyntaxError }
 
@@ -47,6 +48,7 @@ pub type Action =
   | line_comment
 
 pub fn Grammar.new(syntax: Syntax) -> Grammar fails SyntaxError {
+  claim succeeds == syntaxes.is_usable(syntax)
   claim if succeeds { result.syntax == syntax }
 
   spec strings = string_places(syntax.styles)
@@ -54,6 +56,7 @@ pub fn Grammar.new(syntax: Syntax) -> Grammar fails SyntaxError {
   for index, style in syntax.styles {
     invariant opens_among(quotes, strings)
     invariant markers_of(quotes) == markers.quotes(syntax)[..index]
+    invariant every done in 0..index { is_marker(syntax.styles[done].open) }
 
     opener = Rule.new(style.open, :open(index, proof_only(:string(style))))
     quotes.push(Rule { ..opener, is_quote: true })
@@ -64,6 +67,8 @@ pub fn Grammar.new(syntax: Syntax) -> Grammar fails SyntaxError {
   for index, style in syntax.styles {
     invariant places_of(contexts) == strings[..index]
     invariant all_follow(contexts, syntax, strings + code_places(closers))
+    invariant are_markers(closers)
+      == every done in 0..index { syntaxes.has_usable_inside(syntax, syntax.styles[done]) }
 
     holes = code_rules(style.holes, edit closers, first_code)
     contexts.push(string_context(proof_only(syntax), style, holes))
@@ -80,13 +85,15 @@ pub fn Grammar.new(syntax: Syntax) -> Grammar fails SyntaxError {
       == markers.quotes(syntax)
         + markers.code_openers(syntax.brackets)
         + syntax.comments[..index].map(markers.comment_opener)
+    invariant every done in 0..index { syntaxes.is_usable_comment(syntax.comments[done]) }
 
     openers.push(comment_rule(proof_only(syntax), comment, edit comments, first_comment))
   }
 
   check_distinct(openers)
   spec places = before_comments + places_of(comments)
-  for closer in closers {
+  for index, closer in closers {
+    invariant are_markers(closers[..index])
     invariant all_follow(contexts, syntax, places)
 
     contexts.push(code_context(syntax, closer, openers))
@@ -101,7 +108,12 @@ pub fn Grammar.new(syntax: Syntax) -> Grammar fails SyntaxError {
 // it, so there's a context for each of `closers`. They're numbered from `first_code`.
 fn code_rules(pairs: [Pair], edit closers: List<Text>, first_code: Size) -> List<Rule> {
   require first_code <= 1 << 48  // It's the size of a list.
+  claim if are_usable_pairs(pairs) { succeeds }
   claim (old closers).is_prefix_of(closers)
+  claim if succeeds {
+    are_markers(closers) == (are_markers(old closers) and are_usable_pairs(pairs))
+  }
+
   claim if succeeds { opens_from(result, code_places(closers), first_code) }
   claim if succeeds { markers_of(result) == markers.code_openers(pairs) }
 
@@ -124,6 +136,7 @@ fn comment_rule(
   first_comment: Size,
 ) -> Rule {
   require first_comment <= 1 << 49  // It's the size of two lists.
+  claim succeeds == syntaxes.is_usable_comment(comment)
   claim (old contexts).is_prefix_of(contexts)
   claim if succeeds { result.as_marker() == markers.comment_opener(comment) }
   claim if succeeds { opens_from([result], places_of(contexts), first_comment) }
@@ -151,6 +164,7 @@ fn comment_rule(
 }
 
 fn code_context(syntax: Syntax, closer: Str, openers: [Rule]) -> Context {
+  claim succeeds == (is_marker(closer) and syntax.brackets.all(pair => is_marker(pair.close)))
   claim if succeeds {
     result.place == :code(closer) and opens_no_more(result.rules, openers)
   }
@@ -181,6 +195,11 @@ fn code_context(syntax: Syntax, closer: Str, openers: [Rule]) -> Context {
 }
 
 fn string_context(syntax: ProofOnly<Syntax>, style: Style, holes: [Rule]) -> Context {
+  claim if are_usable_pairs(style.holes)
+      and markers_of(holes) == markers.code_openers(style.holes) {
+    succeeds == syntaxes.has_usable_inside(syntax, style)
+  }
+
   claim if succeeds {
     result.place == :string(style) and opens_no_more(result.rules, holes)
   }
@@ -206,6 +225,7 @@ fn string_context(syntax: ProofOnly<Syntax>, style: Style, holes: [Rule]) -> Con
 }
 
 fn escape_rules(escape: Escape) -> List<Rule> {
+  claim succeeds == syntaxes.is_usable_escape(escape)
   claim if succeeds { markers_of(result) == markers.escape_markers(escape) }
   claim if succeeds {
     every rule in result { rule.action is :escape(_) }
@@ -248,21 +268,29 @@ fn Rule.new(marker: Str, take action: Action) -> Rule {
 
 // A marker that started with a blank or had a line break could be mistaken for a line's layout.
 fn check_marker(marker: Str) {
+  claim succeeds == is_marker(marker)
+
   if marker.is_empty() or blanks.has(marker[0]) or marker.has('\n') or marker.has('\r') {
     fail SyntaxError.invalid_marker(marker)
   }
 }
 
 fn check_distinct(rules: [Rule]) {
+  claim succeeds == are_distinct(markers_of(rules))
   claim if succeeds { is_unambiguous(markers_of(rules)) }
 
   var seen = Set<Text>()
   for index, rule in rules {
     invariant every earlier in 0..index { seen.has(rules[earlier].marker) }
+    invariant every marker in seen {
+      any earlier in 0..index { markers_of(rules)[earlier].text == marker }
+    }
+
     invariant every later in 0..index {
       every earlier in 0..later { rules[earlier].marker != rules[later].marker }
     }
 
+    prove markers_of(rules)[index].text == rule.marker
     if seen.has(rule.marker) { fail SyntaxError.ambiguous_marker(rule.marker) }
     seen.add(rule.marker)
   }

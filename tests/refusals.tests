@@ -5,7 +5,7 @@ fn quoted() -> Style {
   Style { open: "'", close: "'", holes: [Pair { open: "<", close: ">" }] }
 }
 
-// The proofs hold for any syntax that's accepted, so they don't say that these are refused.
+// The proofs say that these are refused, but not which reason is given.
 test "no hole, bracket, comment or escape can have a marker that could be taken for layout" {
   marker = each("", " #", "\t#", "\n", "#\n#", "#\r")
   pair = each(Pair { open: marker, close: ";" }, Pair { open: ";", close: marker })

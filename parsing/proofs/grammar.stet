@@ -103,3 +103,7 @@ spec fn all_follow(contexts: [Context], syntax: Syntax, places: [Place]) -> Bool
 pub spec fn places_of(contexts: [Context]) -> [Place] { contexts.map(context => context.place) }
 pub spec fn string_places(styles: [Style]) -> [Place] { styles.map(style => Place.string(style)) }
 spec fn code_places(closers: [Text]) -> [Place] { closers.map(closer => Place.code(closer)) }
+
+spec fn are_markers(closers: [Text]) -> Bool {
+  every closer in closers { is_marker(closer) }
+}
