@@ -5,6 +5,11 @@
 - **What if a multi-line literal's closing quote isn't alone on its line?** Taken as setting no margin, so no indentation is removed. A language that forbids this can refuse a literal whose `margin` is none.
 - **What if a line is indented less than the closing quote?** Taken as a mistake, which is returned among the parts as a bad escape is.
 - **If a marker ends with a letter, is that letter part of the next word in a hole?** Taken as no. The caller's lexer starts afresh after a hole's opener or a nested string's closer, and would find a string there, so rule 1 needs the parser to find it too.
+- **Which characters can a name in a hole have?** Taken as ASCII letters, digits and underscores. So `für"x"` and `$r"x"` hold the raw string `r"x"`, though `fur"x"` doesn't, and `"${für"\"}"}"` ends early. That breaks rule 1 for a language that has such names and lets a string follow one. A Syntax could list its names' characters, which could cover `x'` too.
+- **Can a letter follow a hole's closing marker that ends with one?** Taken as no, so that `end` doesn't close a hole in `endpoint`. But then `"%s a %eb%s c %e"` has one hole, and not two. A marker that isn't wholly a word could be let off.
+- **In a hole, does a quote that's a whole word open a string at the start of a longer name?** Taken as yes, since `opens_at` says so, and rule 1 needs the two to agree. So with the quote `text`, a hole can't use the name `texture`. Otherwise no such literal's text could start with a letter.
+- **Can a bad escape take the start of another marker?** Taken as yes. If `$` is `:unknown`, then `"5$"` is never closed, and the only mistake in `"$\q"` is `$\`. Likewise `\x` takes the `E` of a closing `EOF`. Stopping at any marker would instead end a literal at the quote of an unknown `\"`.
+- **Does "every bad escape" include those of a literal that has no end?** Taken as no, since `parse` fails, and what it read may not be the literal's text. An editor might want them anyway.
 
 ## Rules that must always hold
 1. A brace or quote inside a nested string never closes the outer hole, however deep the nesting goes.

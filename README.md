@@ -62,7 +62,7 @@ An `Escape` is a marker and one of these meanings. `common_escapes()` has the us
 | `:kept` | `\"` | Stays as it's written, but doesn't close the literal |
 | `:unknown` | `\` | With the next character, is a bad escape |
 
-There are no octal or named escapes, no holes without a closing marker (`$name`), and no heredocs. For Rust's `r#"…"#`, list a style for each number of `#` that you allow. A hole is scanned for your strings, brackets and comments alone, so a quote in a regex literal or a name such as `x'` would open a string.
+There are no octal or named escapes (with `common_escapes()`, `\012` is a NUL and two digits), no holes without a closing marker (`$name`), and no heredocs. For Rust's `r#"…"#`, list a style for each number of `#` that you allow. A hole is scanned for your strings, brackets and comments alone, so a quote in a regex literal or a name such as `x'` would open a string. A prefix such as the `r` of `r"` is only taken for the end of a name after an ASCII letter, a digit or an underscore.
 
 ## What you get back
 Offsets and spans count bytes of the source that you passed.

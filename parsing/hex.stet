@@ -1,5 +1,6 @@
 // Reads the escapes that give a character by its number. Each function starts just after the
-// escape's marker. A bad escape ends at its last digit, so it can't swallow a quote or a hole.
+// escape's marker. A bad escape takes only hex digits and its own closing marker, so it leaves
+// alone any quote or hole that doesn't start like those.
 
 import ../definition/steps { Step, StepKind }
 import ./mistake { Problem }
