@@ -92,8 +92,7 @@ pub fn Grammar.new(syntax: Syntax) -> Grammar fails SyntaxError {
 
   check_distinct(openers)
   spec places = before_comments + places_of(comments)
-  for index, closer in closers {
-    invariant are_markers(closers[..index])
+  for closer in closers {
     invariant all_follow(contexts, syntax, places)
 
     contexts.push(code_context(syntax, closer, openers))
@@ -290,7 +289,6 @@ fn check_distinct(rules: [Rule]) {
       every earlier in 0..later { rules[earlier].marker != rules[later].marker }
     }
 
-    prove markers_of(rules)[index].text == rule.marker
     if seen.has(rule.marker) { fail SyntaxError.ambiguous_marker(rule.marker) }
     seen.add(rule.marker)
   }

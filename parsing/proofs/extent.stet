@@ -68,16 +68,17 @@ pub proof fn nested_literal_is_passed_over(grammar: Grammar, source: Str, at: In
 
   style = markers.style_at(syntax, source, at) else return
   if is_quote_hidden(syntax, source, at, closer, style) { return }
+
+  // The literal's quote matches in code too.
   quote = markers.longest_at(markers.quotes(syntax), source, at, false) else return
-  unfold is_ranking(markers_of(grammar.quotes), markers.quotes(syntax))
   prove quote.text == style.open and quote.is_at(source, at, true)
-  prove quote.text != closer
   prove markers.markers_in(syntax, code.place).has(quote)
+
+  // So the longest marker in code is a quote, and it can only be that one.
   found = markers.longest_at(markers.markers_in(syntax, code.place), source, at, true) else return
   prove markers.quotes(syntax).has(found)
   prove found.is_at(source, at, false)
   prove found.text == quote.text
-  prove markers.marker_at(syntax, code.place, source, at) == quote
   prove code.step_at(at) == steps.step(:open(:string(style)), at + style.open.size)
 }
 
