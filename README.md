@@ -66,6 +66,8 @@ An `Escape` is a marker and one of these meanings. `common_escapes()` has the us
 
 There are no octal or named escapes (with `common_escapes()`, `\012` is a NUL and two digits), no holes without a closing marker (`$name`), and no heredocs. For Rust's `r#"…"#`, list a style for each number of `#` that you allow. A hole is scanned for your strings, brackets and comments alone, so a quote in a regex literal or a name such as `x'` would open a string. A prefix such as the `r` of `r"` is only taken for the end of a name after an ASCII letter, a digit or an underscore.
 
+`:unknown` and hex digits can take the start of another marker. If `$` is `:unknown`, then `"5$"` is never closed, and the only mistake in `"$\q"` is `$\`. Likewise `\x` takes the `E` of a closing `EOF`.
+
 ## What you get back
 Offsets and spans count bytes of the source that you passed.
 
