@@ -27,6 +27,7 @@ pub type Syntax = syntax.Syntax
 pub type Style = syntax.Style
 pub type Pair = syntax.Pair
 pub type Comment = syntax.Comment
+pub type CharRange = syntax.CharRange
 pub type Lines = syntax.Lines
 pub type Escape = syntax.Escape
 pub type Meaning = syntax.Meaning

@@ -9,7 +9,14 @@ pub data Syntax {
     Pair { open: "\{", close: "}" },
   ],
   comments: List<Comment> = [],  // In a hole, these hide the quotes and brackets inside them.
+
+  // What a name in a hole can have, besides ASCII letters, digits and underscores. The ranges may
+  // overlap, and come in any order.
+  name_characters: List<CharRange> = [],
 }
+
+// The characters from `first` to `last`, including both.
+pub data CharRange { first: Char, last: Char }
 
 pub type Comment =
   | line(Text)           // It runs from this marker to the end of the line.
