@@ -3,6 +3,7 @@
 part proofs/extent
 
 import ../definition/ends { Range, closer_from }
+import ../definition/items { code_point_at }
 import ../definition/literals { true_end }
 import ../definition/markers
 import ../definition/steps { Scope }

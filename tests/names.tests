@@ -1,4 +1,5 @@
 import interpolated { CharRange, Pair, Parser, Style, Syntax, common_escapes }
+import random
 import ./helpers { parts_of, span }
 
 const accented = CharRange { first: '\u{c0}', last: '\u{10ffff}' }
@@ -36,4 +37,21 @@ test "a quote that a name can have only opens a string at the start of a word" {
   parser = with_names([only('\'')])
   expect parts_of(parser, `"${x'} and ${y'}"`) == ["hole(x')", " and ", "hole(y')"]
   expect parts_of(parser, `"${f x' '}'}"`) == ["hole(f x' '}')"]
+}
+
+// This uses no model, which could share a wrong rule with the parser.
+test "a name is passed over whole, whichever characters it has and markers it spells" (seed: u64) {
+  var rng = random.new(seed)
+  choices = "#$'()[]\\\{\u{7f}\u{80}ü\u{7ff}\u{800}名\u{ffff}😀\u{10ffff}".char_list()
+  var ranges = List<CharRange>(), name = "x"
+  for _ in 0..rng.between(1, 5) {
+    char = choices[rng.below(choices.size)]
+    ranges.push(only(char))
+    name.add(if rng.chance(0.5) { "{char}r" } else { "{char}" })
+  }
+
+  expression = name + each("", `"\"}"`)
+  hole = `${` + expression + "}"
+  expect parts_of(with_names(ranges), "\"{hole}, {hole}\"")
+    == ["hole({expression})", ", ", "hole({expression})"]
 }

@@ -90,3 +90,30 @@ spec fn is_quote_hidden(syntax: Syntax, source: [u8], at: Int, closer: [u8], sty
     other.text.size >= style.open.size and appears_at(source, other.text, at)
   }
 }
+
+// A name in a hole or a bracket is passed over whole, unless a marker starts it. So nothing that's
+// spelled inside it, such as a quote or a string's prefix, opens or closes anything.
+pub proof fn name_is_passed_over(grammar: Grammar, source: Str, name: Span, closer: Str) {
+  spec code = Scope { syntax: grammar.syntax, source, place: :code(closer) }
+  claim if is_name(code.syntax, source, name)
+      and markers.marker_at(code.syntax, code.place, source, name.start) is none {
+    closer_from(code, name.start) == closer_from(code, name.end)
+  }
+}
+
+// True if a name can have each of the span's characters, and can't have the one after them.
+spec fn is_name(syntax: Syntax, source: Str, name: Span) -> Bool {
+  name.start < name.end and name.fits(source) and every at in name.start..name.end + 1 {
+    if code_point_at(source, at) is some(code_point) {
+      can_be_in_name(syntax, code_point) == (at < name.end)
+    }
+  }
+}
+
+spec fn can_be_in_name(syntax: Syntax, code_point: Int) -> Bool {
+  Int('a') <= code_point <= Int('z')
+    or Int('A') <= code_point <= Int('Z')
+    or Int('0') <= code_point <= Int('9')
+    or code_point == Int('_')
+    or any range in syntax.name_characters { Int(range.first) <= code_point <= Int(range.last) }
+}
