@@ -1,7 +1,7 @@
 # Notes
 
 ## Rules that must always hold
-1. A brace or quote inside a nested string never closes the outer hole, however deep the nesting goes.
+1. A brace or quote inside a nested string never closes the outer hole, however deep the nesting goes, and whichever characters the syntax gives its names.
 2. Margins are removed before escapes are decoded, so an escaped tab always survives.
 3. Every decoded character maps to exactly one span of the source, which is the text that produced it. No two characters share any of it.
 4. Every bad escape is reported, and none hides the ones after it.
@@ -18,7 +18,7 @@
 - A bad escape stands for no text. An unknown one takes the next character with it, even a quote, but never a line break. An incomplete one ends at its last hex digit, or at its own closing marker if it has no digits. So `:unknown` and hex digits can take the start of another marker.
 - A nested string's bad escapes are reported when that string is parsed, and not with the literal around it.
 - `parse` reports no bad escapes for a literal that has no end.
-- In a hole, a marker isn't recognized if it would start or end in the middle of a word of ASCII letters, digits and underscores. So `or"x"` doesn't hold the raw string `r"x"`. A new word starts after each marker, so a hole that opens with `%e` does hold one in `%er"x"`.
+- In a hole, a marker isn't recognized if it would start or end in the middle of a word, which is a run of ASCII letters, digits, underscores and the syntax's `name_characters`. So `or"x"` doesn't hold the raw string `r"x"`. A new word starts after each marker, so a hole that opens with `%e` does hold one in `%er"x"`.
 - An opening quote may end in the middle of a word, in a hole too, since what follows it is text. So the quote `%q` opens a string in `%qabc;`, and the quote `text` opens one in `texture`.
 - In a hole, a marker that could both close what's open and open something new closes it, as the second bar of `|x|` does.
 - In a hole, a closing bracket that isn't due is only refused if no other marker matches there, even a shorter one. So `${x}}` is a hole and a brace, even if `}}` is a bracket.

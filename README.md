@@ -52,6 +52,8 @@ Where several markers match, the longest wins, so `"""` can stand beside `"`, `\
 
 One place is a style's text, with its closing quote, holes and escapes. Another is the inside of a nesting comment. All the markers that open a string, a bracket or a comment share a third, so a style that opens with `[` needs `brackets` without it. Listing a marker twice in one place counts as two meanings, though a `:line_join` can share its marker with something else.
 
+No marker in a hole starts in the middle of a name, so `fur"x"` doesn't hold the raw string `r"x"`. A name has ASCII letters, digits and underscores, and whatever you list in `name_characters`. Use `CharRange { first: '\'', last: '\'' }` for `x'`, or `CharRange { first: '\u{c0}', last: '\u{10ffff}' }` for `für`. Ranges include both ends, and may overlap and come in any order. A listed character counts as a letter even in a marker, so leave `“` out of your ranges if `f“x”` should hold a string.
+
 An `Escape` is a marker and one of these meanings. `common_escapes()` has the usual ones.
 
 | Meaning | Marker | What it does |
@@ -64,7 +66,7 @@ An `Escape` is a marker and one of these meanings. `common_escapes()` has the us
 | `:kept` | `\"` | Stays as it's written, but doesn't close the literal |
 | `:unknown` | `\` | With the next character, is a bad escape |
 
-There are no octal or named escapes (with `common_escapes()`, `\012` is a NUL and two digits), no holes without a closing marker (`$name`), and no heredocs. For Rust's `r#"…"#`, list a style for each number of `#` that you allow. A hole is scanned for your strings, brackets and comments alone, so a quote in a regex literal or a name such as `x'` would open a string. A prefix such as the `r` of `r"` is only taken for the end of a name after an ASCII letter, a digit or an underscore.
+There are no octal or named escapes (with `common_escapes()`, `\012` is a NUL and two digits), no holes without a closing marker (`$name`), and no heredocs. For Rust's `r#"…"#`, list a style for each number of `#` that you allow. A hole is scanned for your strings, brackets and comments alone, so a quote in a regex literal would open a string.
 
 `:unknown` and hex digits can take the start of another marker. If `$` is `:unknown`, then `"5$"` is never closed, and the only mistake in `"$\q"` is `$\`. Likewise `\x` takes the `E` of a closing `EOF`.
 
@@ -82,7 +84,7 @@ Offsets and spans count bytes of the source that you passed.
 | `piece.source_of_range(start, end)` | The source of several characters, to underline part of a regex, say |
 | `piece.characters()` | Each character, with its source |
 
-To parse a string that's nested in a hole, call `parse` at its quote, in the same source. That's when its own mistakes are reported. One call takes time in proportion to the literal's size, with no limit on nesting, so parsing every level reads the innermost text once for each.
+To parse a string that's nested in a hole, call `parse` at its quote, in the same source. That's when its own mistakes are reported. One call takes time in proportion to the literal's size, with no limit on nesting, so parsing every level reads the innermost text once for each. A wide range of name characters costs no more than a narrow one, though the ranges are tried one by one.
 
 In a `:margin` style, a closing quote that's alone on its line sets the margin. The spaces and tabs before it are removed from each line, and so is the line break before it. The opening quote's line is dropped if the rest of it is blank. NOTES.md has the finer rules.
 

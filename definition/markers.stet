@@ -1,6 +1,7 @@
 // Which marker is recognized at each place.
 
-import ../parsing/syntax { Comment, Escape, Meaning, Pair, Style, Syntax }
+import ../parsing/syntax { CharRange, Comment, Escape, Meaning, Pair, Style, Syntax }
+import ./words { is_inside_word, name_letters }
 
 // The innermost thing that's open. Holes and brackets both hold code.
 pub spec type Place = string(Style) | code(closer: List<u8>) | comment(pair: Pair, nests: Bool)
@@ -10,7 +11,7 @@ pub spec type Role = close | open(Place) | escape(Meaning) | stray_closer | line
 
 // The style whose opening quote is at `at`.
 pub spec fn style_at(syntax: Syntax, source: [u8], at: Int) -> Style? {
-  quote = try longest_at(quotes(syntax), source, at, whole_words: false)
+  quote = try longest_at(quotes(syntax), source, at, letters: [])
   if quote.role is :open(:string(style)) { style } else { none }
 }
 
@@ -18,10 +19,15 @@ pub spec fn style_at(syntax: Syntax, source: [u8], at: Int) -> Style? {
 pub spec fn marker_at(syntax: Syntax, place: Place, source: [u8], at: Int) -> Marker? {
   opaque
 
-  claim if result is some(marker) { marker.is_at(source, at, place is :code(_)) }
+  claim if result is some(marker) { marker.is_at(source, at, letters_in(syntax, place)) }
 
-  longest_at(markers_in(syntax, place), source, at, place is :code(_))
-    else first_at(stray_closers(syntax, place), source, at, place is :code(_))
+  longest_at(markers_in(syntax, place), source, at, letters_in(syntax, place))
+    else first_at(stray_closers(syntax, place), source, at, letters_in(syntax, place))
+}
+
+// The characters that make up a word. Only code has words.
+pub spec fn letters_in(syntax: Syntax, place: Place) -> [CharRange] {
+  if place is :code(_) { name_letters(syntax.name_characters) } else { [] }
 }
 
 pub spec fn markers_in(syntax: Syntax, place: Place) -> [Marker] {
@@ -72,37 +78,30 @@ pub spec fn escape_markers(escape: Escape) -> List<Marker> {
 
 pub spec fn closing(text: [u8]) -> Marker { Marker { text, role: :close } }
 
-pub spec fn longest_at(markers: [Marker], source: [u8], at: Int, whole_words: Bool) -> Marker? {
+pub spec fn longest_at(markers: [Marker], source: [u8], at: Int, letters: [CharRange]) -> Marker? {
   opaque
 
-  claim if result is some(found) { markers.has(found) and found.is_at(source, at, whole_words) }
+  claim if result is some(found) { markers.has(found) and found.is_at(source, at, letters) }
   claim every marker in markers {
-    if marker.is_at(source, at, whole_words) {
+    if marker.is_at(source, at, letters) {
       result is some(found) and marker.text.size <= found.text.size
     }
   }
 
   first = try markers.first()
-  rest = longest_at(markers[1..], source, at, whole_words)
+  rest = longest_at(markers[1..], source, at, letters)
   is_longest = first.text.size >= (rest?.text.size else 0)
-  if first.is_at(source, at, whole_words) and is_longest { first } else { rest }
+  if first.is_at(source, at, letters) and is_longest { first } else { rest }
 }
 
-pub spec fn first_at(markers: [Marker], source: [u8], at: Int, whole_words: Bool) -> Marker? {
-  markers.first_where(marker => marker.is_at(source, at, whole_words))
+pub spec fn first_at(markers: [Marker], source: [u8], at: Int, letters: [CharRange]) -> Marker? {
+  markers.first_where(marker => marker.is_at(source, at, letters))
 }
 
 // What follows an opening quote is text, so the quote never runs into a word of code.
-pub spec fn Marker.is_at(self, source: [u8], at: Int, whole_words: Bool) -> Bool {
+pub spec fn Marker.is_at(self, source: [u8], at: Int, letters: [CharRange]) -> Bool {
   end = at + @text.size
   at < end
     and appears_at(source, @text, at)
-    and not (whole_words
-      and not @is_quote
-      and is_in_word(source, end - 1)
-      and is_in_word(source, end))
-}
-
-pub spec fn is_in_word(source: [u8], at: Int) -> Bool {
-  0 <= at < source.size and source[at] is 'a'..='z' | 'A'..='Z' | '0'..='9' | '_'
+    and (@is_quote or not is_inside_word(letters, source, end))
 }

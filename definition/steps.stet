@@ -2,7 +2,8 @@
 
 import ../parsing/mistake { Problem }
 import ../parsing/syntax { Meaning, Syntax }
-import ./markers { Marker, Place, is_in_word, marker_at }
+import ./markers { Marker, Place, letters_in, marker_at }
+import ./words { is_in_word, word_end }
 
 // A source, as it's read inside one place.
 pub spec data Scope { syntax: Syntax, source: List<u8>, place: Place }
@@ -38,8 +39,9 @@ pub spec fn Scope.step_at(self, at: Int) -> Step {
   }
 
   // Code is read a word at a time, so that no marker starts inside one.
-  is_word = @place is :code(_) and is_in_word(@source, at)
-  step(:text, if is_word { word_end(@source, at) } else { at + 1 })
+  letters = letters_in(@syntax, @place)
+  is_word = is_in_word(letters, @source, at)
+  step(:text, if is_word { word_end(letters, @source, at) } else { at + 1 })
 }
 
 // The step that starts with a marker. Here and below, `at` is just after the marker.
@@ -129,13 +131,4 @@ pub spec fn hex_end(source: [u8], at: Int) -> Int {
   claim every digit in at..result { digit_of(source[digit]) < 16 }
 
   if at < source.size and digit_of(source[at]) < 16 { hex_end(source, at + 1) } else { at }
-}
-
-pub spec fn word_end(source: [u8], at: Int) -> Int {
-  require 0 <= at <= source.size
-  decreases source.size - at
-  claim at <= result <= source.size and not is_in_word(source, result)
-  claim every letter in at..result { is_in_word(source, letter) }
-
-  if is_in_word(source, at) { word_end(source, at + 1) } else { at }
 }

@@ -4,8 +4,9 @@ part proofs/grammar
 
 import ../definition/markers { Marker, Place, Role }
 import ../definition/syntaxes { are_distinct, are_usable_pairs, is_marker }
+import ../definition/words { name_letters }
 import ./hex { hex_digits }
-import ./syntax { Comment, Escape, Lines, Meaning, Pair, Style, Syntax, SyntaxError }
+import ./syntax { CharRange, Comment, Escape, Lines, Meaning, Pair, Style, Syntax, SyntaxError }
 
 pub const blanks = ascii_set(" \t")
 
@@ -35,7 +36,7 @@ pub type Context {
   claim every rule in @rules { @may_start_token[rule.marker[0]] }
   claim @may_start_token['\n'] and @may_start_token['\r']
 
-pub type ContextKind = string(Lines) | code | comment
+pub type ContextKind = string(Lines) | code(name_characters: List<CharRange>) | comment
 
 pub data Rule { marker: Text, action: Action, is_quote: Bool = false }
   where marker.size > 0 and not blanks.has(marker[0])
@@ -190,7 +191,7 @@ fn code_context(syntax: Syntax, closer: Str, openers: [Rule]) -> Context {
     rules.push(Rule.new(bracket.close, :stray_closer))
   }
 
-  Context.new(proof_only(:code(closer)), :code, closer, rules)
+  Context.new(proof_only(:code(closer)), :code(syntax.name_characters), closer, rules)
 }
 
 fn string_context(syntax: ProofOnly<Syntax>, style: Style, holes: [Rule]) -> Context {

@@ -18,6 +18,8 @@ pub data Syntax {
 // The characters from `first` to `last`, including both.
 pub data CharRange { first: Char, last: Char }
 
+internal fn CharRange.has(self, char: Char) -> Bool { @first <= char <= @last }
+
 pub type Comment =
   | line(Text)           // It runs from this marker to the end of the line.
   | block(Pair)          // It ends at the first closing marker, as in C.

@@ -4,15 +4,15 @@ part proofs/tokens
 
 import ../definition/items { Element, Item, as_written, element_at, items_from }
 import ../definition/margins { blanks_end, is_blank }
-import ../definition/markers { Marker, Place, is_in_word }
+import ../definition/markers { Marker, Place }
 import ../definition/steps { Scope, Step }
+import ../definition/words { is_inside_word }
 import ./grammar { Context, Grammar, Rule, blanks, first_is_longest, markers_of }
 import ./hex
 import ./mistake { Problem }
+import ./names { is_in_name }
 import ./span { Span, char_at_boundary }
 import ./syntax { Meaning }
-
-const word_bytes = ascii_set_where(byte => byte.is_letter() or byte.is_digit() or byte == '_')
 
 pub data Token { kind: TokenKind, span: Span }
 
@@ -90,13 +90,7 @@ pub fn opening_quote(grammar: Grammar, source: Str, at: Size) -> (Span, Size)? {
       and grammar.contexts[context].place == :string(style)
   }
 
-  proof first_is_longest(
-    markers_of(grammar.quotes),
-    markers.quotes(grammar.syntax),
-    source,
-    at,
-    false,
-  )
+  proof first_is_longest(markers_of(grammar.quotes), markers.quotes(grammar.syntax), source, at, [])
   rule = try grammar.quotes.first_where(rule => is_at(source, at, rule.marker))
   proof utf8_match(source.bytes, rule.marker.bytes, at)
   :open(context, _) = rule.action else return none
@@ -232,7 +226,7 @@ fn plain_end(context: Context, source: Str, at: Size) -> Size {
 // An opening quote matches whatever its text starts with, as it does outside a hole.
 fn matches(context: Context, source: Str, at: Size, rule: Rule) -> Bool {
   require at <= source.size
-  claim result == rule.as_marker().is_at(source, at, context.kind is :code)
+  claim result == rule.as_marker().is_at(source, at, context.letters())
 
   is_at(source, at, rule.marker)
     and (rule.is_quote or not splits_word(context, source, at + rule.marker.size))
@@ -240,10 +234,12 @@ fn matches(context: Context, source: Str, at: Size, rule: Rule) -> Bool {
 
 // In code, a marker can't be part of a word. Otherwise `or"\""` would start the raw string `r"\"`.
 fn splits_word(context: Context, source: Str, at: Size) -> Bool {
-  context.kind is :code
+  claim result == is_inside_word(context.letters(), source, at)
+
+  context.kind is :code(listed)
     and 0 < at < source.size
-    and word_bytes.has(source[at - 1])
-    and word_bytes.has(source[at])
+    and is_in_name(listed, source, at - 1)
+    and is_in_name(listed, source, at)
 }
 
 // Returns the end of the LF or CR LF at `at`, if there is one.

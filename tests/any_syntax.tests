@@ -1,7 +1,7 @@
 // Compares the parser with the model, for random syntaxes. Their markers come from a few
 // characters, so that they often repeat, overlap and run into words.
 
-import interpolated { Comment, Escape, Lines, Meaning, Pair, Parser, Style, Syntax }
+import interpolated { CharRange, Comment, Escape, Lines, Meaning, Pair, Parser, Style, Syntax }
 import random { Rng }
 import ./comparison { Comparison }
 import ./model { code_openers, whole_marker }
@@ -52,11 +52,20 @@ fn random_comment(edit rng: Rng) -> Comment {
   pick(edit rng, comments)
 }
 
+// Most are one character, and the rest take in several of the markers' and the fillers'.
+fn random_range(edit rng: Rng) -> CharRange {
+  ends = `"$')+\{|}©«😀`.char_list()
+  one = pick(edit rng, ends)
+  other = if rng.chance(0.6) { one } else { pick(edit rng, ends) }
+  CharRange { first: min(one, other), last: max(one, other) }
+}
+
 fn random_syntax(edit rng: Rng) -> Syntax {
   Syntax {
     styles: List.filled_by(rng.between(1, 3), _ => random_style(edit rng)),
     brackets: List.filled_by(rng.below(3), _ => random_pair(edit rng)),
     comments: List.filled_by(rng.below(3), _ => random_comment(edit rng)),
+    name_characters: List.filled_by(rng.below(3), _ => random_range(edit rng)),
   }
 }
 
@@ -227,7 +236,7 @@ test "a literal that parses by itself is passed over whole in a hole" (seed: u64
     parser = Parser.new(Syntax { ..writer.syntax, styles: writer.syntax.styles + [outer] })
     for _ in 0..20 {
       nested = writer.next_literal()
-      source = "<[{nested}©>"
+      source = "<[{nested}© >"  // Without the space, `©>` would be one word in some syntaxes.
       alone = parser.parse(source, 2) catch _ { continue }
       if alone.span.text_in(source) != nested { continue }
 

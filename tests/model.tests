@@ -149,7 +149,12 @@ fn Scanner.has_in_code(self, start: Int, at: Int, marker: Str, is_quote: Bool = 
 }
 
 fn Scanner.splits_word(self, at: Int) -> Bool {
-  [at - 1, at].all(side => char_at(@cells, side) is some('a'..='z' | 'A'..='Z' | '0'..='9' | '_'))
+  [at - 1, at].all(side => char_at(@cells, side) is some(char) and @can_be_in_name(char))
+}
+
+fn Scanner.can_be_in_name(self, char: Char) -> Bool {
+  char is 'a'..='z' | 'A'..='Z' | '0'..='9' | '_'
+    or @syntax.name_characters.any(range => range.first <= char <= range.last)
 }
 
 // Returns the end of the string, bracket or comment that `marker` opens.

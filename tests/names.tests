@@ -55,3 +55,27 @@ test "a name is passed over whole, whichever characters it has and markers it sp
   expect parts_of(with_names(ranges), "\"{hole}, {hole}\"")
     == ["hole({expression})", ", ", "hole({expression})"]
 }
+
+test "a range includes both of its ends, and nothing beyond them" {
+  parser = with_names([CharRange { first: 'β', last: 'δ' }])
+  expression = each(`αr"\"`, `βr"\""`, `γr"\""`, `δr"\""`, `εr"\"`)
+  expect parts_of(parser, `"${` + expression + `}"`) == ["hole({expression})"]
+}
+
+test "ranges may overlap, and come in any order" {
+  parser = with_names([only('名'), accented, only('\''), accented])
+  expect parts_of(parser, `"${名'}${é'}"`) == ["hole(名')", "hole(é')"]
+}
+
+test "a marker can't end just before a listed character" {
+  brackets: List<Pair> = [Pair { open: "do", close: "end" }]
+  parser = Parser.new(Syntax { ..syntax([accented]), brackets, comments: [:line("rem")] })
+  expect parts_of(parser, `"${doña remède do endé } end}"`) == ["hole(doña remède do endé } end)"]
+}
+
+test "a listed character changes nothing in a string's text or a comment" {
+  comment = Pair { open: "«", close: "»" }
+  ranges: List<CharRange> = [only('\''), only('$'), only('\\'), only('»')]
+  parser = Parser.new(Syntax { ..syntax(ranges), comments: [:block(comment)] })
+  expect parts_of(parser, `"a\tb${'c'd «e»f}"`) == ["a\tb", "hole('c'd «e»f)"]
+}

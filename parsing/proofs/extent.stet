@@ -70,14 +70,16 @@ pub proof fn nested_literal_is_passed_over(grammar: Grammar, source: Str, at: In
   if is_quote_hidden(syntax, source, at, closer, style) { return }
 
   // The literal's quote matches in code too.
-  quote = markers.longest_at(markers.quotes(syntax), source, at, false) else return
-  prove quote.text == style.open and quote.is_at(source, at, true)
+  letters = markers.letters_in(syntax, code.place)
+  quote = markers.longest_at(markers.quotes(syntax), source, at, []) else return
+  prove quote.text == style.open and quote.is_at(source, at, letters)
   prove markers.markers_in(syntax, code.place).has(quote)
 
   // So the longest marker in code is a quote, and it can only be that one.
-  found = markers.longest_at(markers.markers_in(syntax, code.place), source, at, true) else return
+  found =
+    markers.longest_at(markers.markers_in(syntax, code.place), source, at, letters) else return
   prove markers.quotes(syntax).has(found)
-  prove found.is_at(source, at, false)
+  prove found.is_at(source, at, [])
   prove found.text == quote.text
   prove code.step_at(at) == steps.step(:open(:string(style)), at + style.open.size)
 }

@@ -20,13 +20,17 @@ pub spec fn Rule.opens(self, context: Int, place: Place) -> Bool {
 
 pub spec fn markers_of(rules: [Rule]) -> [Marker] { rules.map(rule => rule.as_marker()) }
 
+pub spec fn Context.letters(self) -> [CharRange] {
+  if @kind is :code(listed) { name_letters(listed) } else { [] }
+}
+
 // True if the context has its place's markers, longest first, and then its stray closers.
 pub spec fn Context.follows(self, syntax: Syntax) -> Bool {
   opaque
 
   kind: ContextKind = match @place {
     :string(style) => :string(style.lines)
-    :code(_) => :code
+    :code(_) => :code(syntax.name_characters)
     :comment(_, _) => :comment
   }
 
@@ -62,14 +66,14 @@ pub proof fn first_is_longest(
   written: [Marker],
   source: [u8],
   at: Int,
-  whole_words: Bool,
+  letters: [CharRange],
 ) {
   require is_ranking(ranked, written)
-  claim markers.first_at(ranked, source, at, whole_words)
-    == markers.longest_at(written, source, at, whole_words)
+  claim markers.first_at(ranked, source, at, letters)
+    == markers.longest_at(written, source, at, letters)
 
-  if markers.first_at(ranked, source, at, whole_words) is some(first)
-      and markers.longest_at(written, source, at, whole_words) is some(longest) {
+  if markers.first_at(ranked, source, at, letters) is some(first)
+      and markers.longest_at(written, source, at, letters) is some(longest) {
     // Neither is shorter than the other, and both are written at the same position.
     prove first.text == longest.text
   }

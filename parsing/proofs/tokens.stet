@@ -41,19 +41,19 @@ pub spec fn is_text(scope: Scope, start: Int, end: Int) -> Bool {
 }
 
 spec fn first_rule(context: Context, source: [u8], at: Int) -> Marker? {
-  markers.first_at(markers_of(context.rules), source, at, context.kind is :code)
+  markers.first_at(markers_of(context.rules), source, at, context.letters())
 }
 
 proof fn first_rule_wins(context: Context, source: Str, scope: Scope, at: Int) {
   require is_context_for(context, source, scope)
   claim first_rule(context, source, at) == markers.marker_at(scope.syntax, scope.place, source, at)
-  claim (context.kind is :code) == (scope.place is :code(_))
+  claim context.letters() == markers.letters_in(scope.syntax, scope.place)
   claim (context.kind is :string(:single))
     == (scope.place is :string(style) and style.lines is :single)
 
   written = markers.markers_in(scope.syntax, scope.place)
   ranked = markers_of(context.rules)[..written.size]
-  first_is_longest(ranked, written, source, at, context.kind is :code)
+  first_is_longest(ranked, written, source, at, context.letters())
 }
 
 proof fn blanks_are_text(context: Context, source: Str, scope: Scope, start: Int, end: Int) {
@@ -68,16 +68,12 @@ proof fn blanks_are_text(context: Context, source: Str, scope: Scope, start: Int
   }
 }
 
-spec fn is_inside_word(context: Context, source: [u8], at: Int) -> Bool {
-  context.kind is :code and is_in_word(source, at - 1) and is_in_word(source, at)
-}
-
 // True if no token could start between `start` and `end`, and no word runs past `end`.
 spec fn is_unbroken(context: Context, source: [u8], start: Int, end: Int) -> Bool {
   0 <= start < end <= source.size
-    and not is_inside_word(context, source, end)
+    and not is_inside_word(context.letters(), source, end)
     and every at in start + 1..end {
-      not context.may_start_token[source[at]] or is_inside_word(context, source, at)
+      not context.may_start_token[source[at]] or is_inside_word(context.letters(), source, at)
     }
 }
 
@@ -93,7 +89,9 @@ proof fn plain_is_text(context: Context, source: Str, scope: Scope, start: Int, 
   step = scope.step_at(start)
 
   // A step takes a whole word, so it passes over the same false starts that the token does.
-  prove step.kind is :text and step.end <= end and not is_inside_word(context, source, step.end)
+  prove step.kind is :text
+    and step.end <= end
+    and not is_inside_word(context.letters(), source, step.end)
   if step.end < end { plain_is_text(context, source, scope, step.end, end) }
 }
 

@@ -1,0 +1,22 @@
+// Which characters a name can have. `listed` is the ranges that a Syntax adds to the ASCII ones.
+
+import ../definition/words { is_in_word, name_letters }
+import ./syntax { CharRange }
+
+const ascii_letters = ascii_set_where(byte => byte.is_letter() or byte.is_digit() or byte == '_')
+
+// Returns true if the byte at `at` is part of a character that a name can have.
+pub fn is_in_name(listed: [CharRange], text: Str, at: Size) -> Bool {
+  require at < text.size
+  claim result == is_in_word(name_letters(listed), text, at)
+
+  ascii_letters.has(text[at]) or not listed.is_empty() and is_listed(listed, text, at)
+}
+
+fn is_listed(listed: [CharRange], text: Str, at: Size) -> Bool {
+  require at < text.size
+
+  var start = at
+  while not text.is_boundary(start) { start -= 1 }
+  text.bytes.decode_char(start) is some((char, _)) and listed.any(range => range.has(char))
+}
