@@ -1,6 +1,6 @@
 // Which syntaxes a parser can be made from.
 
-import ../parsing/syntax { Comment, Escape, Pair, Style, Syntax }
+import ../parsing/syntax { CharRange, Comment, Escape, Pair, Style, Syntax }
 import ./markers { Marker, markers_in, openers }
 
 pub spec fn is_usable(syntax: Syntax) -> Bool {
@@ -8,6 +8,13 @@ pub spec fn is_usable(syntax: Syntax) -> Bool {
     and are_usable_pairs(syntax.brackets)
     and (every comment in syntax.comments { is_usable_comment(comment) })
     and are_distinct(openers(syntax))
+    and every range in syntax.name_characters { is_usable_range(range) }
+}
+
+pub spec fn is_usable_range(range: CharRange) -> Bool {
+  range.first <= range.last and every space in [Int(' '), Int('\t'), Int('\r'), Int('\n')] {
+    space < Int(range.first) or Int(range.last) < space
+  }
 }
 
 pub spec fn has_usable_inside(syntax: Syntax, style: Style) -> Bool {

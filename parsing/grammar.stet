@@ -6,6 +6,7 @@ import ../definition/markers { Marker, Place, Role }
 import ../definition/syntaxes { are_distinct, are_usable_pairs, is_marker }
 import ../definition/words { name_letters }
 import ./hex { hex_digits }
+import ./names
 import ./syntax { CharRange, Comment, Escape, Lines, Meaning, Pair, Style, Syntax, SyntaxError }
 
 pub const blanks = ascii_set(" \t")
@@ -51,6 +52,8 @@ pub type Action =
 pub fn Grammar.new(syntax: Syntax) -> Grammar fails SyntaxError {
   claim succeeds == syntaxes.is_usable(syntax)
   claim if succeeds { result.syntax == syntax }
+
+  names.check_ranges(syntax.name_characters)
 
   spec strings = string_places(syntax.styles)
   var quotes = List<Rule>()

@@ -1,9 +1,22 @@
 // Which characters a name can have. `listed` is the ranges that a Syntax adds to the ASCII ones.
 
+import ../definition/syntaxes { is_usable_range }
 import ../definition/words { is_in_word, name_letters }
-import ./syntax { CharRange }
+import ./syntax { CharRange, SyntaxError }
 
 const ascii_letters = ascii_set_where(byte => byte.is_letter() or byte.is_digit() or byte == '_')
+const whitespace: [Char; 4] = [' ', '\t', '\r', '\n']
+
+// Whitespace has to end a name, or nothing could set a string apart from the name before it.
+pub fn check_ranges(listed: [CharRange]) {
+  claim succeeds == every range in listed { is_usable_range(range) }
+
+  for range in listed {
+    if range.first > range.last or whitespace.any(char => range.has(char)) {
+      fail SyntaxError.invalid_range(range)
+    }
+  }
+}
 
 // Returns true if the byte at `at` is part of a character that a name can have.
 pub fn is_in_name(listed: [CharRange], text: Str, at: Size) -> Bool {

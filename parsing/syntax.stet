@@ -57,9 +57,10 @@ pub type Lines =
 
 // Why a Syntax can't be used.
 pub type SyntaxError =
-  | invalid_marker(Text)     // It's empty, starts with a space or a tab, or has a line break.
-  | ambiguous_marker(Text)   // It has two meanings in the same place.
-  | closer_like_digit(Text)  // It closes an escape's hex digits, but starts with one.
+  | invalid_marker(Text)      // It's empty, starts with a space or a tab, or has a line break.
+  | ambiguous_marker(Text)    // It has two meanings in the same place.
+  | closer_like_digit(Text)   // It closes an escape's hex digits, but starts with one.
+  | invalid_range(CharRange)  // It runs backwards, or holds a space, a tab, a CR or an LF.
 
 SyntaxError is Shown {
   fn text(self) -> Text {
@@ -69,6 +70,13 @@ SyntaxError is Shown {
       :ambiguous_marker(marker) => "the marker '{marker}' has two meanings in the same place"
       :closer_like_digit(marker) =>
         "the marker '{marker}' starts with a hex digit, so it can't close an escape's digits"
+      :invalid_range(range) => {
+        ends = "{code_point_name(range.first)} to {code_point_name(range.last)}"
+        "the range from {ends} runs backwards, or holds a space, a tab, a CR or an LF"
+      }
     }
   }
 }
+
+// A range's ends are often characters that don't print.
+fn code_point_name(char: Char) -> Text { "U+{Int(char).hex(4).upper_ascii()}" }

@@ -1,4 +1,4 @@
-import interpolated { Escape, Pair, Parser, Style, Syntax, SyntaxError }
+import interpolated { CharRange, Escape, Pair, Parser, Style, Syntax, SyntaxError }
 import ./helpers { parser_of }
 
 fn quoted() -> Style {
@@ -26,6 +26,24 @@ test "no hole, bracket, comment or escape can have a marker that could be taken 
   expect Parser.new(syntax) fails :invalid_marker(marker)
 }
 
+fn with_range(range: CharRange) -> Parser {
+  fine = CharRange { first: '!', last: '!' }
+  Parser.new(Syntax { styles: [quoted()], name_characters: [fine, range, fine] })
+}
+
+test "a range can't run backwards or hold whitespace" {
+  (first, last): (Char, Char) =
+    each(('z', 'a'), ('\0', '/'), (' ', ' '), ('\0', '\t'), ('\n', '\u{c}'), ('\u{b}', '\u{1f}'))
+  range = CharRange { first, last }
+  expect with_range(range) fails :invalid_range(range)
+}
+
+test "a range can come right up to whitespace" {
+  (first, last): (Char, Char) =
+    each(('\0', '\u{8}'), ('\u{b}', '\u{c}'), ('\u{e}', '\u{1f}'), ('!', '\u{10ffff}'))
+  expect with_range(CharRange { first, last }) succeeds
+}
+
 fn refusal(error: SyntaxError) -> Text { "{error}" }
 
 test refusal {
@@ -33,6 +51,9 @@ test refusal {
   :ambiguous_marker("#")  => "the marker '#' has two meanings in the same place"
   :closer_like_digit("e") => "the marker 'e' starts with a hex digit, so it can't close an escape's digits"
 }
+
+expect refusal(:invalid_range(CharRange { first: '\0', last: '\u{10ffff}' }))
+  == "the range from U+0000 to U+10FFFF runs backwards, or holds a space, a tab, a CR or an LF"
 
 fn message(source: Str) -> Text {
   parser = parser_of([quoted()])
