@@ -84,6 +84,21 @@ test "a quote that's a word opens a string at the start of a longer one, in a ho
   expect parts_of(wordy, source) == ["hole(texture};)"]
 }
 
+fn style_with_hole(open: Str, close: Str) -> Style {
+  Style { open: `"`, close: `"`, escapes: common_escapes(), holes: [Pair { open, close }] }
+}
+
+test "a hole's closer that isn't wholly a word closes it before a letter, in a nested string too" {
+  lettered = parser_of([style_with_hole("%s", "%e")])
+  expect parts_of(lettered, `"%s a %eb%s c %e"`) == ["hole( a )", "b", "hole( c )"]
+  expect parts_of(lettered, `"%s"%sa%eb"%ec"`) == [`hole("%sa%eb")`, "c"]
+}
+
+test "a hole's closer that's wholly a word closes nothing in a longer one" {
+  wordy = parser_of([style_with_hole("%do", "end")])
+  expect parts_of(wordy, `"%do endpoint end!"`) == ["hole( endpoint )", "!"]
+}
+
 test "a closing bracket that isn't due gives way to any other marker, even a shorter one" {
   doubled = Parser.new(Syntax { styles: styles(), brackets: [Pair { open: `{{`, close: "}}" }] })
   expect parts_of(doubled, `"${x}}"`) == ["hole(x)", "}"]
