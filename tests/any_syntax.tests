@@ -4,6 +4,7 @@
 import interpolated { CharRange, Comment, Escape, Lines, Meaning, Pair, Parser, Style, Syntax }
 import random { Rng }
 import ./comparison { Comparison }
+import ./helpers { parts_of }
 import ./model { code_openers, whole_marker }
 
 const marker_parts: List<Text> = [`"`, "'", `\`, "$", `{`, "}", ")", "|", "«", "r", "e", "_", "1"]
@@ -247,6 +248,20 @@ test "a literal that parses by itself is passed over whole in a hole" (seed: u64
 
       expect parser.parse(source, 0).expressions() == [alone.span]
     }
+  }
+}
+
+// This uses no model either. No random range has `!`, so the closer is never wholly a word.
+test "a closer that isn't wholly a word ends its hole, whatever text follows" (seed: u64) {
+  var rng = random.new(seed)
+  for _ in 0..20 {
+    close = pick(edit rng, marker_parts + [""]) + "!" + random_marker(edit rng)
+    style = Style { open: "<", close: ">", holes: [Pair { open: "#", close }] }
+    parser = Parser.new(Syntax { styles: [style], name_characters: [random_range(edit rng)] })
+    text = random_marker(edit rng)
+    inner = "<# {close}{text}>"
+    expect parts_of(parser, inner) == ["hole( )", text]
+    expect parts_of(parser, "<#{inner}{close}{text}>") == ["hole({inner})", text]
   }
 }
 

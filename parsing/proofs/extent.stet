@@ -112,6 +112,27 @@ spec fn is_name(syntax: Syntax, source: Str, name: Span) -> Bool {
   }
 }
 
+// Whatever text follows a hole, the hole ends when its scan reaches a closer that couldn't be the
+// start of a name. Only a longer marker that's written there can hide that closer.
+pub proof fn closer_ends_its_hole(syntax: Syntax, source: Str, style: Style, start: Int, at: Int) {
+  spec string = Scope { syntax, source, place: :string(style) }
+  claim if string.step_at(start).kind is :open(hole)
+      and hole is :code(closer)
+      and is_unmistakable(syntax, source, at, closer) {
+    closer_from(Scope { ..string, place: hole }, at) == Range { start: at, end: at + closer.size }
+  }
+}
+
+spec fn is_unmistakable(syntax: Syntax, source: [u8], at: Int, closer: [u8]) -> Bool {
+  appears_at(source, closer, at)
+    and (any offset in 0..closer.size {
+      code_point_at(closer, offset) is some(code_point) and not can_be_in_name(syntax, code_point)
+    })
+    and every other in markers.openers(syntax) {
+      other.text.size <= closer.size or not appears_at(source, other.text, at)
+    }
+}
+
 spec fn can_be_in_name(syntax: Syntax, code_point: Int) -> Bool {
   Int('a') <= code_point <= Int('z')
     or Int('A') <= code_point <= Int('Z')
