@@ -20,5 +20,6 @@
 - `parse` reports no bad escapes for a literal that has no end.
 - In a hole, a marker isn't recognized if it would start or end in the middle of a word, which is a run of ASCII letters, digits, underscores and the syntax's `name_characters`. So `or"x"` doesn't hold the raw string `r"x"`. A new word starts after each marker, so a hole that opens with `%e` does hold one in `%er"x"`.
 - An opening quote may end in the middle of a word, in a hole too, since what follows it is text. So the quote `%q` opens a string in `%qabc;`, and the quote `text` opens one in `texture`.
+- A hole's closing marker may also end in the middle of a word, if it has any character that a name can't have. So `%e` closes a hole in `%eb`, unless a longer marker is written there, but `end` closes nothing in `endpoint`. A bracket's closer never may, however it's spelled.
 - In a hole, a marker that could both close what's open and open something new closes it, as the second bar of `|x|` does.
 - In a hole, a closing bracket that isn't due is only refused if no other marker matches there, even a shorter one. So `${x}}` is a hole and a brace, even if `}}` is a bracket.

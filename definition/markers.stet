@@ -1,12 +1,15 @@
 // Which marker is recognized at each place.
 
 import ../parsing/syntax { CharRange, Comment, Escape, Meaning, Pair, Style, Syntax }
-import ./words { is_inside_word, name_letters }
+import ./words { is_inside_word, is_word, name_letters }
 
 // The innermost thing that's open. Holes and brackets both hold code.
-pub spec type Place = string(Style) | code(closer: List<u8>) | comment(pair: Pair, nests: Bool)
+pub spec type Place =
+  | string(Style)
+  | code(closer: List<u8>, is_hole: Bool)
+  | comment(pair: Pair, nests: Bool)
 
-pub spec data Marker { text: List<u8>, role: Role, is_quote: Bool = false }
+pub spec data Marker { text: List<u8>, role: Role, may_end_in_word: Bool = false }
 pub spec type Role = close | open(Place) | escape(Meaning) | stray_closer | line_comment
 
 // The style whose opening quote is at `at`.
@@ -27,39 +30,44 @@ pub spec fn marker_at(syntax: Syntax, place: Place, source: [u8], at: Int) -> Ma
 
 // The characters that make up a word. Only code has words.
 pub spec fn letters_in(syntax: Syntax, place: Place) -> [CharRange] {
-  if place is :code(_) { name_letters(syntax.name_characters) } else { [] }
+  if place is :code(_, _) { name_letters(syntax.name_characters) } else { [] }
 }
 
 pub spec fn markers_in(syntax: Syntax, place: Place) -> [Marker] {
   match place {
-    :string(style) =>
-      [closing(style.close)] + code_openers(style.holes) + style.escapes.flat_map(escape_markers)
-    :code(closer) => [closing(closer)] + openers(syntax).filter(opener => opener.text != closer)
+    :string(style) => [closing(style.close)]
+      + code_openers(style.holes, is_hole: true)
+      + style.escapes.flat_map(escape_markers)
+    :code(closer, is_hole) => [code_closing(syntax, closer, is_hole)]
+      + openers(syntax).filter(opener => opener.text != closer)
     :comment(pair, false) => [closing(pair.close)]
     :comment(pair, true) => [closing(pair.close), Marker { text: pair.open, role: :open(place) }]
   }
 }
 
 pub spec fn stray_closers(syntax: Syntax, place: Place) -> [Marker] {
-  if place is not :code(_) { return [] }
+  if place is not :code(_, _) { return [] }
   syntax.brackets.map(pair => Marker { text: pair.close, role: :stray_closer })
 }
 
 // All that can be opened in code.
 pub spec fn openers(syntax: Syntax) -> [Marker] {
-  quotes(syntax) + code_openers(syntax.brackets) + syntax.comments.map(comment_opener)
+  quotes(syntax)
+    + code_openers(syntax.brackets, is_hole: false)
+    + syntax.comments.map(comment_opener)
 }
 
+// What follows an opening quote is text, so the quote never runs into a word of code.
 pub spec fn quotes(syntax: Syntax) -> [Marker] {
   syntax.styles.map(style => Marker {
     text: style.open,
     role: :open(:string(style)),
-    is_quote: true,
+    may_end_in_word: true,
   })
 }
 
-pub spec fn code_openers(pairs: [Pair]) -> [Marker] {
-  pairs.map(pair => Marker { text: pair.open, role: :open(:code(pair.close)) })
+pub spec fn code_openers(pairs: [Pair], is_hole: Bool) -> [Marker] {
+  pairs.map(pair => Marker { text: pair.open, role: :open(:code(pair.close, is_hole)) })
 }
 
 pub spec fn comment_opener(comment: Comment) -> Marker {
@@ -77,6 +85,12 @@ pub spec fn escape_markers(escape: Escape) -> List<Marker> {
 }
 
 pub spec fn closing(text: [u8]) -> Marker { Marker { text, role: :close } }
+
+// Any text can follow a hole, unless the closer and that text would make one name.
+pub spec fn code_closing(syntax: Syntax, text: [u8], is_hole: Bool) -> Marker {
+  could_be_name = is_word(name_letters(syntax.name_characters), text)
+  Marker { ..closing(text), may_end_in_word: is_hole and not could_be_name }
+}
 
 pub spec fn longest_at(markers: [Marker], source: [u8], at: Int, letters: [CharRange]) -> Marker? {
   opaque
@@ -98,10 +112,9 @@ pub spec fn first_at(markers: [Marker], source: [u8], at: Int, letters: [CharRan
   markers.first_where(marker => marker.is_at(source, at, letters))
 }
 
-// What follows an opening quote is text, so the quote never runs into a word of code.
 pub spec fn Marker.is_at(self, source: [u8], at: Int, letters: [CharRange]) -> Bool {
   end = at + @text.size
   at < end
     and appears_at(source, @text, at)
-    and (@is_quote or not is_inside_word(letters, source, end))
+    and (@may_end_in_word or not is_inside_word(letters, source, end))
 }

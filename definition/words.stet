@@ -38,3 +38,7 @@ pub spec fn word_end(letters: [CharRange], source: [u8], at: Int) -> Int {
 
   if is_in_word(letters, source, at) { word_end(letters, source, at + 1) } else { at }
 }
+
+pub spec fn is_word(letters: [CharRange], text: [u8]) -> Bool {
+  every at in 0..text.size { is_in_word(letters, text, at) }
+}

@@ -39,7 +39,7 @@ pub type Context {
 
 pub type ContextKind = string(Lines) | code(name_characters: List<CharRange>) | comment
 
-pub data Rule { marker: Text, action: Action, is_quote: Bool = false }
+pub data Rule { marker: Text, action: Action, may_end_in_word: Bool = false }
   where marker.size > 0 and not blanks.has(marker[0])
 
 pub type Action =
@@ -48,6 +48,9 @@ pub type Action =
   | escape(Meaning)
   | stray_closer
   | line_comment
+
+// The marker that closes a hole or a bracket.
+data Closer { marker: Text, is_hole: Bool }
 
 pub fn Grammar.new(syntax: Syntax) -> Grammar fails SyntaxError {
   claim succeeds == syntaxes.is_usable(syntax)
@@ -62,11 +65,12 @@ pub fn Grammar.new(syntax: Syntax) -> Grammar fails SyntaxError {
     invariant markers_of(quotes) == markers.quotes(syntax)[..index]
     invariant every done in 0..index { is_marker(syntax.styles[done].open) }
 
+    // An opening quote matches whatever its text starts with, as it does outside a hole.
     opener = Rule.new(style.open, :open(index, proof_only(:string(style))))
-    quotes.push(Rule { ..opener, is_quote: true })
+    quotes.push(Rule { ..opener, may_end_in_word: true })
   }
 
-  var closers = List<Text>(), contexts = List<Context>()
+  var closers = List<Closer>(), contexts = List<Context>()
   first_code = syntax.styles.size
   for index, style in syntax.styles {
     invariant places_of(contexts) == strings[..index]
@@ -74,11 +78,11 @@ pub fn Grammar.new(syntax: Syntax) -> Grammar fails SyntaxError {
     invariant are_markers(closers)
       == every done in 0..index { syntaxes.has_usable_inside(syntax, syntax.styles[done]) }
 
-    holes = code_rules(style.holes, edit closers, first_code)
+    holes = code_rules(style.holes, edit closers, first_code, is_hole: true)
     contexts.push(string_context(proof_only(syntax), style, holes))
   }
 
-  var openers = quotes + code_rules(syntax.brackets, edit closers, first_code)
+  var openers = quotes + code_rules(syntax.brackets, edit closers, first_code, is_hole: false)
   var comments = List<Context>()
   first_comment = first_code + closers.size
   spec before_comments = strings + code_places(closers)
@@ -87,7 +91,7 @@ pub fn Grammar.new(syntax: Syntax) -> Grammar fails SyntaxError {
     invariant all_follow(comments, syntax, before_comments + places_of(comments))
     invariant markers_of(openers)
       == markers.quotes(syntax)
-        + markers.code_openers(syntax.brackets)
+        + markers.code_openers(syntax.brackets, is_hole: false)
         + syntax.comments[..index].map(markers.comment_opener)
     invariant every done in 0..index { syntaxes.is_usable_comment(syntax.comments[done]) }
 
@@ -109,7 +113,12 @@ pub fn Grammar.new(syntax: Syntax) -> Grammar fails SyntaxError {
 
 // Returns the rules that open these holes or brackets. Inside one, all that matters is what closes
 // it, so there's a context for each of `closers`. They're numbered from `first_code`.
-fn code_rules(pairs: [Pair], edit closers: List<Text>, first_code: Size) -> List<Rule> {
+fn code_rules(
+  pairs: [Pair],
+  edit closers: List<Closer>,
+  first_code: Size,
+  is_hole: Bool,
+) -> List<Rule> {
   require first_code <= 1 << 48  // It's the size of a list.
   claim if are_usable_pairs(pairs) { succeeds }
   claim (old closers).is_prefix_of(closers)
@@ -118,13 +127,16 @@ fn code_rules(pairs: [Pair], edit closers: List<Text>, first_code: Size) -> List
   }
 
   claim if succeeds { opens_from(result, code_places(closers), first_code) }
-  claim if succeeds { markers_of(result) == markers.code_openers(pairs) }
+  claim if succeeds { markers_of(result) == markers.code_openers(pairs, is_hole) }
 
   var rules = List<Rule>()
   for pair in pairs {
-    index = closers.find(pair.close) else closers.size
-    if index == closers.size { closers.push(pair.close) }
-    rules.push(Rule.new(pair.open, :open(first_code + index, proof_only(:code(pair.close)))))
+    closer = Closer { marker: pair.close, is_hole }
+    index = closers.find(closer) else closers.size
+    if index == closers.size { closers.push(closer) }
+    rules.push(
+      Rule.new(pair.open, :open(first_code + index, proof_only(:code(pair.close, is_hole))))
+    )
   }
 
   rules
@@ -166,10 +178,11 @@ fn comment_rule(
   opener
 }
 
-fn code_context(syntax: Syntax, closer: Str, openers: [Rule]) -> Context {
-  claim succeeds == (is_marker(closer) and syntax.brackets.all(pair => is_marker(pair.close)))
+fn code_context(syntax: Syntax, closer: Closer, openers: [Rule]) -> Context {
+  claim succeeds
+    == (is_marker(closer.marker) and syntax.brackets.all(pair => is_marker(pair.close)))
   claim if succeeds {
-    result.place == :code(closer) and opens_no_more(result.rules, openers)
+    result.place == closer.place() and opens_no_more(result.rules, openers)
   }
 
   claim if succeeds
@@ -178,28 +191,33 @@ fn code_context(syntax: Syntax, closer: Str, openers: [Rule]) -> Context {
     result.follows(syntax)
   }
 
+  // What follows a hole is text, so `%e` closes one in `%eb`. But `end` doesn't in `endpoint`.
+  may_end_in_word =
+    closer.is_hole and not names.could_be_name(syntax.name_characters, closer.marker)
+  var rules: List<Rule> = [Rule { ..Rule.new(closer.marker, :close), may_end_in_word }]
+
   // A marker that both closes and opens, as in `|x|`, closes.
-  var rules: List<Rule> = [Rule.new(closer, :close)]
-  rules.append(openers.filter(opener => opener.marker != closer))
+  rules.append(openers.filter(opener => opener.marker != closer.marker))
   prove markers_of(rules)
-    == [markers.closing(closer)] + markers_of(openers).filter(opener => opener.text != closer)
+    == [markers.code_closing(syntax, closer.marker, closer.is_hole)]
+      + markers_of(openers).filter(opener => opener.text != closer.marker)
   prove if is_unambiguous(markers_of(openers)) { is_unambiguous(markers_of(rules)) }
   rules = longest_first(rules)
 
   spec ranked = rules
   for index, bracket in syntax.brackets {
     invariant markers_of(rules)
-      == markers_of(ranked) + markers.stray_closers(syntax, :code(closer))[..index]
+      == markers_of(ranked) + markers.stray_closers(syntax, closer.place())[..index]
 
     rules.push(Rule.new(bracket.close, :stray_closer))
   }
 
-  Context.new(proof_only(:code(closer)), :code(syntax.name_characters), closer, rules)
+  Context.new(proof_only(closer.place()), :code(syntax.name_characters), closer.marker, rules)
 }
 
 fn string_context(syntax: ProofOnly<Syntax>, style: Style, holes: [Rule]) -> Context {
   claim if are_usable_pairs(style.holes)
-      and markers_of(holes) == markers.code_openers(style.holes) {
+      and markers_of(holes) == markers.code_openers(style.holes, is_hole: true) {
     succeeds == syntaxes.has_usable_inside(syntax, style)
   }
 
@@ -207,7 +225,7 @@ fn string_context(syntax: ProofOnly<Syntax>, style: Style, holes: [Rule]) -> Con
     result.place == :string(style) and opens_no_more(result.rules, holes)
   }
 
-  claim if succeeds and markers_of(holes) == markers.code_openers(style.holes) {
+  claim if succeeds and markers_of(holes) == markers.code_openers(style.holes, is_hole: true) {
     result.follows(syntax)
   }
 

@@ -1,7 +1,7 @@
 // Which characters a name can have. `listed` is the ranges that a Syntax adds to the ASCII ones.
 
 import ../definition/syntaxes { is_usable_range }
-import ../definition/words { is_in_word, name_letters }
+import ../definition/words { is_in_word, is_word, name_letters }
 import ./syntax { CharRange, SyntaxError }
 
 const ascii_letters = ascii_set_where(byte => byte.is_letter() or byte.is_digit() or byte == '_')
@@ -16,6 +16,13 @@ pub fn check_ranges(listed: [CharRange]) {
       fail SyntaxError.invalid_range(range)
     }
   }
+}
+
+// Returns true if a name can have every one of the text's characters.
+pub fn could_be_name(listed: [CharRange], text: Str) -> Bool {
+  claim result == is_word(name_letters(listed), text)
+
+  every at in 0..text.size { is_in_name(listed, text, at) }
 }
 
 // Returns true if the byte at `at` is part of a character that a name can have.

@@ -223,13 +223,12 @@ fn plain_end(context: Context, source: Str, at: Size) -> Size {
   end
 }
 
-// An opening quote matches whatever its text starts with, as it does outside a hole.
 fn matches(context: Context, source: Str, at: Size, rule: Rule) -> Bool {
   require at <= source.size
   claim result == rule.as_marker().is_at(source, at, context.letters())
 
   is_at(source, at, rule.marker)
-    and (rule.is_quote or not splits_word(context, source, at + rule.marker.size))
+    and (rule.may_end_in_word or not splits_word(context, source, at + rule.marker.size))
 }
 
 // In code, a marker can't be part of a word. Otherwise `or"\""` would start the raw string `r"\"`.

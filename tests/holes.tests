@@ -99,6 +99,20 @@ test "a hole's closer that's wholly a word closes nothing in a longer one" {
   expect parts_of(wordy, `"%do endpoint end!"`) == ["hole( endpoint )", "!"]
 }
 
+test "a bracket's closer can't run into a word, even if it's spelled like a hole's" {
+  brackets: List<Pair> = [Pair { open: "%b", close: "%e" }]
+  both = Parser.new(Syntax { styles: [style_with_hole("%s", "%e")], brackets })
+  expect parts_of(both, `"%s %b %ex %e %ey"`) == ["hole( %b %ex %e )", "y"]
+
+  braced = Parser.new(Syntax { styles: styles(), brackets })
+  expect parts_of(braced, `"${a %ex}"`) == ["hole(a %ex)"]
+}
+
+test "a hole's closer doesn't start inside a word, or win over a longer marker" {
+  lettered = parser_of([style_with_hole("%s", "e%e"), Style { open: "e%eq", close: ";" }])
+  expect parts_of(lettered, `"%s size%e e%eq e%e; e%eb"`) == ["hole( size%e e%eq e%e; )", "b"]
+}
+
 test "a closing bracket that isn't due gives way to any other marker, even a shorter one" {
   doubled = Parser.new(Syntax { styles: styles(), brackets: [Pair { open: `{{`, close: "}}" }] })
   expect parts_of(doubled, `"${x}}"`) == ["hole(x)", "}"]

@@ -96,7 +96,7 @@ fn Scanner.string(self, style: Style, start: Int, hole: Span?) -> (Int, List<Ite
       return (at + style.close.char_count(), body)
     } else if pair is some(found) {
       open = opened(at, found.open, found.close)
-      end = @code_end(open, hole else @span(at, open.end))
+      end = @code_end(open, hole else @span(at, open.end), is_hole: true)
       whole = @span(at, end)
       expression = span(whole.start + found.open.size, whole.end - found.close.size)
       body.push(Item { what: :hole(expression), span: whole })
@@ -110,12 +110,16 @@ fn Scanner.string(self, style: Style, start: Int, hole: Span?) -> (Int, List<Ite
   }
 }
 
-fn Scanner.code_end(self, open: Opened, hole: Span) -> Int {
+fn Scanner.code_end(self, open: Opened, hole: Span, is_hole: Bool) -> Int {
   markers = code_openers(@syntax) + [open.closer]
-  quotes = @syntax.styles.map(style => style.open).filter(quote => quote != open.closer)
+  var before_text = @syntax.styles.map(style => style.open).filter(quote => quote != open.closer)
+  if is_hole and open.closer.char_list().any(char => not @can_be_in_name(char)) {
+    before_text.push(open.closer)
+  }
+
   var start = open.end, at = start
   loop {
-    found = markers.filter(each => @has_in_code(start, at, each, is_quote: quotes.has(each)))
+    found = markers.filter(each => @has_in_code(start, at, each, before_text.has(each)))
     marker = found.max_by(each => each.size) else ""
     if marker == open.closer { return at + marker.char_count() }
     if not marker.is_empty() {
@@ -142,10 +146,16 @@ pub fn code_openers(syntax: Syntax) -> List<Text> {
 }
 
 // No word reaches back past `start`, where the last marker ended.
-fn Scanner.has_in_code(self, start: Int, at: Int, marker: Str, is_quote: Bool = false) -> Bool {
+fn Scanner.has_in_code(
+  self,
+  start: Int,
+  at: Int,
+  marker: Str,
+  is_before_text: Bool = false,
+) -> Bool {
   has(@cells, at, marker)
     and (at == start or not @splits_word(at))
-    and (is_quote or not @splits_word(at + marker.char_count()))
+    and (is_before_text or not @splits_word(at + marker.char_count()))
 }
 
 fn Scanner.splits_word(self, at: Int) -> Bool {
@@ -164,7 +174,9 @@ fn Scanner.nested_end(self, marker: Str, at: Int, hole: Span) -> Int {
   }
 
   for pair in @syntax.brackets {
-    if pair.open == marker { return @code_end(opened(at, pair.open, pair.close), hole) }
+    if pair.open == marker {
+      return @code_end(opened(at, pair.open, pair.close), hole, is_hole: false)
+    }
   }
 
   for comment in @syntax.comments {

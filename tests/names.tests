@@ -79,3 +79,11 @@ test "a listed character changes nothing in a string's text or a comment" {
   parser = Parser.new(Syntax { ..syntax(ranges), comments: [:block(comment)] })
   expect parts_of(parser, `"a\tb${'c'd «e»f}"`) == ["a\tb", "hole('c'd «e»f)"]
 }
+
+test "listed characters can make a hole's closer wholly a word" {
+  styles: List<Style> = [Style { open: `"`, close: `"`, holes: [Pair { open: "<", close: "§e" }] }]
+  source = `"<a §eb §e"`
+  expect parts_of(Parser.new(Syntax { styles }), source) == ["hole(a )", "b §e"]
+  expect parts_of(Parser.new(Syntax { styles, name_characters: [only('§')] }), source)
+    == ["hole(a §eb )"]
+}

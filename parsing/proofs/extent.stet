@@ -57,9 +57,15 @@ proof fn closer_after(grammar: Grammar, source: Str, context: Size, token: Token
 
 // A literal that parses by itself is passed over whole in a hole or a bracket, so nothing in it can
 // close that. Only another kind of marker, that's written there and is as long, can hide its quote.
-pub proof fn nested_literal_is_passed_over(grammar: Grammar, source: Str, at: Int, closer: Str) {
+pub proof fn nested_literal_is_passed_over(
+  grammar: Grammar,
+  source: Str,
+  at: Int,
+  closer: Str,
+  is_hole: Bool,
+) {
   spec syntax = grammar.syntax
-  spec code = Scope { syntax, source, place: :code(closer) }
+  spec code = Scope { syntax, source, place: :code(closer, is_hole) }
   claim if markers.style_at(syntax, source, at) is some(style)
       and true_end(syntax, source, at) is some(end)
       and not is_quote_hidden(syntax, source, at, closer, style) {
@@ -86,7 +92,7 @@ pub proof fn nested_literal_is_passed_over(grammar: Grammar, source: Str, at: In
 
 spec fn is_quote_hidden(syntax: Syntax, source: [u8], at: Int, closer: [u8], style: Style) -> Bool {
   others = [markers.closing(closer)]
-    + markers.code_openers(syntax.brackets)
+    + markers.code_openers(syntax.brackets, is_hole: false)
     + syntax.comments.map(markers.comment_opener)
   any other in others {
     other.text.size >= style.open.size and appears_at(source, other.text, at)
@@ -95,8 +101,14 @@ spec fn is_quote_hidden(syntax: Syntax, source: [u8], at: Int, closer: [u8], sty
 
 // A name in a hole or a bracket is passed over whole, unless a marker starts it. So nothing that's
 // spelled inside it, such as a quote or a string's prefix, opens or closes anything.
-pub proof fn name_is_passed_over(grammar: Grammar, source: Str, name: Span, closer: Str) {
-  spec code = Scope { syntax: grammar.syntax, source, place: :code(closer) }
+pub proof fn name_is_passed_over(
+  grammar: Grammar,
+  source: Str,
+  name: Span,
+  closer: Str,
+  is_hole: Bool,
+) {
+  spec code = Scope { syntax: grammar.syntax, source, place: :code(closer, is_hole) }
   claim if is_name(code.syntax, source, name)
       and markers.marker_at(code.syntax, code.place, source, name.start) is none {
     closer_from(code, name.start) == closer_from(code, name.end)
@@ -117,7 +129,7 @@ spec fn is_name(syntax: Syntax, source: Str, name: Span) -> Bool {
 pub proof fn closer_ends_its_hole(syntax: Syntax, source: Str, style: Style, start: Int, at: Int) {
   spec string = Scope { syntax, source, place: :string(style) }
   claim if string.step_at(start).kind is :open(hole)
-      and hole is :code(closer)
+      and hole is :code(closer, _)
       and is_unmistakable(syntax, source, at, closer) {
     closer_from(Scope { ..string, place: hole }, at) == Range { start: at, end: at + closer.size }
   }

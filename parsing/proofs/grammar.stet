@@ -11,7 +11,7 @@ pub spec fn Rule.as_marker(self) -> Marker {
     :line_comment => :line_comment
   }
 
-  Marker { text: @marker, role, is_quote: @is_quote }
+  Marker { text: @marker, role, may_end_in_word: @may_end_in_word }
 }
 
 pub spec fn Rule.opens(self, context: Int, place: Place) -> Bool {
@@ -30,7 +30,7 @@ pub spec fn Context.follows(self, syntax: Syntax) -> Bool {
 
   kind: ContextKind = match @place {
     :string(style) => :string(style.lines)
-    :code(_) => :code(syntax.name_characters)
+    :code(_, _) => :code(syntax.name_characters)
     :comment(_, _) => :comment
   }
 
@@ -106,8 +106,9 @@ spec fn all_follow(contexts: [Context], syntax: Syntax, places: [Place]) -> Bool
 
 pub spec fn places_of(contexts: [Context]) -> [Place] { contexts.map(context => context.place) }
 pub spec fn string_places(styles: [Style]) -> [Place] { styles.map(style => Place.string(style)) }
-spec fn code_places(closers: [Text]) -> [Place] { closers.map(closer => Place.code(closer)) }
+spec fn code_places(closers: [Closer]) -> [Place] { closers.map(closer => closer.place()) }
+spec fn Closer.place(self) -> Place { :code(@marker, @is_hole) }
 
-spec fn are_markers(closers: [Text]) -> Bool {
-  every closer in closers { is_marker(closer) }
+spec fn are_markers(closers: [Closer]) -> Bool {
+  every closer in closers { is_marker(closer.marker) }
 }
