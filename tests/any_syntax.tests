@@ -265,6 +265,32 @@ test "a closer that isn't wholly a word ends its hole, whatever text follows" (s
   }
 }
 
+// This uses no model either. No random marker has ©, but a literal's text often does.
+test "forbidding a lone marker reports each one, and hides no end, hole or other mistake" (
+  seed: u64,
+) {
+  set_time_limit(120s)
+  var writer = Writer.new(seed)
+  lone = Escape { marker: "©", meaning: :unknown }
+  styles = writer.syntax.styles.map(style => Style { ..style, escapes: style.escapes + [lone] })
+  lenient = Parser.new(writer.syntax)
+  strict = Parser.new(Syntax { ..writer.syntax, styles })
+  for _ in 0..50 {
+    source = writer.next_literal()
+    allowed = lenient.parse(source, 0) catch _ { continue }
+    expected = allowed.parts.flat_map(part => match part {
+      :text(piece) =>
+        piece.characters().map(each => each.source).filter(span => span.text_in(source) == "©")
+      :mistake(mistake) => [mistake.span]
+      :hole(_) => []
+    })
+
+    forbidden = strict.parse(source, 0)
+    expect forbidden.span == allowed.span and forbidden.expressions() == allowed.expressions()
+    expect forbidden.mistakes().map(mistake => mistake.span) == expected
+  }
+}
+
 test "most random literals have an end, so that their parts are compared" {
   var ended = 0
   for seed in 0..200 {
