@@ -6,6 +6,7 @@
 3. Every decoded character maps to exactly one span of the source, which is the text that produced it. No two characters share any of it.
 4. Every bad escape is reported, and none hides the ones after it.
 5. No source text crashes the parser or makes it hang.
+6. A marker that's a mistake by itself never hides a closing quote, a hole or another bad escape that follows it.
 
 ## Other rules
 - LF and CR LF both end a line, and decode to LF in every style, raw ones too. A lone CR is an ordinary character.

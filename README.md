@@ -65,10 +65,11 @@ An `Escape` is a marker and one of these meanings. `common_escapes()` has the us
 | `:line_join` | `\` | At the end of a line, joins it to the next |
 | `:kept` | `\"` | Stays as it's written, but doesn't close the literal |
 | `:unknown` | `\` | With the next character, is a bad escape |
+| `:lone` | `$` in Dart | Is a bad escape by itself, and what follows is read as usual |
 
 There are no octal or named escapes (with `common_escapes()`, `\012` is a NUL and two digits), no holes without a closing marker (`$name`), and no heredocs. For Rust's `r#"…"#`, list a style for each number of `#` that you allow. A hole is scanned for your strings, brackets and comments alone, so a quote in a regex literal would open a string.
 
-`:unknown` and hex digits can take the start of another marker. If `$` is `:unknown`, then `"5$"` is never closed, and the only mistake in `"$\q"` is `$\`. Likewise `\x` takes the `E` of a closing `EOF`.
+`:unknown` and hex digits can take the start of another marker. If `$` is `:unknown`, then `"5$"` is never closed, and the only mistake in `"$\q"` is `$\`. Likewise `\x` takes the `E` of a closing `EOF`. So give `:lone` to a marker that's wrong by itself. Its problem is `:lone_marker`.
 
 ## What you get back
 Offsets and spans count bytes of the source that you passed.

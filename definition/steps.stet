@@ -67,6 +67,7 @@ pub spec fn escape_step(meaning: Meaning, marker: [u8], source: [u8], at: Int) -
     :line_join => step(:line_join, at)
     :kept => step(:text, at)
     :unknown => unknown_escape(source, at)
+    :lone => step(:mistake(:lone_marker), at)
     :hex(count) => fixed_hex(source, at, count)
     :hex_until(closer) => closed_hex(source, at, closer)
     :utf16 => surrogate_pair(source, at, marker) else fixed_hex(source, at, 4)

@@ -3,7 +3,7 @@
 part proofs/extent
 
 import ../definition/ends { Range, closer_from }
-import ../definition/items { code_point_at }
+import ../definition/items { Item, code_point_at, items_from }
 import ../definition/literals { true_end }
 import ../definition/markers
 import ../definition/steps { Scope }

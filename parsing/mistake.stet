@@ -8,6 +8,7 @@ pub type Problem =
   | malformed_escape  // It lacks digits or its closing marker, as `\x4` and `\u{41` do.
   | not_a_character   // Its number is above 10FFFF, or is half of a surrogate pair.
   | missing_margin    // A line doesn't start with the margin. The span is its indentation, if any.
+  | lone_marker       // Its meaning is `:lone`. The span is just the marker.
 
 Problem is Shown {
   fn text(self) -> Text {
@@ -16,6 +17,7 @@ Problem is Shown {
       :malformed_escape => "this escape is incomplete"
       :not_a_character => "this escape's number isn't a Unicode character"
       :missing_margin => "this line doesn't start with the closing quote's indentation"
+      :lone_marker => "this can't stand by itself in a string"
     }
   }
 }

@@ -46,7 +46,8 @@ pub type Meaning =
   | utf16  // Four hex digits follow. A surrogate pair of these is one character, as in JSON.
   | line_join  // It only matches at the end of a line, and removes itself and the line break.
   | kept  // It stays as it's written, but closes and opens nothing, like `\"` in Python's r"…".
-  | unknown  // With the next character on its line, it's a bad escape. Give this to a lone `\`.
+  | unknown  // With the next character on its line, it's a bad escape. Give this to `\`.
+  | lone  // It's a mistake by itself, like `$` in Dart, and what follows is read as usual.
 
 pub type DigitCount = u8 where it >= 1
 

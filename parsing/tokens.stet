@@ -185,6 +185,7 @@ fn escape_token(meaning: Meaning, source: Str, marker: Span) -> Token {
     :line_join => return Token { kind: :line_join, span: marker }
     :kept => return Token { kind: :plain, span: marker }
     :unknown => return token(:mistake(:unknown_escape), marker.start, char_end(source, marker.end))
+    :lone => return Token { kind: :mistake(:lone_marker), span: marker }
     :hex(count) => hex.read_fixed(source, marker.end, count)
     :hex_until(closer) => hex.read_until(source, marker.end, closer)
     :utf16 => hex.read_utf16(source, marker.end, marker.text_in(source))

@@ -32,6 +32,7 @@ fn random_escape(edit rng: Rng) -> Escape {
     :line_join,
     :kept,
     :unknown,
+    :lone,
   ]
 
   Escape { marker: random_marker(edit rng), meaning: pick(edit rng, meanings) }
@@ -130,7 +131,7 @@ fn Writer.add_escape(edit self, escape: Escape) {
       :hex(_) | :utf16 => @text.add(pick(edit @rng, numbers))
       :hex_until(closer) => @text.add(pick(edit @rng, numbers) + closer)
       :line_join | :unknown => @text.add(pick(edit @rng, layout + ["😀"]))
-      :char(_) | :kept => {}
+      :char(_) | :kept | :lone => {}
     }
   }
 }
@@ -195,7 +196,7 @@ test "an escape that's accepted decodes when it's written correctly" (seed: u64)
       :utf16 => ("0009", "\t")
       :line_join => ("\n", "")
       :kept => ("", escape.marker)
-      :unknown => continue
+      :unknown | :lone => continue
     }
 
     style = Style { open: "<", close: ">", escapes: [escape] }
@@ -271,7 +272,7 @@ test "forbidding a lone marker reports each one, and hides no end, hole or other
 ) {
   set_time_limit(120s)
   var writer = Writer.new(seed)
-  lone = Escape { marker: "©", meaning: :unknown }
+  lone = Escape { marker: "©", meaning: :lone }
   styles = writer.syntax.styles.map(style => Style { ..style, escapes: style.escapes + [lone] })
   lenient = Parser.new(writer.syntax)
   strict = Parser.new(Syntax { ..writer.syntax, styles })

@@ -1,7 +1,7 @@
-import interpolated { Escape, Pair, Parser, Style, common_escapes }
-import ./helpers { parser_of, span }
+import interpolated { Escape, Pair, Parser, Problem, Style, common_escapes }
+import ./helpers { parser_of, parts_of, span }
 
-fn lone(marker: Str) -> Escape { Escape { marker, meaning: :unknown } }
+fn lone(marker: Str) -> Escape { Escape { marker, meaning: :lone } }
 
 fn dart() -> Parser {
   escapes = common_escapes() + [lone("$")]
@@ -23,3 +23,44 @@ test "a lone marker leaves a bad escape and a hole alone" {
   expect literal.mistakes().map(mistake => mistake.span) == [span(1, 2), span(2, 4), span(4, 5)]
   expect literal.expressions() == [span(7, 8)]
 }
+
+fn parts(source: Str) -> List<Text> { parts_of(dart(), source) }
+
+test parts {
+  `"5$"`               => ["5", "lone_marker($)"]
+  `"$\q$${x}"`         => ["lone_marker($)", `unknown_escape(\q)`, "lone_marker($)", "hole(x)"]
+  `"$$é\$"`            => ["lone_marker($)", "lone_marker($)", "é$"]
+  "'$\n  $ \n  $\n  '" => ["lone_marker($)", "\n", "lone_marker($)", " \n", "lone_marker($)"]
+}
+
+test "a brace can close a hole, be doubled, or be a mistake by itself" {
+  python = parser_of([
+    Style {
+      open: `f"`,
+      close: `"`,
+      escapes: [
+        Escape { marker: `{{`, meaning: :char('{') },
+        Escape { marker: `}}`, meaning: :char('}') },
+        lone("}"),
+      ],
+      holes: [Pair { open: `{`, close: `}` }],
+    },
+  ])
+
+  expect parts_of(python, `f"{x}}a}}"`) == ["hole(x)", "lone_marker(})", "a}"]
+  expect parts_of(python, `f"{f"}"}!"`) == [`hole(f"}")`, "!"]
+}
+
+test "a lone marker is refused where another escape would be" {
+  holes: List<Pair> = [Pair { open: "<", close: ">" }]
+  style = Style { open: "'", close: "'", holes }
+  taken = each("'", "<", `\`)
+  expect parser_of([
+    Style { ..style, escapes: common_escapes() + [lone(taken)] },
+  ]) fails :ambiguous_marker(taken)
+
+  invalid = each("", " $", "$\n")
+  expect parser_of([Style { ..style, escapes: [lone(invalid)] }]) fails :invalid_marker(invalid)
+}
+
+expect "{Problem.lone_marker}" == "this can't stand by itself in a string"

@@ -282,6 +282,7 @@ fn read_escape(escape: Escape, cells: [Item], start: Int) -> (List<Item>, Int) {
     :char(char) => (:char(char), at)
     :unknown =>
       (:mistake(:unknown_escape), if char_at(cells, at) is none | some('\n') { at } else { at + 1 })
+    :lone => (:mistake(:lone_marker), at)
     :hex(count) => read_fixed(cells, at, count)
     :hex_until(closer) => read_until(cells, at, closer)
     :utf16 => read_pair(cells, at, escape.marker) else read_fixed(cells, at, 4)

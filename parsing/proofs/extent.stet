@@ -152,3 +152,15 @@ spec fn can_be_in_name(syntax: Syntax, code_point: Int) -> Bool {
     or code_point == Int('_')
     or any range in syntax.name_characters { Int(range.first) <= code_point <= Int(range.last) }
 }
+
+// A marker that's a mistake by itself is reported at its own span. The string then has the same
+// end, characters, holes and mistakes as one whose text starts just after that marker.
+pub proof fn lone_marker_hides_nothing(scope: Scope, at: Int) {
+  claim if markers.marker_at(scope.syntax, scope.place, scope.source, at) is some(marker)
+      and marker.role is :escape(:lone) {
+    end = at + marker.text.size
+    mistake = Item { what: :mistake(:lone_marker), start: at, end }
+    closer_from(scope, at) == closer_from(scope, end)
+      and items_from(scope, at) == [mistake] + items_from(scope, end)
+  }
+}
