@@ -17,13 +17,29 @@ pub spec fn is_among(letters: [CharRange], code_point: Int) -> Bool {
   any range in letters { Int(range.first) <= code_point <= Int(range.last) }
 }
 
+pub spec fn has_blank(letters: [CharRange]) -> Bool {
+  is_among(letters, Int(' ')) or is_among(letters, Int('\t'))
+}
+
 // True if the byte at `at` is part of one of the letters.
 pub spec fn is_in_word(letters: [CharRange], source: [u8], at: Int) -> Bool {
-  decreases max(at, 0)
+  opaque
 
-  if not 0 <= at < source.size { return false }
-  if not source.is_boundary(at) { return is_in_word(letters, source, at - 1) }
-  code_point_at(source, at) is some(code_point) and is_among(letters, code_point)
+  claim if result { 0 <= at < source.size and letters.size > 0 }
+
+  0 <= at < source.size
+    and code_point_at(source, char_start(source, at)) is some(code_point)
+    and is_among(letters, code_point)
+}
+
+// The start of the character that has the byte at `at`.
+pub spec fn char_start(source: [u8], at: Int) -> Int {
+  require 0 <= at < source.size
+  decreases at
+  claim 0 <= result <= at and (result == 0 or source.is_boundary(result))
+  claim every later in result + 1..at + 1 { not source.is_boundary(later) }
+
+  if at == 0 or source.is_boundary(at) { at } else { char_start(source, at - 1) }
 }
 
 pub spec fn is_inside_word(letters: [CharRange], source: [u8], at: Int) -> Bool {

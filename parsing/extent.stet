@@ -7,6 +7,7 @@ import ../definition/items { Item, code_point_at, items_from }
 import ../definition/literals { true_end }
 import ../definition/markers
 import ../definition/steps { Scope }
+import ../definition/words
 import ./grammar { Grammar, is_ranking, markers_of }
 import ./span { Span }
 import ./syntax { Style, Syntax }

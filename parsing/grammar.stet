@@ -17,6 +17,7 @@ pub type Grammar {
   pub readonly contexts: List<Context>,
   pub readonly quotes: List<Rule>,
 }
+  claim every range in @syntax.name_characters { syntaxes.is_usable_range(range) }
   claim is_ranking(markers_of(@quotes), markers.quotes(@syntax))
   claim opens_among(@quotes, string_places(@syntax.styles))
   claim string_places(@syntax.styles).is_prefix_of(places_of(@contexts))
@@ -36,6 +37,8 @@ pub type Context {
   // Plain text never runs over a marker or a line break.
   claim every rule in @rules { @may_start_token[rule.marker[0]] }
   claim @may_start_token['\n'] and @may_start_token['\r']
+  // No word runs over a blank.
+  claim not words.has_blank(@letters())
 
 pub type ContextKind = string(Lines) | code(name_characters: List<CharRange>) | comment
 
@@ -179,6 +182,7 @@ fn comment_rule(
 }
 
 fn code_context(syntax: Syntax, closer: Closer, openers: [Rule]) -> Context {
+  proved require not words.has_blank(syntax.name_characters)
   claim succeeds
     == (is_marker(closer.marker) and syntax.brackets.all(pair => is_marker(pair.close)))
   claim if succeeds {
@@ -272,6 +276,7 @@ fn Context.new(
   closer: Str,
   take rules: List<Rule>,
 ) -> Context {
+  proved require if kind is :code(listed) { not words.has_blank(listed) }
   claim result.rules == old rules and result.place == place and result.kind == kind
 
   var may_start_token = [false; 256]

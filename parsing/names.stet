@@ -1,7 +1,7 @@
 // Which characters a name can have. `listed` is the ranges that a Syntax adds to the ASCII ones.
 
 import ../definition/syntaxes { is_usable_range }
-import ../definition/words { is_in_word, is_word, name_letters }
+import ../definition/words { char_start, is_in_word, is_word, name_letters }
 import ./syntax { CharRange, SyntaxError }
 
 const ascii_letters = ascii_set_where(byte => byte.is_letter() or byte.is_digit() or byte == '_')
@@ -35,8 +35,14 @@ pub fn is_in_name(listed: [CharRange], text: Str, at: Size) -> Bool {
 
 fn is_listed(listed: [CharRange], text: Str, at: Size) -> Bool {
   require at < text.size
+  claim result == is_in_word(listed, text, at)
 
   var start = at
-  while not text.is_boundary(start) { start -= 1 }
+  while not text.is_boundary(start) {
+    invariant start <= at and char_start(text, start) == char_start(text, at)
+
+    start -= 1
+  }
+
   text.bytes.decode_char(start) is some((char, _)) and listed.any(range => range.has(char))
 }

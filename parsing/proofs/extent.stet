@@ -113,6 +113,29 @@ pub proof fn name_is_passed_over(
       and markers.marker_at(code.syntax, code.place, source, name.start) is none {
     closer_from(code, name.start) == closer_from(code, name.end)
   }
+
+  if not is_name(code.syntax, source, name) { return }
+  letters = markers.letters_in(code.syntax, code.place)
+  prove every at in name.start..name.end + 1 {
+    words.is_in_word(letters, source, at) == (at < name.end)
+  } by {
+    if at < source.size { word_has_name_characters(code.syntax, source, at) }
+  }
+
+  prove words.word_end(letters, source, name.start) == name.end
+  prove steps.line_break_size(source, name.start) == 0
+  if markers.marker_at(code.syntax, code.place, source, name.start) is none {
+    prove code.step_at(name.start) == steps.step(:text, name.end)
+  }
+}
+
+proof fn word_has_name_characters(syntax: Syntax, source: Str, at: Int) {
+  require 0 <= at < source.size
+  claim code_point_at(source, words.char_start(source, at)) is some(code_point)
+    and words.is_in_word(words.name_letters(syntax.name_characters), source, at)
+      == can_be_in_name(syntax, code_point)
+
+  span.char_at_boundary(source, words.char_start(source, at))
 }
 
 // True if a name can have each of the span's characters, and can't have the one after them.
@@ -133,6 +156,17 @@ pub proof fn closer_ends_its_hole(syntax: Syntax, source: Str, style: Style, sta
       and is_unmistakable(syntax, source, at, closer) {
     closer_from(Scope { ..string, place: hole }, at) == Range { start: at, end: at + closer.size }
   }
+
+  :open(:code(closer, is_hole)) = string.step_at(start).kind else return
+  if not is_unmistakable(syntax, source, at, closer) { return }
+  prove is_hole
+  prove not words.is_word(words.name_letters(syntax.name_characters), closer)
+
+  hole = markers.Place.code(closer, is_hole)
+  closing = markers.code_closing(syntax, closer, is_hole)
+  prove closing.is_at(source, at, markers.letters_in(syntax, hole))
+  prove markers.markers_in(syntax, hole).has(closing)
+  prove markers.marker_at(syntax, hole, source, at) == closing
 }
 
 spec fn is_unmistakable(syntax: Syntax, source: [u8], at: Int, closer: [u8]) -> Bool {
