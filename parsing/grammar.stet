@@ -199,12 +199,13 @@ fn code_context(syntax: Syntax, closer: Closer, openers: [Rule]) -> Context {
   may_end_in_word =
     closer.is_hole and not names.could_be_name(syntax.name_characters, closer.marker)
   var rules: List<Rule> = [Rule { ..Rule.new(closer.marker, :close), may_end_in_word }]
+  spec closing = markers.code_closing(syntax, closer.marker, closer.is_hole)
+  prove markers_of(rules) == [closing]  // This keeps the next step's proof quick.
 
   // A marker that both closes and opens, as in `|x|`, closes.
   rules.append(openers.filter(opener => opener.marker != closer.marker))
   prove markers_of(rules)
-    == [markers.code_closing(syntax, closer.marker, closer.is_hole)]
-      + markers_of(openers).filter(opener => opener.text != closer.marker)
+    == [closing] + markers_of(openers).filter(opener => opener.text != closer.marker)
   prove if is_unambiguous(markers_of(openers)) { is_unambiguous(markers_of(rules)) }
   rules = longest_first(rules)
 

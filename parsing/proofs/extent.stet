@@ -115,6 +115,8 @@ pub proof fn name_is_passed_over(
   }
 
   if not is_name(code.syntax, source, name) { return }
+
+  // The name is just the word that one step takes.
   letters = markers.letters_in(code.syntax, code.place)
   prove every at in name.start..name.end + 1 {
     words.is_in_word(letters, source, at) == (at < name.end)
@@ -123,10 +125,6 @@ pub proof fn name_is_passed_over(
   }
 
   prove words.word_end(letters, source, name.start) == name.end
-  prove steps.line_break_size(source, name.start) == 0
-  if markers.marker_at(code.syntax, code.place, source, name.start) is none {
-    prove code.step_at(name.start) == steps.step(:text, name.end)
-  }
 }
 
 proof fn word_has_name_characters(syntax: Syntax, source: Str, at: Int) {
