@@ -1,17 +1,22 @@
 // Parses large and hostile literals, and prints how long each took. Work that grew with the square
 // of the input would take hours at these sizes.
 
-import interpolated { Literal, Pair, Parser, Style, Syntax, common_escapes }
+import interpolated { CharRange, Escape, Literal, Pair, Parser, Style, Syntax, common_escapes }
 
 const count = 1_000_000
 
 data WrongAnswer { name: Text }
 
 fn new_parser() -> Parser {
-  holes: List<Pair> = [Pair { open: `${`, close: "}" }]
+  holes: List<Pair> = [Pair { open: `${`, close: "}" }, Pair { open: "%s", close: "%e" }]
+  escapes = common_escapes() + [Escape { marker: "$", meaning: :lone }]
   Parser.new(Syntax {
-    styles: [Style { open: "<<", close: ">>", lines: :margin, escapes: common_escapes(), holes }],
+    styles: [
+      Style { open: "<<", close: ">>", lines: :margin, escapes, holes },
+      Style { open: "😀<", close: ">" },
+    ],
     comments: [:line("//"), :nesting_block(Pair { open: "/*", close: "*/" })],
+    name_characters: [CharRange { first: '\u{c0}', last: '\u{10ffff}' }],
   })
 }
 
@@ -38,6 +43,9 @@ fn main() {
 
   try_body("bad escapes", `\u{1`.repeat(count), literal => literal.mistakes().size == count)
   try_body("holes", `a${f(x)}`.repeat(count), literal => literal.expressions().size == count)
+  try_body("lone markers", "$".repeat(count), literal => literal.mistakes().size == count)
+  try_body("lettered closers", "%sa%eb".repeat(count), literal => literal.parts.size == 2 * count)
+  try_body("a long name", `${` + "😀".repeat(count) + "<}", literal => literal.parts.size == 1)
   try_body("nested strings", `${<<`.repeat(count) + ">>}".repeat(count), literal => {
     literal.parts.size == 1
   })
