@@ -52,7 +52,7 @@ Where several markers match, the longest wins, so `"""` can stand beside `"`, `\
 
 One place is a style's text, with its closing quote, holes and escapes. Another is the inside of a nesting comment. All the markers that open a string, a bracket or a comment share a third, so a style that opens with `[` needs `brackets` without it. Listing a marker twice in one place counts as two meanings, though a `:line_join` can share its marker with something else.
 
-No marker in a hole starts in the middle of a name, so `fur"x"` doesn't hold the raw string `r"x"`. A name has ASCII letters, digits and underscores, and whatever you list in `name_characters`. Use `CharRange { first: '\'', last: '\'' }` for `x'`, or `CharRange { first: '\u{c0}', last: '\u{10ffff}' }` for `für`. Ranges include both ends, and may overlap and come in any order. A listed character counts as a letter even in a marker, so leave `“` out of your ranges if `f“x”` should hold a string.
+No marker in a hole starts in the middle of a name, so `fur"x"` doesn't hold the raw string `r"x"`. A name has ASCII letters, digits and underscores, and whatever you list in `name_characters`. Use `CharRange { first: '\'', last: '\'' }` for `x'`, or `CharRange { first: '\u{c0}', last: '\u{10ffff}' }` for `für`. Ranges include both ends, and may overlap and come in any order. A listed character counts as a letter even in a marker, so leave `“` out of your ranges if `f“x”` should hold a string, and `⟩` if it should close a hole in `x⟩`.
 
 An `Escape` is a marker and one of these meanings. `common_escapes()` has the usual ones.
 
@@ -99,6 +99,9 @@ The folder definition/ says what a literal means, from your `Syntax` and the sou
 
 These have claims of their own, which would catch some slips in that definition.
 - A literal that parses by itself is passed over whole when the scan of a hole reaches its quote. The exception is where a bracket's or a comment's longer marker starts there, or a closing marker that's due and is at least as long.
+- A name is passed over whole when the scan of a hole reaches it, unless a marker is recognized at its start. So a quote or a prefix inside it opens nothing.
+- A hole ends when its scan reaches a closing marker that has any character that a name can't have, whatever follows. The exception is where a longer quote, bracket or comment opens there.
+- Where a `:lone` marker is recognized, it's a mistake at just its own span. The literal's end, and all that's written after the marker, are as if its text started there.
 - A margin never removes anything but spaces, tabs and line breaks that are written as themselves. Every escape that stands for a character comes out, so an escaped tab always survives.
 - Every decoded character has exactly one span, which isn't empty and lies between the quotes. The spans of the characters, holes and mistakes are in order, and never overlap.
 - No piece of text is empty, or straight after another.
@@ -109,7 +112,7 @@ These have claims of their own, which would catch some slips in that definition.
 
 ## What's only tested
 - That the definition says what this page and NOTES.md do. A slip that's in both it and the parser could pass the proofs.
-- Which reason `Parser.new` gives for refusing a syntax.
+- Which reason `Parser.new` gives for refusing a syntax, and which marker or range it names.
 - Which opener, closer and stopping place a failure of `parse` names, and whether it's `:unclosed` or `:mismatched`.
 - What `common_escapes()` and the default brackets hold.
 
