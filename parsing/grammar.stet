@@ -200,10 +200,9 @@ fn code_context(syntax: Syntax, closer: Closer, openers: [Rule]) -> Context {
     closer.is_hole and not names.could_be_name(syntax.name_characters, closer.marker)
   var rules: List<Rule> = [Rule { ..Rule.new(closer.marker, :close), may_end_in_word }]
   spec closing = markers.code_closing(syntax, closer.marker, closer.is_hole)
-  prove markers_of(rules) == [closing]  // This keeps the next step's proof quick.
 
   // A marker that both closes and opens, as in `|x|`, closes.
-  rules.append(openers.filter(opener => opener.marker != closer.marker))
+  rules.append(without_marker(openers, closer.marker))
   prove markers_of(rules)
     == [closing] + markers_of(openers).filter(opener => opener.text != closer.marker)
   prove if is_unambiguous(markers_of(openers)) { is_unambiguous(markers_of(rules)) }
@@ -218,6 +217,12 @@ fn code_context(syntax: Syntax, closer: Closer, openers: [Rule]) -> Context {
   }
 
   Context.new(proof_only(closer.place()), :code(syntax.name_characters), closer.marker, rules)
+}
+
+fn without_marker(rules: [Rule], marker: Str) -> List<Rule> {
+  claim markers_of(result) == markers_of(rules).filter(other => other.text != marker)
+
+  rules.filter(rule => rule.marker != marker)
 }
 
 fn string_context(syntax: ProofOnly<Syntax>, style: Style, holes: [Rule]) -> Context {
