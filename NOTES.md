@@ -1,16 +1,19 @@
 # Notes
 
 ## Rules that must always hold
+The first six are true of the strict parse and the forgiving one alike.
 1. A brace or quote inside a nested string never closes the outer hole, however deep the nesting goes, and whichever characters the syntax gives its names.
 2. Margins are removed before escapes are decoded, so an escaped tab always survives.
 3. Every decoded character maps to exactly one span of the source, which is the text that produced it. No two characters share any of it.
 4. Every bad escape is reported, and none hides the ones after it.
 5. No source text crashes the parser or makes it hang.
 6. A marker that's a mistake by itself never hides a closing quote, a hole or another bad escape that follows it.
+7. The forgiving parse gives exactly the strict literal if there is one. Otherwise it has an unfinished literal or a broken hole among its mistakes, so a broken literal never passes for a good one.
+8. A lexer can always carry on. The forgiving parse fails only where there's no opening quote. Its literal ends at or after the end of that quote, within the source, and cuts no character or CR LF.
 
 ## Other rules
 - LF and CR LF both end a line, and decode to LF in every style, raw ones too. A lone CR is an ordinary character.
-- A hole may run over several lines, even in a single-line style. The margin doesn't apply to lines that start inside it.
+- A hole may run over several lines, even in a single-line style, if the strict parse finds the literal's end. The margin doesn't apply to lines that start inside it.
 - A closing quote that isn't alone on its line sets no margin, so no indentation is removed.
 - The margin is matched exactly, so a tab doesn't stand for spaces. A blank line that lacks it is empty, and isn't a mistake. One that has it keeps whatever goes beyond it.
 - A line that lacks the margin is a mistake. It loses all its indentation, which is the mistake's span. That span is empty if the line has none.
@@ -24,3 +27,7 @@
 - A hole's closing marker may also end in the middle of a word, if it has any character that a name can't have. So `%e` closes a hole in `%eb`, unless a longer marker is written there, but `end` closes nothing in `endpoint`. A bracket's closer never may, however it's spelled.
 - In a hole, a marker that could both close what's open and open something new closes it, as the second bar of `|x|` does.
 - In a hole, a closing bracket that isn't due is only refused if no other marker matches there, even a shorter one. So `${x}}` is a hole and a brace, even if `}}` is a bracket.
+- In a broken hole, a closing bracket that isn't due is read like any other plain code, a word or a character at a time. So a marker can start inside it: a stray `|}` ends a hole that `}` closes.
+- Inside a broken hole's open brackets, an opener or the due closer wins over the hole's closing marker, even if it's shorter. So `}}` doesn't end a hole in `{a}}`.
+- A nested string opens at its prefix. So if `r"` is a style, the broken hole in `"${r");` takes the rest of the line.
+- The text after a broken hole is read as usual, so a longer marker still wins over the closing quote that the hole ended at.
