@@ -18,6 +18,7 @@ import ./parsing/literal
 import ./parsing/margin { find_margin, remove_margin }
 import ./parsing/mistake
 import ./parsing/piece
+import ./parsing/recovery
 import ./parsing/span
 import ./parsing/syntax
 import ./parsing/tokens
@@ -150,7 +151,31 @@ pub fn Parser.parse(self, source: Str, at: Int) -> Literal fails ParseError {
   if not 0 <= at <= source.size { fail :no_opening_quote(at) }
   (opener, style) = tokens.opening_quote(@grammar, source, at) else fail :no_opening_quote(at)
 
-  var body = extent.read_body(@grammar, source, style, opener), margin: Span? = none
+  @literal_from(source, style, opener, extent.read_body(@grammar, source, style, opener))
+}
+
+// Returns what `parse` does, if that succeeds. Otherwise it guesses where the literal ends, and
+// lists `:unfinished_literal` among its mistakes.
+pub fn Parser.parse_forgiving(self, source: Str, at: Int) -> Literal fails ParseError {
+  if not 0 <= at <= source.size { fail :no_opening_quote(at) }
+  (opener, style) = tokens.opening_quote(@grammar, source, at) else fail :no_opening_quote(at)
+
+  @parse(source, at) catch _ {
+    @literal_from(source, style, opener, recovery.read_body(@grammar, source, style, opener))
+  }
+}
+
+// Removes any margin from what's between a literal's quotes, and then decodes it.
+fn Parser.literal_from(
+  self,
+  source: Str,
+  style: Size,
+  opener: Span,
+  take body: extent.Body,
+) -> Literal {
+  require style < @grammar.contexts.size
+
+  var margin: Span? = none
   spec interior = tokens.Interior {
     scope: extent.scope_of(@grammar, source, style),
     start: opener.end,
@@ -167,7 +192,7 @@ pub fn Parser.parse(self, source: Str, at: Int) -> Literal fails ParseError {
 
   Literal {
     style,
-    span: Span { start: at, end: body.closer.end },
+    span: Span { start: opener.start, end: body.closer.end },
     parts: literal.decode(source, body.tokens),
     margin,
   }

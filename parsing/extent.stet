@@ -56,7 +56,7 @@ ParseError is Shown {
 pub data Body { tokens: List<Token>, closer: Span }
 
 // Something that has been opened, and not yet closed.
-data Frame { context: Size, opener: Span }
+pub data Frame { context: Size, opener: Span }
 
 // The escapes, good and bad, from `at` to the end of a literal, apart from those in its holes.
 pub spec fn escapes_from(grammar: Grammar, source: Str, style: Size, at: Size) -> [Token] {
@@ -133,7 +133,7 @@ pub fn read_body(grammar: Grammar, source: Str, style: Size, opener: Span) -> Bo
 
 // Finds the marker that closes a hole. A nested string is read by the same rules as one that's
 // parsed by itself. The frames are in a list, so that deep nesting can't overflow the stack.
-fn hole_closer(grammar: Grammar, source: Str, hole: Frame) -> Span {
+pub fn hole_closer(grammar: Grammar, source: Str, hole: Frame) -> Span {
   require hole.context < grammar.contexts.size
   proved require hole.opener.fits(source) and hole.opener.start < hole.opener.end
   spec end = closer_from(scope_of(grammar, source, hole.context), hole.opener.end)

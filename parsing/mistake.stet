@@ -4,11 +4,12 @@ import ./span { Span }
 pub data Mistake { problem: Problem, span: Span }
 
 pub type Problem =
-  | unknown_escape    // Such as `\q`.
+  | unknown_escape  // Such as `\q`.
   | malformed_escape  // It lacks digits or its closing marker, as `\x4` and `\u{41` do.
-  | not_a_character   // Its number is above 10FFFF, or is half of a surrogate pair.
-  | missing_margin    // A line doesn't start with the margin. The span is its indentation, if any.
-  | lone_marker       // Its meaning is `:lone`. The span is just the marker.
+  | not_a_character  // Its number is above 10FFFF, or is half of a surrogate pair.
+  | missing_margin  // A line doesn't start with the margin. The span is its indentation, if any.
+  | lone_marker  // Its meaning is `:lone`. The span is just the marker.
+  | unfinished_literal  // `parse_forgiving` ended it with no closing quote. The span is empty.
 
 Problem is Shown {
   fn text(self) -> Text {
@@ -18,6 +19,7 @@ Problem is Shown {
       :not_a_character => "this escape's number isn't a Unicode character"
       :missing_margin => "this line doesn't start with the closing quote's indentation"
       :lone_marker => "this can't stand by itself in a string"
+      :unfinished_literal => "unfinished literal"
     }
   }
 }
