@@ -154,8 +154,9 @@ pub fn Parser.parse(self, source: Str, at: Int) -> Literal fails ParseError {
   @literal_from(source, style, opener, extent.read_body(@grammar, source, style, opener))
 }
 
-// Returns what `parse` does, if that succeeds. Otherwise it guesses where the literal ends, and
-// lists `:unfinished_literal` among its mistakes.
+// Returns what `parse` does, if that succeeds. Otherwise it guesses where the literal and its holes
+// end, and lists `:unfinished_literal` or `:broken_hole` among its mistakes. It fails only if
+// there's no opening quote at byte `at`.
 pub fn Parser.parse_forgiving(self, source: Str, at: Int) -> Literal fails ParseError {
   if not 0 <= at <= source.size { fail :no_opening_quote(at) }
   (opener, style) = tokens.opening_quote(@grammar, source, at) else fail :no_opening_quote(at)

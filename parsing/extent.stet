@@ -131,8 +131,9 @@ pub fn read_body(grammar: Grammar, source: Str, style: Size, opener: Span) -> Bo
   }
 }
 
-// Finds the marker that closes a hole. A nested string is read by the same rules as one that's
-// parsed by itself. The frames are in a list, so that deep nesting can't overflow the stack.
+// Finds the marker that closes a hole, or something that opens in one. A nested string is read by
+// the same rules as one that's parsed by itself. The frames are in a list, so that deep nesting
+// can't overflow the stack.
 pub fn hole_closer(grammar: Grammar, source: Str, hole: Frame) -> Span {
   require hole.context < grammar.contexts.size
   proved require hole.opener.fits(source) and hole.opener.start < hole.opener.end

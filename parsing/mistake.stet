@@ -10,6 +10,7 @@ pub type Problem =
   | missing_margin  // A line doesn't start with the margin. The span is its indentation, if any.
   | lone_marker  // Its meaning is `:lone`. The span is just the marker.
   | unfinished_literal  // `parse_forgiving` ended it with no closing quote. The span is empty.
+  | broken_hole  // `parse_forgiving` guessed the end of the hole before this. The span is empty.
 
 Problem is Shown {
   fn text(self) -> Text {
@@ -20,6 +21,7 @@ Problem is Shown {
       :missing_margin => "this line doesn't start with the closing quote's indentation"
       :lone_marker => "this can't stand by itself in a string"
       :unfinished_literal => "unfinished literal"
+      :broken_hole => "broken hole"
     }
   }
 }

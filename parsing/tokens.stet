@@ -224,6 +224,49 @@ fn plain_end(context: Context, source: Str, at: Size) -> Size {
   end
 }
 
+// Returns the rule whose marker is recognized at `at`.
+pub fn rule_at(context: Context, source: Str, at: Size) -> read Rule? {
+  require at <= source.size
+
+  context.rules.first_where(rule => matches(context, source, at, rule))
+}
+
+// Returns the context's closing marker if it matches at `at`, even where a longer marker does too.
+pub fn closer_at(context: Context, source: Str, at: Size) -> Span? {
+  require at <= source.size
+
+  closer = try context.rules.first_where(rule => rule.action is :close)
+  if matches(context, source, at, closer) {
+    Span { start: at, end: at + closer.marker.size }
+  } else {
+    none
+  }
+}
+
+// Returns the end of the word at `at`, or of that byte if it isn't in a word.
+pub fn word_end(context: Context, source: Str, at: Size) -> Size {
+  require at < source.size
+
+  var end = at + 1
+  while splits_word(context, source, end) { end += 1 }
+  end
+}
+
+// Returns the start of the next line break, or else the end of the source.
+pub fn line_end(source: Str, at: Size) -> Size {
+  require at <= source.size
+
+  var end = at
+  while not is_line_end(source, end) { end += 1 }
+  end
+}
+
+pub fn is_line_end(source: Str, at: Size) -> Bool {
+  require at <= source.size
+
+  at == source.size or line_break_end(source, at) is not none
+}
+
 fn matches(context: Context, source: Str, at: Size, rule: Rule) -> Bool {
   require at <= source.size
   claim result == rule.as_marker().is_at(source, at, context.letters())

@@ -73,4 +73,90 @@ test "an unfinished literal has no plain value" {
   expect literal.mistakes().size == 1 and literal.plain_text() is none
 }
 
+test "a hole that's never closed ends at the literal's closing quote" {
+  expect located(`"Hi ${name");`) == (11, ["Hi ", "hole 4..10 of 6..10", "broken_hole 10..10"])
+  expect located(`"${"`) == (4, ["hole 1..3 of 3..3", "broken_hole 3..3"])
+}
+
+test "a hole whose brackets don't match ends at its closer" {
+  expect located(`"${sum(a, {b}} \q" + 1`)
+    == (18, ["hole 1..14 of 3..13", "broken_hole 14..14", " ", "unknown_escape 15..17"])
+  expect located(`"${a)} ${b}"`)
+    == (12, ["hole 1..6 of 3..5", "broken_hole 6..6", " ", "hole 7..11 of 9..10"])
+}
+
+test "a hole in a single-line style doesn't take a later line's closer" {
+  expect located(`"Hi ${name⏎  y = 2⏎}⏎`)
+    == (10, ["Hi ", "hole 4..10 of 6..10", "broken_hole 10..10", "unfinished_literal 10..10"])
+  expect located(`"${a +⏎ b}"`) == (11, ["hole 1..10 of 3..9"])
+}
+
+// Returns the end of a literal that's nothing but a broken hole with no closer.
+fn cut_short(source: Str) -> Int {
+  (end, parts) = located(source)
+  expect parts
+    == ["hole 1..{end} of 3..{end}", "broken_hole {end}..{end}", "unfinished_literal {end}..{end}"]
+  end
+}
+
+test cut_short {
+  `"${f("}", 'a} b"⏎x` => 16
+  `"${f("""⏎}⏎"""⏎x`   => 14
+  `"${x // c␍⏎`        => 9
+  `"${x // c␍`         => 10
+  `"${x // }⏎}`        => 9
+  `"${'é␍⏎`            => 6
+  `"${(a␍⏎)}`          => 5
+  `"${`                => 3
+}
+
+test "the closing quote after a broken hole sets the margin" {
+  source = `"""⏎  a ${f(x⏎  \t${y}\q⏎  """ z`
+  expect located(source)
+    == (
+      30,
+      [
+        "a ",
+        "hole 8..13 of 10..13",
+        "broken_hole 13..13",
+        "⏎\t",
+        "hole 18..22 of 20..21",
+        "unknown_escape 22..24",
+      ],
+    )
+  expect margin_of(source) == span(25, 27)
+}
+
+// Outlines a literal whose holes run from `<` to `close`, with a comma between its parts.
+fn closed_by(close: Str, text: Str) -> Text {
+  varied = Parser.new(Syntax {
+    styles: [
+      Style { open: `"`, close: `"`, holes: [Pair { open: "<", close }] },
+      Style { open: `r"`, close: `"`, lines: :verbatim },
+    ],
+    brackets: syntax().brackets + [Pair { open: `{|`, close: "|}" }],
+    comments: [:block(Pair { open: "/*", close: "*/" })],
+  })
+
+  source = with_breaks(text)
+  with_symbols(outline(varied.parse_forgiving(source, 0), source).join(", "))
+}
+
+test closed_by {
+  ">", `"<(a+>b"`            => "hole((a+), broken_hole(), b"
+  "%e", `"<[a%eb"`           => "hole([a), broken_hole(), b"
+  "end", `"<(bend ends end"` => "hole((bend ends ), broken_hole()"
+  "}}", `"<({a}} }}"`        => `hole(({a}} ), broken_hole()`
+  "(>", `"<[(>"`             => "hole([(>), broken_hole()"
+  "}", `"<a|}b"`             => "hole(a|), broken_hole(), b"
+  ">", `"<r");⏎`             => `hole(r");), broken_hole(), unfinished_literal()`
+  ">", `"<or");`             => "hole(or), broken_hole()"
+  ">", `"<)/*>⏎*/>"`         => "hole()/*>⏎*/), broken_hole()"
+  ">", `"</*>"⏎`             => `hole(/*>"), broken_hole(), unfinished_literal()`
+  ">", `"<(>)/*⏎*/r"⏎">`     => `hole((>)/*⏎*/r"⏎"), unfinished_literal()`
+  ">", `"<"<⏎>">`            => `hole("<⏎>"), unfinished_literal()`
+  ">", `"<(>)⏎>`             => "hole((), broken_hole(), ), unfinished_literal()"
+}
+
+expect "{Problem.broken_hole}" == "broken hole"
 expect "{Problem.unfinished_literal}" == "unfinished literal"
