@@ -6,6 +6,10 @@ import ./mistake { Problem }
 import ./span { Span }
 import ./tokens { Token, closer_at, is_line_end, line_end, next_token, rule_at, word_end }
 
+// Finding that a hole is broken can take the rest of the source. Without a limit, a literal with a
+// broken hole on every line would take time in proportion to the square of its size.
+const max_broken_holes = 20
+
 // If the literal is unfinished, its last token is that mistake, and its closer is empty. Its last
 // line is then never blank, so it sets no margin and isn't dropped.
 pub fn read_body(grammar: Grammar, source: Str, style: Size, opener: Span) -> Body {
@@ -13,8 +17,8 @@ pub fn read_body(grammar: Grammar, source: Str, style: Size, opener: Span) -> Bo
 
   spec scope = scope_of(grammar, source, style)
 
-  var tokens = List<Token>(), at = opener.end
-  loop {
+  var tokens = List<Token>(), at = opener.end, broken_holes = 0
+  while broken_holes < max_broken_holes {
     token = next_token(proof_only(scope), grammar.contexts[style], source, at)
     match token.kind {
       :close => return Body { tokens, closer: token.span }
@@ -25,7 +29,10 @@ pub fn read_body(grammar: Grammar, source: Str, style: Size, opener: Span) -> Bo
         closer = unbroken else broken_closer(grammar, source, style, hole)
         tokens.push(hole_between(token.span, closer))
         at = closer.end
-        if unbroken is none { tokens.push(mistake_at(:broken_hole, at)) }
+        if unbroken is none {
+          tokens.push(mistake_at(:broken_hole, at))
+          broken_holes += 1
+        }
       }
       else => {
         tokens.push(token)

@@ -13,6 +13,7 @@ fn new_parser() -> Parser {
   Parser.new(Syntax {
     styles: [
       Style { open: "<<", close: ">>", lines: :margin, escapes, holes },
+      Style { open: `"`, close: `"`, escapes, holes },
       Style { open: "😀<", close: ">" },
     ],
     comments: [:line("//"), :nesting_block(Pair { open: "/*", close: "*/" })],
@@ -27,6 +28,35 @@ fn try_body(name: Str, body: Str, is_right: fn(Literal) -> Bool) {
   literal = parser.parse(source, 0)
   Console.print("{name}: {source.size.with_commas()} bytes in {Clock.monotonic() - start}")
   if literal.span.end != source.size or not is_right(literal) { fail WrongAnswer { name } }
+}
+
+// Parses a literal that has no end, and checks where it's ended and how many mistakes it has.
+fn try_broken(name: Str, literal: Str, rest: Str, mistakes: Int) {
+  parser = new_parser()
+  source = literal + rest
+  start = Clock.monotonic()
+  found = parser.parse_forgiving(source, 0)
+  Console.print("{name}: {source.size.with_commas()} bytes in {Clock.monotonic() - start}")
+  if found.span.end != literal.size or found.mistakes().size != mistakes {
+    fail WrongAnswer { name }
+  }
+}
+
+fn try_broken_literals() {
+  try_broken("unfinished lines", "<<" + " a\\q\n".repeat(count), "", mistakes: count + 1)
+  try_broken("unfinished holes", `"` + `a${f("")}`.repeat(count), "\n", mistakes: 1)
+  try_broken("open brackets", `"${` + "(".repeat(count) + `}"`, ";", mistakes: 1)
+  try_broken("stray brackets", `"${` + ")".repeat(count) + `"`, ";", mistakes: 1)
+  try_broken("false closers", `"%s(` + "%".repeat(count) + `%e"`, ";", mistakes: 1)
+  try_broken("closed strings", `"${` + `"}"`.repeat(count), "\n", mistakes: 2)
+  try_broken("open strings", `"${"`, `${"`.repeat(count), mistakes: 1)
+  try_broken("open comments", `"${` + "/* ".repeat(count), "", mistakes: 2)
+
+  // Each of the twenty holes is read to the end of the source, and so is a string that opens in
+  // one.
+  try_broken("open holes", "<<" + "\n$\{x".repeat(20), "\n$\{x".repeat(count), mistakes: 21)
+  line = "\n$\{<<"
+  try_broken("open holes and strings", "<<" + line.repeat(20), line.repeat(count), mistakes: 21)
 }
 
 fn main() {
@@ -57,4 +87,6 @@ fn main() {
   try_body("a wide margin", "\n a".repeat(count) + "\n" + " ".repeat(count), literal => {
     literal.mistakes().size == count
   })
+
+  try_broken_literals()
 }

@@ -127,6 +127,24 @@ test "the closing quote after a broken hole sets the margin" {
   expect margin_of(source) == span(25, 27)
 }
 
+test "a literal ends as unfinished at its twentieth broken hole" {
+  var parts = List<Text>()
+  for start in 4..84 by 4 {
+    end = start + 3
+    if start > 4 { parts.push("⏎") }
+    parts += ["hole {start}..{end} of {start + 2}..{end}", "broken_hole {end}..{end}"]
+  }
+
+  source = `"""⏎` + `${x⏎`.repeat(each(30, 100_000))
+  expect located(source) == (83, parts + ["unfinished_literal 83..83"])
+}
+
+test "only broken holes count toward the limit, and no closing quote lifts it" {
+  (end, parts) = located(`"` + `${)}${a}`.repeat(19) + `"`)
+  expect end == 154 and parts.last() == "hole 149..153 of 151..152"
+  expect located(`"` + `${)}`.repeat(20) + `"`).1.last() == "unfinished_literal 81..81"
+}
+
 // Outlines a literal whose holes run from `<` to `close`, with a comma between its parts.
 fn closed_by(close: Str, text: Str) -> Text {
   varied = Parser.new(Syntax {
