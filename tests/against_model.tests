@@ -46,6 +46,12 @@ test "every short hole agrees with the model" {
   compare_all(usual(), `"${`, [`"`, "'", `${`, "}", "(", ")", `\`], 5, `}"`)
 }
 
+test "every short broken hole agrees with the model" {
+  set_time_limit(120s)
+  fragments = [`"`, "'", `${`, "}", "(", "#", "\r\n "]
+  compare_all(usual(), each(`"${`, `<<${`), fragments, 4, each("", "\n >>"))
+}
+
 const text_fragments: List<Text> = [
   "a",
   "é",

@@ -106,6 +106,14 @@ fn Writer.next_literal(edit self) -> Text {
   replace(edit @text, "")
 }
 
+// Returns the start of a literal with a character missing, and then a whole one.
+fn Writer.next_broken(edit self) -> Text {
+  var chars = @next_literal().char_list()
+  chars.remove(1 + @rng.below(chars.size - 1))
+  chars.truncate(1 + @rng.below(chars.size))
+  Text.from_chars(chars) + pick(edit @rng, layout + [""]) + @next_literal()
+}
+
 fn Writer.add_string(edit self, depth: Int) {
   style = pick(edit @rng, @syntax.styles)
   @text.add(style.open)
@@ -227,6 +235,16 @@ test "a damaged literal in a random syntax agrees with the model, from every off
   }
 }
 
+test "a broken literal with more text after it agrees with the model" (seed: u64) {
+  set_time_limit(120s)
+  var seeds = random.new(seed)
+  for _ in 0..5 {
+    var writer = Writer.new(seeds.next())
+    comparison = Comparison.new(writer.syntax)
+    for _ in 0..20 { comparison.check(writer.next_broken()) }
+  }
+}
+
 // This uses no model, which could share a wrong rule with the parser. No random marker has any of
 // the outer style's characters, but a literal's text often has the © that closes its hole.
 test "a literal that parses by itself is passed over whole in a hole" (seed: u64) {
@@ -248,6 +266,9 @@ test "a literal that parses by itself is passed over whole in a hole" (seed: u64
       if longer.any(marker => nested.starts_with(marker)) { continue }
 
       expect parser.parse(source, 0).expressions() == [alone.span]
+
+      // It's passed over in a broken hole too, which then ends with the source.
+      expect parser.parse_forgiving("<[{nested}", 0).expressions() == [alone.span]
     }
   }
 }

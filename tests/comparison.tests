@@ -18,6 +18,10 @@ pub fn Comparison.check(self, source: Str, at: Size = 0) {
   // The source and the syntax are in the comparison so that a failure shows them.
   expect (source, found, @syntax) == (source, expected, @syntax)
   expect @parser.opens_at(source, at) == (expected is not :failed(:no_opening_quote(_)))
+
+  forgiven = Outcome.parsed(as_parsed(@parser.parse_forgiving(source, at))) catch e { :failed(e) }
+  guessed = Outcome.parsed(model.parse_forgiving(@syntax, source, at)) catch e { :failed(e) }
+  expect (source, forgiven, @syntax) == (source, guessed, @syntax)
 }
 
 fn as_parsed(literal: Literal) -> Parsed {

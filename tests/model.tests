@@ -17,14 +17,18 @@ data Scanner { syntax: Syntax, cells: List<Item> }
 // Something that's open: the positions of its opening marker, and the marker that closes it.
 data Opened { start: Int, end: Int, closer: Text }
 
-pub fn parse(syntax: Syntax, source: Str, at: Size) -> Parsed {
+pub fn parse_forgiving(syntax: Syntax, source: Str, at: Size) -> Parsed {
+  parse(syntax, source, at) catch _ { parse(syntax, source, at, forgives: true) }
+}
+
+pub fn parse(syntax: Syntax, source: Str, at: Size, forgives: Bool = false) -> Parsed {
   scanner = Scanner { syntax, cells: cells_from(source, at) }
   style = syntax.styles
       .filter(each => has(scanner.cells, 0, each.open))
       .max_by(each => each.open.size)
     else fail ParseError.no_opening_quote(at)
 
-  (end, cells) = scanner.string(style, 0, hole: none)
+  (end, cells) = scanner.string(style, 0, hole: none, forgives: forgives)
   (lines, margin) = if style.lines is :margin { dedent(cells) } else { (cells, none) }
   var items = decode(style, lines)
 
@@ -80,7 +84,13 @@ fn Scanner.unclosed(self, open: Opened, at: Int, hole: Span?) -> Unclosed {
 }
 
 // Returns the end of the string at `start`, and its characters and holes as they're written.
-fn Scanner.string(self, style: Style, start: Int, hole: Span?) -> (Int, List<Item>) {
+fn Scanner.string(
+  self,
+  style: Style,
+  start: Int,
+  hole: Span?,
+  forgives: Bool = false,
+) -> (Int, List<Item>) {
   quote = opened(start, style.open, style.close)
   var body = List<Item>(), at = quote.end
   loop {
@@ -96,43 +106,108 @@ fn Scanner.string(self, style: Style, start: Int, hole: Span?) -> (Int, List<Ite
       return (at + style.close.char_count(), body)
     } else if pair is some(found) {
       open = opened(at, found.open, found.close)
-      end = @code_end(open, hole else @span(at, open.end), is_hole: true)
+      is_broken = forgives and @is_broken(style, open)
+      (end, closer): (Int, Text) = if is_broken {
+        @broken_end(style, open)
+      } else {
+        (@code_end(open, hole else @span(at, open.end), is_hole: true), found.close)
+      }
+
       whole = @span(at, end)
-      expression = span(whole.start + found.open.size, whole.end - found.close.size)
+      expression = span(whole.start + found.open.size, whole.end - closer.size)
       body.push(Item { what: :hole(expression), span: whole })
       at = end
+      if is_broken { body.push(@mistake_at(:broken_hole, at)) }
+      if body.count(cell => cell.what is :mistake(:broken_hole)) == 20 { break }
     } else if at == @cells.size or style.lines is :single and is_break(@cells[at]) {
+      if forgives { break }
       fail ParseError.unclosed(@unclosed(quote, at, hole))
     } else {
       body.push(@cells[at])
       at += 1
     }
   }
+
+  (at, body + [@mistake_at(:unfinished_literal, at)])
 }
 
-fn Scanner.code_end(self, open: Opened, hole: Span, is_hole: Bool) -> Int {
-  markers = code_openers(@syntax) + [open.closer]
-  var before_text = @syntax.styles.map(style => style.open).filter(quote => quote != open.closer)
-  if is_hole and open.closer.char_list().any(char => not @can_be_in_name(char)) {
-    before_text.push(open.closer)
+fn Scanner.mistake_at(self, problem: Problem, at: Int) -> Item {
+  offset = @cells[at - 1].span.end
+  Item { what: :mistake(problem), span: span(offset, offset) }
+}
+
+fn Scanner.is_broken(self, style: Style, hole: Opened) -> Bool {
+  opener = @span(hole.start, hole.end)
+  _ = @code_end(hole, opener, is_hole: true, is_one_line: style.lines is :single) catch _ {
+    return true
   }
 
+  false
+}
+
+// Returns the end of a broken hole, and its closing marker, which is empty if it has none.
+fn Scanner.broken_end(self, style: Style, hole: Opened) -> (Int, Text) {
+  var due = List<Text>(), start = hole.end, at = start
+  while at < @line_end(at) {
+    marker = @marker_in_code(start, at, due.last() else hole.closer, is_hole: due.is_empty())
+    if due.last() == marker {
+      _ = due.pop()
+      start = at + marker.char_count()
+    } else if marker.is_empty() or due.is_empty() and marker == hole.closer {
+      if @has_in_code(start, at, hole.closer, not @could_be_name(hole.closer)) {
+        return (at + hole.closer.char_count(), hole.closer)
+      }
+    } else if @syntax.brackets.first_where(pair => pair.open == marker) is some(pair) {
+      due.push(pair.close)
+      start = at + marker.char_count()
+    } else {
+      start = @nested_end(marker, at, @span(hole.start, hole.end)) catch _ {
+        return (if has(@cells, at, style.close) { at } else { @line_end(at) }, "")
+      }
+    }
+
+    at = max(at + 1, start)
+  }
+
+  (at, "")
+}
+
+fn Scanner.line_end(self, at: Int) -> Int {
+  at + (@cells[at..].find_where(is_break) else (@cells.size - at))
+}
+
+fn Scanner.code_end(
+  self,
+  open: Opened,
+  hole: Span,
+  is_hole: Bool,
+  is_one_line: Bool = false,
+) -> Int {
   var start = open.end, at = start
   loop {
-    found = markers.filter(each => @has_in_code(start, at, each, before_text.has(each)))
-    marker = found.max_by(each => each.size) else ""
+    marker = @marker_in_code(start, at, open.closer, is_hole)
     if marker == open.closer { return at + marker.char_count() }
     if not marker.is_empty() {
-      start = @nested_end(marker, at, hole)
+      start = @nested_end(marker, at, hole, is_one_line)
       at = start
     } else if @syntax.brackets.any(pair => @has_in_code(start, at, pair.close)) {
       fail ParseError.mismatched(@unclosed(open, at, hole))
-    } else if at == @cells.size {
+    } else if at == @cells.size or is_one_line and is_break(@cells[at]) {
       fail ParseError.unclosed(@unclosed(open, at, hole))
     } else {
       at += 1
     }
   }
+}
+
+// Returns the longest marker at `at` that opens something or is `closer`, or else an empty text.
+fn Scanner.marker_in_code(self, start: Int, at: Int, closer: Str, is_hole: Bool) -> Text {
+  markers = code_openers(@syntax) + [closer]
+  var before_text = @syntax.styles.map(style => style.open).filter(quote => quote != closer)
+  if is_hole and not @could_be_name(closer) { before_text.push(closer) }
+
+  found = markers.filter(each => @has_in_code(start, at, each, before_text.has(each)))
+  found.max_by(each => each.size) else ""
 }
 
 // Lists the markers that open something in a hole.
@@ -162,27 +237,35 @@ fn Scanner.splits_word(self, at: Int) -> Bool {
   [at - 1, at].all(side => char_at(@cells, side) is some(char) and @can_be_in_name(char))
 }
 
+fn Scanner.could_be_name(self, text: Str) -> Bool {
+  text.char_list().all(char => @can_be_in_name(char))
+}
+
 fn Scanner.can_be_in_name(self, char: Char) -> Bool {
   char is 'a'..='z' | 'A'..='Z' | '0'..='9' | '_'
     or @syntax.name_characters.any(range => range.first <= char <= range.last)
 }
 
 // Returns the end of the string, bracket or comment that `marker` opens.
-fn Scanner.nested_end(self, marker: Str, at: Int, hole: Span) -> Int {
+fn Scanner.nested_end(self, marker: Str, at: Int, hole: Span, is_one_line: Bool = false) -> Int {
   for style in @syntax.styles {
     if style.open == marker { return @string(style, at, hole).0 }
   }
 
   for pair in @syntax.brackets {
     if pair.open == marker {
-      return @code_end(opened(at, pair.open, pair.close), hole, is_hole: false)
+      return @code_end(
+        opened(at, pair.open, pair.close),
+        hole,
+        is_hole: false,
+        is_one_line: is_one_line,
+      )
     }
   }
 
   for comment in @syntax.comments {
     match comment {
-      :line(opener) if opener == marker =>
-        return at + (@cells[at..].find_where(is_break) else (@cells.size - at))
+      :line(opener) if opener == marker => return @line_end(at)
       :block(pair) | :nesting_block(pair) if pair.open == marker =>
         return @comment_end(pair, comment is :nesting_block(_), at, hole)
       else => {}
