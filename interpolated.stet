@@ -158,6 +158,30 @@ pub fn Parser.parse(self, source: Str, at: Int) -> Literal fails ParseError {
 // end, and lists `:unfinished_literal` or `:broken_hole` among its mistakes. It fails only if
 // there's no opening quote at byte `at`.
 pub fn Parser.parse_forgiving(self, source: Str, at: Int) -> Literal fails ParseError {
+  claim terminates
+  claim succeeds == @opens_at(source, at)
+  claim if fails error { error == :no_opening_quote(at) }
+
+  // A broken literal never passes for a good one.
+  claim if @parse(source, at) returns strict { succeeds and result == strict }
+  claim if succeeds and true_end(@syntax(), source, at) is none {
+    any part in result.parts { part is :mistake(mistake) and mistake.problem.is_guess() }
+  }
+
+  // A lexer can always carry on.
+  claim if succeeds {
+    style_at(@syntax(), source, at) is some(style)
+      and @syntax().styles.get(result.style) == style
+      and result.span.start == at
+      and at + style.open.size <= result.span.end
+  }
+
+  claim if succeeds { at < result.span.end and result.span.fits(source) }
+  claim if succeeds {
+    literal.are_in_order(result.parts, at + 1, result.span.end)
+      and literal.has_whole_pieces(result.parts)
+  }
+
   if not 0 <= at <= source.size { fail :no_opening_quote(at) }
   (opener, style) = tokens.opening_quote(@grammar, source, at) else fail :no_opening_quote(at)
 
@@ -175,16 +199,21 @@ fn Parser.literal_from(
   take body: extent.Body,
 ) -> Literal {
   require style < @grammar.contexts.size
+  proved require tokens.is_body(source, body.tokens, opener.end, body.closer.start)
+  proved require opener.end <= body.closer.start and body.closer.fits(source)
 
-  var margin: Span? = none
   spec interior = tokens.Interior {
     scope: extent.scope_of(@grammar, source, style),
     start: opener.end,
     end: body.closer.start,
   }
 
+  var margin: Span? = none
   proof unfold @grammar.contexts[style].follows(@syntax())
-  proof tokens.tokens_have_the_items(interior, body.tokens, body.tokens.size)
+  proof if interior.is_read_as(body.tokens) {
+    tokens.tokens_have_the_items(interior, body.tokens, body.tokens.size)
+  }
+
   if @grammar.contexts[style].kind is :string(:margin) {
     margin = find_margin(proof_only(interior), body.tokens, body.closer.start)
     body.tokens =

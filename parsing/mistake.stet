@@ -12,6 +12,9 @@ pub type Problem =
   | unfinished_literal  // `parse_forgiving` ended it with no closing quote. The span is empty.
   | broken_hole  // `parse_forgiving` guessed the end of the hole before this. The span is empty.
 
+// True if the problem says that an end was guessed.
+pub spec fn Problem.is_guess(self) -> Bool { self is :unfinished_literal | :broken_hole }
+
 Problem is Shown {
   fn text(self) -> Text {
     match self {

@@ -68,7 +68,7 @@ pub spec fn Token.fits(self, source: Str) -> Bool {
     :open(_, _) | :close | :stray_closer | :cut_off => false
     :mistake(_) => true
     :hole(expression) =>
-      @span.start < expression.start and expression.end < @span.end and expression.fits(source)
+      @span.start < expression.start and expression.end <= @span.end and expression.fits(source)
     :blanks => @span.start < @span.end
       and every at in @span.start..@span.end { blanks.has(source[at]) }
     :plain | :line_break | :line_join | :escaped(_) => @span.start < @span.end
@@ -234,18 +234,24 @@ pub fn rule_at(context: Context, source: Str, at: Size) -> read Rule? {
 // Returns the context's closing marker if it matches at `at`, even where a longer marker does too.
 pub fn closer_at(context: Context, source: Str, at: Size) -> Span? {
   require at <= source.size
+  claim if result is some(closer) { at == closer.start and closer.fits(source) }
 
   closer = try context.rules.first_where(rule => rule.action is :close)
-  if matches(context, source, at, closer) {
-    Span { start: at, end: at + closer.marker.size }
-  } else {
-    none
-  }
+  if matches(context, source, at, closer) { marker_span(closer, source, at) } else { none }
+}
+
+pub fn marker_span(rule: Rule, source: Str, at: Size) -> Span {
+  proved require at <= source.size and source.bytes[at..].starts_with(rule.marker)
+  claim result.fits(source)
+
+  proof utf8_match(source.bytes, rule.marker.bytes, at)
+  Span { start: at, end: at + rule.marker.size }
 }
 
 // Returns the end of the word at `at`, or of that byte if it isn't in a word.
 pub fn word_end(context: Context, source: Str, at: Size) -> Size {
   require at < source.size
+  claim at < result <= source.size
 
   var end = at + 1
   while splits_word(context, source, end) { end += 1 }
@@ -255,6 +261,7 @@ pub fn word_end(context: Context, source: Str, at: Size) -> Size {
 // Returns the start of the next line break, or else the end of the source.
 pub fn line_end(source: Str, at: Size) -> Size {
   require at <= source.size
+  claim at <= result and source.is_boundary(result)
 
   var end = at
   while not is_line_end(source, end) { end += 1 }

@@ -28,7 +28,7 @@ proof fn text_closes_nothing(scope: Scope, start: Int, end: Int) {
 }
 
 // This is the definition of `closer_from`, a token at a time.
-proof fn closer_after(grammar: Grammar, source: Str, context: Size, token: Token) {
+pub proof fn closer_after(grammar: Grammar, source: Str, context: Size, token: Token) {
   require context < grammar.contexts.size
 
   spec scope = scope_of(grammar, source, context)
