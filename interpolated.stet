@@ -9,7 +9,7 @@ pub module
 // A parser is given anyone's text, and a compiler or an editor has to survive it.
 must not panic
 
-import ./definition/literals { true_end, true_items, true_margin, written_items }
+import ./definition/literals { guess_at, true_end, true_items, true_margin, written_items }
 import ./definition/markers { style_at }
 import ./definition/syntaxes { is_usable }
 import ./parsing/extent
@@ -166,6 +166,19 @@ pub fn Parser.parse_forgiving(self, source: Str, at: Int) -> Literal fails Parse
   claim if @parse(source, at) returns strict { succeeds and result == strict }
   claim if succeeds and true_end(@syntax(), source, at) is none {
     any part in result.parts { part is :mistake(mistake) and mistake.problem.is_guess() }
+  }
+
+  // A broken literal has the end that the rules guess, and all that's written before it. A margin
+  // never costs it anything but whitespace that's written as itself.
+  claim if succeeds and guess_at(@syntax(), source, at) is some(guess) {
+    result.span.end == guess.end
+      and if @syntax().styles[result.style].lines is :margin {
+        every item in guess.items {
+          item.is_whitespace_in(source) or literal.items_in(result.parts).has(item)
+        }
+      } else {
+        literal.items_in(result.parts) == guess.items
+      }
   }
 
   // A lexer can always carry on.

@@ -1,8 +1,9 @@
 // What the literal at an offset means, by the Syntax as its author wrote it. Nothing in this folder
-// runs, or calls the parser's code. `Parser.parse` is proved to agree with it.
+// runs, or calls the parser's code. The parser is proved to agree with it.
 
 import ../parsing/syntax { Syntax }
 import ./ends { Range, closer_from }
+import ./guesses { Guess, guess_from }
 import ./items { Item, items_from }
 import ./margins { dedented, margin_from }
 import ./markers { style_at }
@@ -29,6 +30,12 @@ pub spec fn true_items(syntax: Syntax, source: [u8], at: Int) -> [Item] {
 pub spec fn written_items(syntax: Syntax, source: [u8], at: Int) -> [Item] {
   (scope, start) = inside(syntax, source, at) else return []
   items_from(scope, start)
+}
+
+// What the forgiving parse reads at `at`, if a literal starts there and has no true end.
+pub spec fn guess_at(syntax: Syntax, source: [u8], at: Int) -> Guess? {
+  (scope, start) = try inside(syntax, source, at)
+  if closer_from(scope, start) is none { guess_from(scope, start, 0) } else { none }
 }
 
 // The scope inside the literal at `at`, and the end of its opening quote.

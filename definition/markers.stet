@@ -84,6 +84,14 @@ pub spec fn escape_markers(escape: Escape) -> List<Marker> {
   [Marker { text: escape.marker + "\n", role }, Marker { text: escape.marker + "\r\n", role }]
 }
 
+pub spec fn closer_of(syntax: Syntax, place: Place) -> Marker {
+  match place {
+    :string(style) => closing(style.close)
+    :code(closer, is_hole) => code_closing(syntax, closer, is_hole)
+    :comment(pair, _) => closing(pair.close)
+  }
+}
+
 pub spec fn closing(text: [u8]) -> Marker { Marker { text, role: :close } }
 
 // Any text can follow a hole, unless the closer and that text would make one name.

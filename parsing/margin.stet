@@ -46,12 +46,10 @@ pub fn remove_margin(
 
   // Only whitespace is removed. Every escape, hole and other character is kept.
   claim every token in tokens { token.kind is :blanks | :line_break or result.has(token) }
-  claim if is_read {
-    every item in items_of(source, tokens) {
-      item.is_whitespace_in(source) or items_of(source, result).has(item)
-    }
+  claim every item in items_of(source, tokens) {
+    item.is_whitespace_in(source) or items_of(source, result).has(item)
   } by {
-    layout_is_whitespace(interior, tokens)
+    layout_is_whitespace(source, tokens)
     items_come_from_tokens(source, tokens)
     items_come_from_tokens(source, result)
   }

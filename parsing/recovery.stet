@@ -1,12 +1,19 @@
 // Guesses where a literal and its broken holes end, when the strict rules give the literal no end.
 
+part proofs/recovery
+
 import ../definition/ends { closer_from }
+import ../definition/guesses { Guess, breaks_line, guess_from, guessed_closer, is_broken }
+import ../definition/items { as_written }
+import ../definition/markers { Place }
+import ../definition/steps { Scope }
 import ./extent { Body, Frame, closer_after, hole_closer, scope_of }
-import ./grammar { Context, Grammar }
+import ./grammar { Grammar }
 import ./mistake { Problem }
 import ./span { Span }
 import ./tokens {
-  Token, closer_at, is_body, is_line_end, line_end, marker_span, next_token, rule_at, word_end,
+  Token, closer_at, is_body, is_line_end, is_text, items_of, line_end, marker_span, next_token,
+  rule_at, word_end, written_parts_join,
 }
 
 // Finding that a hole is broken can take the rest of the source. Without a limit, a literal with a
@@ -17,9 +24,10 @@ const max_broken_holes = 20
 // line is then never blank, so it sets no margin and isn't dropped.
 pub fn read_body(grammar: Grammar, source: Str, style: Size, opener: Span) -> Body {
   require style < grammar.contexts.size
-
   proved require opener.fits(source)
   spec scope = scope_of(grammar, source, style)
+  spec guess = guess_from(scope, opener.end, 0)
+  claim guess == Guess { items: items_of(source, result.tokens), end: result.closer.end }
   claim is_body(source, result.tokens, opener.end, result.closer.start)
   claim opener.end <= result.closer.start and result.closer.fits(source)
   claim closer_from(scope, opener.end) is not none or has_guess(result.tokens)
@@ -28,17 +36,19 @@ pub fn read_body(grammar: Grammar, source: Str, style: Size, opener: Span) -> Bo
   var tokens = List<Token>(), at = opener.end, broken_holes = 0
   while broken_holes < max_broken_holes {
     invariant source.is_boundary(at)
-      and opener.end <= at
-      and is_body(source, tokens, opener.end, at)
+    invariant opener.end <= at and is_body(source, tokens, opener.end, at)
     invariant closer_from(scope, opener.end) == closer_from(scope, at) or has_guess(tokens)
+    invariant guess == guess_from(scope, at, broken_holes).after(items_of(source, tokens))
     decreases source.size - at
 
     token = next_token(proof_only(scope), grammar.contexts[style], source, at)
     proof closer_after(grammar, source, style, token)
+    proof guess_after(scope, token, broken_holes)
     match token.kind {
       :close => return Body { tokens, closer: token.span }
       :cut_off | :stray_closer => break
       :open(context, _) => {
+        proof unfold guess_from(scope, at, broken_holes)
         hole = Frame { context, opener: token.span }
         unbroken = unbroken_closer(grammar, source, style, hole)
         closer = unbroken else broken_closer(grammar, source, style, hole)
@@ -60,21 +70,17 @@ pub fn read_body(grammar: Grammar, source: Str, style: Size, opener: Span) -> Bo
   Body { tokens, closer: empty_at(at) }
 }
 
-spec fn has_guess(tokens: [Token]) -> Bool {
-  any token in tokens { token.kind is :mistake(problem) and problem.is_guess() }
-}
-
-spec fn is_open(grammar: Grammar, source: Str, frame: Frame) -> Bool {
-  frame.context < grammar.contexts.size
-    and frame.opener.fits(source)
-    and frame.opener.start < frame.opener.end
-}
-
 // Finds the marker that closes a hole, or returns none if the hole is broken.
 fn unbroken_closer(grammar: Grammar, source: Str, style: Size, hole: Frame) -> Span? {
   proved require style < grammar.contexts.size and is_open(grammar, source, hole)
+  spec code = scope_of(grammar, source, hole.context)
+  claim (result is none) == is_broken(scope_of(grammar, source, style), code.place, hole.opener.end)
+  claim if result is some(closer) {
+    closer.fits(source) and closer_from(code, hole.opener.end) == closer.range()
+  }
 
   closer = try strict_closer(grammar, source, hole)
+  proof unfold grammar.contexts[style].follows(grammar.syntax)
   is_single_line = grammar.contexts[style].kind is :string(:single)
   if is_single_line and has_line_break(grammar, source, hole) { none } else { closer }
 }
@@ -90,25 +96,41 @@ fn strict_closer(grammar: Grammar, source: Str, open: Frame) -> Span? {
 // Returns true if a hole that has an end has a line break outside its nested strings and comments.
 fn has_line_break(grammar: Grammar, source: Str, hole: Frame) -> Bool {
   proved require is_open(grammar, source, hole)
+  spec code = scope_of(grammar, source, hole.context)
+  claim result == breaks_line(code, [], hole.opener.end)
 
-  var context = hole.context, outer = List<Size>(), at = hole.opener.end
+  var brackets = List<Size>(), at = hole.opener.end
+  spec var places: List<Place> = []
   loop {
-    invariant source.is_boundary(at) and context < grammar.contexts.size
-    invariant every open in outer { open < grammar.contexts.size }
+    invariant source.is_boundary(at) and are_contexts_for(grammar, brackets, places)
+    invariant breaks_line(code, places, at) == breaks_line(code, [], hole.opener.end)
     decreases source.size - at
 
+    context = brackets.last() else hole.context
     token = next_token(
       proof_only(scope_of(grammar, source, context)),
       grammar.contexts[context],
       source,
       at,
     )
+    proof closer_after(grammar, source, context, token)
+    proof unfold breaks_line(code, places, at)
+    proof if token.kind is :plain | :blanks {
+      text_breaks_no_line(code, places, at, token.span.end)
+    }
+
     at = token.span.end
     match token.kind {
       :line_break => return true
-      :close => context = outer.pop() else return false
       :cut_off | :stray_closer => return false
-      :open(inner, _) if is_bracket(grammar, inner) => outer.push(replace(edit context, inner))
+      :close => {
+        if brackets.pop() is none { return false }
+        spec places = places[..brackets.size]
+      }
+      :open(inner, place) if is_bracket(grammar, inner) => {
+        brackets.push(inner)
+        spec places = places + [place]
+      }
       :open(inner, _) => {
         nested = Frame { context: inner, opener: token.span }
         at = strict_closer(grammar, source, nested)?.end else return false
@@ -121,32 +143,44 @@ fn has_line_break(grammar: Grammar, source: Str, hole: Frame) -> Bool {
 // Finds the marker that closes a broken hole. If it ends without one, this is an empty span there.
 fn broken_closer(grammar: Grammar, source: Str, style: Size, hole: Frame) -> Span {
   proved require style < grammar.contexts.size and is_open(grammar, source, hole)
-  claim hole.opener.end <= result.start and result.fits(source)
+  spec string = scope_of(grammar, source, style)
+  spec code = grammar.contexts[hole.context].place
+  spec guess = guessed_closer(string, code, [], hole.opener.end)
+  claim result.range() == guess and result.fits(source)
 
-  var context = hole.context, outer = List<Size>(), at = hole.opener.end
+  var brackets = List<Size>(), at = hole.opener.end
+  spec var places: List<Place> = []
   while not is_line_end(source, at) {
-    invariant hole.opener.end <= at <= source.size and context < grammar.contexts.size
-    invariant every open in outer { open < grammar.contexts.size }
+    invariant at <= source.size and are_contexts_for(grammar, brackets, places)
+    invariant guessed_closer(string, code, places, at) == guess
     decreases source.size - at
 
-    found = rule_at(grammar.contexts[context], source, at)
-    if found is some(rule) and rule.action is not :stray_closer {
+    context = brackets.last() else hole.context
+    proof unfold guessed_closer(string, code, places, at)
+    if rule_at(grammar, context, source, at) is some(rule) and rule.action is not :stray_closer {
       marker = marker_span(rule, source, at)
       at = marker.end
       match rule.action {
-        :close => context = outer.pop() else return marker
         :line_comment => return empty_at(line_end(source, at))
-        :open(inner, _) if is_bracket(grammar, inner) => outer.push(replace(edit context, inner))
+        :close => {
+          if brackets.pop() is none { return marker }
+          spec places = places[..brackets.size]
+        }
+        :open(inner, place) if is_bracket(grammar, inner) => {
+          brackets.push(inner)
+          spec places = places + [place]
+        }
         :open(inner, _) => {
           nested = Frame { context: inner, opener: marker }
           at = strict_closer(grammar, source, nested)?.end
-            else return empty_at(end_at_unclosed(grammar.contexts[style], source, marker.start))
+            else return empty_at(end_at_unclosed(grammar, source, style, marker.start))
         }
         else => {}
       }
     } else {
       // A bracket's plain token could run over the hole's closer, so this goes a word at a time.
-      if closer_at(grammar.contexts[hole.context], source, at) is some(closer) { return closer }
+      if closer_at(grammar, hole.context, source, at) is some(closer) { return closer }
+      proof unfold grammar.contexts[context].follows(grammar.syntax)
       at = word_end(grammar.contexts[context], source, at)
     }
   }
@@ -155,15 +189,16 @@ fn broken_closer(grammar: Grammar, source: Str, style: Size, hole: Frame) -> Spa
 }
 
 // Returns where a broken hole ends, if a string or a comment that has no end opens at `at`. What
-// looks like a new string is often the closing quote of the `literal` around it.
-fn end_at_unclosed(literal: Context, source: Str, at: Size) -> Size {
-  require at <= source.size
+// looks like a new string is often the closing quote of the literal around it.
+fn end_at_unclosed(grammar: Grammar, source: Str, style: Size, at: Size) -> Size {
+  require style < grammar.contexts.size and at <= source.size
 
-  if closer_at(literal, source, at) is none { line_end(source, at) } else { at }
+  if closer_at(grammar, style, source, at) is none { line_end(source, at) } else { at }
 }
 
 fn is_bracket(grammar: Grammar, context: Size) -> Bool {
   require context < grammar.contexts.size
+  claim result == (grammar.contexts[context].place is :code(_, _))
 
   grammar.contexts[context].kind is :code(_)
 }

@@ -2,6 +2,7 @@
 
 part proofs/tokens
 
+import ../definition/guesses
 import ../definition/items { Element, Item, as_written, element_at, items_from }
 import ../definition/margins { blanks_end, is_blank }
 import ../definition/markers { Marker, Place }
@@ -12,7 +13,7 @@ import ./hex
 import ./mistake { Problem }
 import ./names { is_in_name }
 import ./span { Span, char_at_boundary }
-import ./syntax { Meaning }
+import ./syntax { Meaning, Syntax }
 
 pub data Token { kind: TokenKind, span: Span }
 
@@ -71,7 +72,8 @@ pub spec fn Token.fits(self, source: Str) -> Bool {
       @span.start < expression.start and expression.end <= @span.end and expression.fits(source)
     :blanks => @span.start < @span.end
       and every at in @span.start..@span.end { blanks.has(source[at]) }
-    :plain | :line_break | :line_join | :escaped(_) => @span.start < @span.end
+    :line_break => source.bytes[@span.start..@span.end] is ['\n'] | ['\r', '\n']
+    :plain | :line_join | :escaped(_) => @span.start < @span.end
   }
 }
 
@@ -224,18 +226,30 @@ fn plain_end(context: Context, source: Str, at: Size) -> Size {
   end
 }
 
-// Returns the rule whose marker is recognized at `at`.
-pub fn rule_at(context: Context, source: Str, at: Size) -> read Rule? {
-  require at <= source.size
+// Returns the rule whose marker is recognized at `at`, in the grammar's context at `index`.
+pub fn rule_at(grammar: Grammar, index: Size, source: Str, at: Size) -> read Rule? {
+  require index < grammar.contexts.size and at <= source.size
+  spec place = grammar.contexts[index].place
+  claim result?.as_marker() == markers.marker_at(grammar.syntax, place, source, at)
+  claim if result is some(rule) and rule.action is :open(inner, opened) {
+    inner < grammar.contexts.size and grammar.contexts[inner].place == opened
+  }
 
+  context = grammar.contexts[index]
+  proof first_rule_wins(context, source, Scope { syntax: grammar.syntax, source, place }, at)
   context.rules.first_where(rule => matches(context, source, at, rule))
 }
 
 // Returns the context's closing marker if it matches at `at`, even where a longer marker does too.
-pub fn closer_at(context: Context, source: Str, at: Size) -> Span? {
-  require at <= source.size
-  claim if result is some(closer) { at == closer.start and closer.fits(source) }
+pub fn closer_at(grammar: Grammar, index: Size, source: Str, at: Size) -> Span? {
+  require index < grammar.contexts.size and at <= source.size
+  spec scope = Scope { syntax: grammar.syntax, source, place: grammar.contexts[index].place }
+  claim result?.range() == guesses.written_closer(scope, at)
+  claim if result is some(closer) { closer.fits(source) }
 
+  context = grammar.contexts[index]
+  proof has_one_closer(context, grammar.syntax)
+  proof first_rule_wins(context, source, scope, at)
   closer = try context.rules.first_where(rule => rule.action is :close)
   if matches(context, source, at, closer) { marker_span(closer, source, at) } else { none }
 }
@@ -251,7 +265,7 @@ pub fn marker_span(rule: Rule, source: Str, at: Size) -> Span {
 // Returns the end of the word at `at`, or of that byte if it isn't in a word.
 pub fn word_end(context: Context, source: Str, at: Size) -> Size {
   require at < source.size
-  claim at < result <= source.size
+  claim result == max(at + 1, words.word_end(context.letters(), source, at))
 
   var end = at + 1
   while splits_word(context, source, end) { end += 1 }
@@ -261,7 +275,7 @@ pub fn word_end(context: Context, source: Str, at: Size) -> Size {
 // Returns the start of the next line break, or else the end of the source.
 pub fn line_end(source: Str, at: Size) -> Size {
   require at <= source.size
-  claim at <= result and source.is_boundary(result)
+  claim result == guesses.end_of_line(source, at) and source.is_boundary(result)
 
   var end = at
   while not is_line_end(source, end) { end += 1 }

@@ -152,16 +152,12 @@ proof fn content_follows_token(interior: Interior, tokens: [Token], margin: [u8]
   }
 }
 
-proof fn layout_is_whitespace(interior: Interior, tokens: [Token]) {
-  require interior.is_read_as(tokens)
-
-  spec source = interior.scope.source
+proof fn layout_is_whitespace(source: Str, tokens: [Token]) {
+  require is_body(source, tokens, 0, source.size)
   claim every token in tokens {
     if token.kind is :blanks | :line_break {
       every item in token.items(source) { item.is_whitespace_in(source) }
     }
-  } by {
-    unfold token.is_layout_in(interior.scope)
   }
 }
 

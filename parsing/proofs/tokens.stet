@@ -56,6 +56,29 @@ proof fn first_rule_wins(context: Context, source: Str, scope: Scope, at: Int) {
   first_is_longest(ranked, written, source, at, context.letters())
 }
 
+proof fn has_one_closer(context: Context, syntax: Syntax) {
+  require context.follows(syntax)
+
+  spec closer = markers.closer_of(syntax, context.place)
+  claim any rule in context.rules { rule.action is :close }
+  claim every rule in context.rules {
+    if rule.action is :close { rule.as_marker() == closer }
+  }
+
+  written = markers.markers_in(syntax, context.place)
+  ranked = markers_of(context.rules)[..written.size]
+  prove written[0] == closer
+  prove every marker in written {
+    if marker.role is :close { marker == closer }
+  }
+
+  prove ranked.has(closer)
+  prove every marker in ranked { written.has(marker) }
+  prove every marker in markers_of(context.rules) {
+    if marker.role is :close { marker == closer }
+  }
+}
+
 proof fn blanks_are_text(context: Context, source: Str, scope: Scope, start: Int, end: Int) {
   require is_context_for(context, source, scope) and 0 <= start <= end <= source.size
   require every at in start..end { blanks.has(source[at]) }
