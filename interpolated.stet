@@ -11,6 +11,7 @@ must not panic
 
 import ./definition/literals { guess_at, true_end, true_items, true_margin, written_items }
 import ./definition/markers { style_at }
+import ./definition/steps { cuts_line_break }
 import ./definition/syntaxes { is_usable }
 import ./parsing/extent
 import ./parsing/grammar { Grammar }
@@ -18,6 +19,7 @@ import ./parsing/literal
 import ./parsing/margin { find_margin, remove_margin }
 import ./parsing/mistake
 import ./parsing/piece
+import ./parsing/proofs/line_breaks { no_end_cuts_a_line_break }
 import ./parsing/recovery
 import ./parsing/span
 import ./parsing/syntax
@@ -69,6 +71,7 @@ pub fn common_escapes() -> List<Escape> {
 }
 
 pub type Parser { grammar: Grammar }
+  claim is_usable(@grammar.syntax)
 
 // The Syntax that the parser was made from.
 spec fn Parser.syntax(self) -> Syntax { @grammar.syntax }
@@ -190,6 +193,10 @@ pub fn Parser.parse_forgiving(self, source: Str, at: Int) -> Literal fails Parse
   }
 
   claim if succeeds { at < result.span.end and result.span.fits(source) }
+  claim if succeeds { not cuts_line_break(source, result.span.end) } by {
+    no_end_cuts_a_line_break(@syntax(), source, at)
+  }
+
   claim if succeeds {
     literal.are_in_order(result.parts, at + 1, result.span.end)
       and literal.has_whole_pieces(result.parts)

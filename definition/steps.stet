@@ -125,6 +125,10 @@ pub spec fn line_break_size(source: [u8], at: Int) -> Int {
   if source.get(at) == '\r' and source.get(at + 1) == '\n' { 2 } else { 0 }
 }
 
+pub spec fn cuts_line_break(source: [u8], at: Int) -> Bool {
+  source.get(at - 1) == '\r' and source.get(at) == '\n'
+}
+
 pub spec fn hex_end(source: [u8], at: Int) -> Int {
   require 0 <= at <= source.size
   decreases source.size - at
