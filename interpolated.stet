@@ -71,7 +71,6 @@ pub fn common_escapes() -> List<Escape> {
 }
 
 pub type Parser { grammar: Grammar }
-  claim is_usable(@grammar.syntax)
 
 // The Syntax that the parser was made from.
 spec fn Parser.syntax(self) -> Syntax { @grammar.syntax }
@@ -221,6 +220,11 @@ fn Parser.literal_from(
   require style < @grammar.contexts.size
   proved require tokens.is_body(source, body.tokens, opener.end, body.closer.start)
   proved require opener.end <= body.closer.start and body.closer.fits(source)
+
+  spec written = tokens.items_of(source, old body.tokens)
+  claim every item in written {
+    item.is_whitespace_in(source) or literal.items_in(result.parts).has(item)
+  }
 
   spec interior = tokens.Interior {
     scope: extent.scope_of(@grammar, source, style),

@@ -3,9 +3,10 @@
 part proofs/extent
 
 import ../definition/ends { Range, closer_from }
+import ../definition/guesses { guess_from, guessed_closer }
 import ../definition/items { Item, code_point_at, items_from }
 import ../definition/literals { true_end }
-import ../definition/markers
+import ../definition/markers { Place }
 import ../definition/steps { Scope }
 import ../definition/words
 import ./grammar { Grammar, is_ranking, markers_of }

@@ -17,7 +17,7 @@ pub type Grammar {
   pub readonly contexts: List<Context>,
   pub readonly quotes: List<Rule>,
 }
-  claim every range in @syntax.name_characters { syntaxes.is_usable_range(range) }
+  claim syntaxes.is_usable(@syntax)
   claim is_ranking(markers_of(@quotes), markers.quotes(@syntax))
   claim opens_among(@quotes, string_places(@syntax.styles))
   claim string_places(@syntax.styles).is_prefix_of(places_of(@contexts))

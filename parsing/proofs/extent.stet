@@ -72,6 +72,45 @@ pub proof fn nested_literal_is_passed_over(
     closer_from(code, at) == closer_from(code, end)
   }
 
+  quote_is_recognized(grammar, source, at, closer, is_hole)
+}
+
+// The same goes for a broken hole, even where the nested literal runs over several lines.
+pub proof fn nested_literal_ends_no_broken_hole(
+  grammar: Grammar,
+  source: Str,
+  at: Int,
+  outer: Style,
+  hole: Place,
+  brackets: [Place],
+) {
+  spec syntax = grammar.syntax
+  spec string = Scope { syntax, source, place: :string(outer) }
+  claim if markers.style_at(syntax, source, at) is some(style)
+      and true_end(syntax, source, at) is some(end)
+      and (brackets.last() else hole) is :code(closer, _)
+      and not is_quote_hidden(syntax, source, at, closer, style) {
+    guessed_closer(string, hole, brackets, at) == guessed_closer(string, hole, brackets, end)
+  }
+
+  :code(closer, is_hole) = (brackets.last() else hole) else return
+  quote_is_recognized(grammar, source, at, closer, is_hole)
+  style = markers.style_at(syntax, source, at) else return
+  prove syntax.styles.has(style) and appears_at(source, style.open, at)
+  unfold guessed_closer(string, hole, brackets, at)
+}
+
+proof fn quote_is_recognized(grammar: Grammar, source: Str, at: Int, closer: [u8], is_hole: Bool) {
+  spec syntax = grammar.syntax
+  spec code = Scope { syntax, source, place: :code(closer, is_hole) }
+  claim if markers.style_at(syntax, source, at) is some(style)
+      and not is_quote_hidden(syntax, source, at, closer, style) {
+    markers.marker_at(syntax, code.place, source, at) is some(marker)
+      and marker.text == style.open
+      and marker.role == :open(:string(style))
+      and code.step_at(at) == steps.step(:open(:string(style)), at + style.open.size)
+  }
+
   style = markers.style_at(syntax, source, at) else return
   if is_quote_hidden(syntax, source, at, closer, style) { return }
 
@@ -87,7 +126,6 @@ pub proof fn nested_literal_is_passed_over(
   prove markers.quotes(syntax).has(found)
   prove found.is_at(source, at, [])
   prove found.text == quote.text
-  prove code.step_at(at) == steps.step(:open(:string(style)), at + style.open.size)
 }
 
 spec fn is_quote_hidden(syntax: Syntax, source: [u8], at: Int, closer: [u8], style: Style) -> Bool {
@@ -194,5 +232,8 @@ pub proof fn lone_marker_hides_nothing(scope: Scope, at: Int) {
     mistake = Item { what: :mistake(:lone_marker), start: at, end }
     closer_from(scope, at) == closer_from(scope, end)
       and items_from(scope, at) == [mistake] + items_from(scope, end)
+      and every broken_holes in 0..20 {
+        guess_from(scope, at, broken_holes) == guess_from(scope, end, broken_holes).after([mistake])
+      }
   }
 }
