@@ -45,6 +45,57 @@ the lexer carries on at byte 28
 ```
 demo/main.stet is a tiny language that evaluates nested strings, and reports mistakes by line and column. Build it with `stet build demo/main.stet -o tmp/demo`, and run `tmp/demo`, or `tmp/demo '"Hi ${guest}"'`.
 
+## Carrying on after a broken literal
+`parse` fails on a literal that has no end. An editor, or a compiler that reports more than one error, can call `parse_forgiving`, which fails only where there's no opening quote. It returns just what `parse` does if that succeeds. Otherwise the literal has `:unfinished_literal` or `:broken_hole` among its mistakes, so it has no `plain_text()`.
+
+```stet
+import local/interpolated { Pair, Parser, Style, Syntax, common_escapes }
+
+fn main() {
+  holes: List<Pair> = [Pair { open: `${`, close: "}" }]
+  parser = Parser.new(Syntax {
+    styles: [Style { open: `"`, close: `"`, escapes: common_escapes(), holes }],
+  })
+
+  source = [`say("Hi ${name");`, `say("Bye \q`, `say("${a}");`].join("\n")
+  var at = 0
+  while at < source.size {
+    if not parser.opens_at(source, at) {
+      at += 1  // A real lexer reads its other tokens here.
+      continue
+    }
+
+    literal = parser.parse_forgiving(source, at)
+    Console.print(literal.span.text_in(source))
+    for mistake in literal.mistakes() {
+      Console.print("  {mistake.problem} at byte {mistake.span.start}")
+    }
+
+    at = literal.span.end
+  }
+}
+```
+```text
+"Hi ${name"
+  broken hole at byte 14
+"Bye \q
+  unknown escape at byte 27
+  unfinished literal at byte 29
+"${a}"
+```
+**A literal is unfinished** if its text meets the end of the source, or a line break that a `:single` style forbids. It ends just before that, and its last part is `:unfinished_literal`, with an empty span there. It's decoded as if a closing quote that sets no margin stood there.
+
+**A hole is broken** if the strict rules give it no end, or if, in a `:single` style, it has a line break outside its nested strings and comments. It comes back as a hole, followed by `:broken_hole` with an empty span at its end, and the text goes on from there. Nested strings and comments that have an end are passed over whole, and a closing bracket that isn't due is plain code. The hole ends at the first of these:
+- Its closing marker. That counts inside open brackets too, wherever nothing opens and the bracket's own closer isn't recognized.
+- A line break, which it doesn't take, or the end of the source.
+- A nested string or comment that has no end. If the literal's closing quote is written where that opens, the hole ends just before it. Otherwise it takes the rest of that line.
+
+The forgiving parse has limits.
+- These ends are guesses. In `f("${a", "b")`, the hole takes `", "` for a nested string. A closing quote that opens nothing, such as `>>`, is plain code in a hole.
+- A broken hole's later lines aren't read as its code. They're text in a multi-line style, and are left to your lexer in a single-line one.
+- At the end of its twentieth broken hole the literal ends as unfinished, whatever follows.
+- Each call may look as far as the end of the source, even if it returns a short literal. One call takes time in proportion to the source at worst, so lexing a file that's full of broken literals can take time in proportion to the square of its size.
+
 ## Describing a language
 A `Syntax` has `styles`, and the `brackets` and `comments` that can appear in a hole. The brackets are `()`, `[]` and `{}` unless you list others. A `Style` has its `open` and `close` quotes, and any `escapes` and `holes`. Its `lines` are `:single`, `:verbatim` or `:margin`.
 
@@ -78,14 +129,15 @@ Offsets and spans count bytes of the source that you passed.
 |-|-|
 | `parser.opens_at(source, at)` | Whether an opening quote is there |
 | `parser.parse(source, at)` | A `Literal`, with its `style`, `span`, `margin` and `parts`. It fails if there's no quote at `at`, if something is never closed, or if a hole's brackets don't match |
-| `literal.mistakes()` | Every bad escape, and every line that lacks the margin |
+| `parser.parse_forgiving(source, at)` | The same, but it guesses an end where there's none. It fails only if there's no quote at `at` |
+| `literal.mistakes()` | Every bad escape and every line that lacks the margin, and from `parse_forgiving`, any broken holes and whether it's unfinished |
 | `literal.expressions()` | The span of each hole's expression |
 | `literal.plain_text()` | The value, if there are no holes or mistakes |
 | `piece.source_of(offset)` | The source of the character at that byte of `piece.text` |
 | `piece.source_of_range(start, end)` | The source of several characters, to underline part of a regex, say |
 | `piece.characters()` | Each character, with its source |
 
-To parse a string that's nested in a hole, call `parse` at its quote, in the same source. That's when its own mistakes are reported. One call takes time in proportion to the literal's size, with no limit on nesting, so parsing every level reads the innermost text once for each. A wide range of name characters costs no more than a narrow one, though the ranges are tried one by one.
+To parse a string that's nested in a hole, call `parse` at its quote, in the same source. That's when its own mistakes are reported. One call of `parse` takes time in proportion to the literal's size, with no limit on nesting, so parsing every level reads the innermost text once for each. A wide range of name characters costs no more than a narrow one, though the ranges are tried one by one.
 
 In a `:margin` style, a closing quote that's alone on its line sets the margin. The spaces and tabs before it are removed from each line, and so is the line break before it. The opening quote's line is dropped if the rest of it is blank. NOTES.md has the finer rules.
 
@@ -108,14 +160,23 @@ These have claims of their own, which would catch some slips in that definition.
 - `parse` fails with `:no_opening_quote` just where `opens_at` is false. Any other failure's spans lie between `at` and where it stopped, and cut no character, so they're safe to pass to `text_in`.
 - `parse` always ends, and never panics, short of running out of memory.
 
+Those are about `parse`. These are proved of `parse_forgiving`.
+- It returns exactly the strict literal if there is one. Otherwise it has one of its two mistakes, so a broken literal never passes for a good one.
+- A lexer can always carry on. It fails just where `opens_at` is false. The literal ends at or after the end of its opening quote, within the source, and cuts no character or CR LF.
+- A broken literal ends where the rules above say. In a `:single` or `:verbatim` style, its parts are exactly the characters, holes and mistakes that those rules give, each at its own span. In a `:margin` style it has all of those, except perhaps spaces, tabs and line breaks that are written as themselves. So no bad escape or escaped tab is lost.
+- The spans of its characters, holes and mistakes lie within the literal, are in order, and never overlap. No piece of text is empty, or straight after another.
+- A literal that parses by itself is passed over whole in a broken hole too, with the same exception, and a `:lone` marker still hides nothing.
+- It always ends, and never panics, short of running out of memory.
+
 `mistakes`, `expressions`, `plain_text`, `characters` and `source_of_range` are proved to agree with the parts and with `source_of`.
 
 ## What's only tested
 - That the definition says what this page and NOTES.md do. A slip that's in both it and the parser could pass the proofs.
 - Which reason `Parser.new` gives for refusing a syntax, and which marker or range it names.
 - Which opener, closer and stopping place a failure of `parse` names, and whether it's `:unclosed` or `:mismatched`.
+- For a broken literal, what `literal.margin` is, and in a `:margin` style, just which whitespace is removed, which lines are reported for lacking the margin, and that nothing else is added.
 - What `common_escapes()` and the default brackets hold.
 
-Beside their examples, the tests compare the parser's results and failures with those of a slow, separate one that cuts the margin from the lines before it decodes anything. They do that on every short literal from a few fragments and on random nested ones in one usual syntax, and on random literals in random syntaxes. test/large.stet parses a million lines, escapes, holes and levels of nesting, though nothing bounds the time in general. test/importer.sh proves and runs two programs that import the package, one of which is the example above.
+Beside their examples, the tests compare the results and failures of both parses with those of a slow, separate parser that cuts the margin from the lines before it decodes anything. They do that on every short literal from a few fragments and on random nested ones in one usual syntax, and on random literals in random syntaxes. test/large.stet parses a million lines, escapes, holes and levels of nesting, and as many brackets, holes, strings and comments that are left open, though nothing bounds the time in general. test/importer.sh proves and runs three programs that import the package, two of which are the examples above.
 
 `span.text_in(source)` checks on every call that the span fits the text, and panics if it doesn't.

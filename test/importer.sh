@@ -7,9 +7,12 @@ package=$PWD
 scratch=$(mktemp -d)
 trap 'rm -rf "$scratch"' EXIT
 
-# Prints the README's code block that's in the given language.
+# Prints one of the README's code blocks, given its language and its number among those.
 readme_block() {
-  sed -n "/^\`\`\`$1\$/,/^\`\`\`\$/p" "$package/README.md" | sed '1d;$d'
+  awk -v language="$1" -v number="$2" '
+    /^```/ { is_inside = $0 == "```" language && ++count == number; next }
+    is_inside
+  ' "$package/README.md"
 }
 
 # Proves and runs src/main.stet, which has to print what's on standard input.
@@ -24,10 +27,12 @@ stet new "$scratch/app" tool empty
 cd "$scratch/app"
 stet add "$package" local/interpolated
 
-readme_block stet > src/main.stet
-readme_block text | prove_and_run
+for example in 1 2; do
+  readme_block stet "$example" > src/main.stet
+  readme_block text "$example" | prove_and_run
+done
 
-# This program reaches every public function, and has a claim that rests on the package's.
+# This program reaches every public function, and has claims that rest on the package's.
 cat > src/main.stet <<'PROGRAM'
 import local/interpolated { Pair, Parser, Style, Syntax, common_escapes }
 
@@ -39,6 +44,14 @@ fn skip_literal(parser: Parser, source: Str, at: Size) -> Size {
   parser.parse(source, at).span.end
 }
 
+fn skip_any_literal(parser: Parser, source: Str, at: Size) -> Size {
+  claim if parser.opens_at(source, at) { succeeds and at < result and source.is_boundary(result) }
+  claim never panics
+  claim terminates
+
+  parser.parse_forgiving(source, at).span.end
+}
+
 fn main() {
   holes: List<Pair> = [Pair { open: "<", close: ">" }]
   style = Style { open: "'", close: "'", lines: :margin, escapes: common_escapes(), holes }
@@ -46,6 +59,7 @@ fn main() {
   source = `'a\t<b>\q'`
   literal = parser.parse(source, 0)
   Console.print("{parser.opens_at(source, 0)} {skip_literal(parser, source, 0)}")
+  Console.print("{skip_any_literal(parser, "'a<b", 0)}")
   Console.print("{literal.expressions().size} {literal.mistakes().size}")
   Console.print("{literal.plain_text() is none} {literal == parser.parse(source, 0)}")
 
@@ -58,6 +72,7 @@ PROGRAM
 
 prove_and_run <<'OUTPUT'
 true 10
+4
 1 1
 true true
 2

@@ -75,6 +75,7 @@ test "an unfinished literal has no plain value" {
 
 test "a hole that's never closed ends at the literal's closing quote" {
   expect located(`"Hi ${name");`) == (11, ["Hi ", "hole 4..10 of 6..10", "broken_hole 10..10"])
+  expect located(`"${a", "b")`) == (10, ["hole 1..9 of 3..9", "broken_hole 9..9"])
   expect located(`"${"`) == (4, ["hole 1..3 of 3..3", "broken_hole 3..3"])
 }
 
