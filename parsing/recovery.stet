@@ -80,7 +80,6 @@ fn unbroken_closer(grammar: Grammar, source: Str, style: Size, hole: Frame) -> S
   }
 
   closer = try strict_closer(grammar, source, hole)
-  proof unfold grammar.contexts[style].follows(grammar.syntax)
   is_single_line = grammar.contexts[style].kind is :string(:single)
   if is_single_line and has_line_break(grammar, source, hole) { none } else { closer }
 }
@@ -114,7 +113,6 @@ fn has_line_break(grammar: Grammar, source: Str, hole: Frame) -> Bool {
       at,
     )
     proof closer_after(grammar, source, context, token)
-    proof unfold breaks_line(code, places, at)
     proof if token.kind is :plain | :blanks {
       text_breaks_no_line(code, places, at, token.span.end)
     }

@@ -249,7 +249,6 @@ pub fn closer_at(grammar: Grammar, index: Size, source: Str, at: Size) -> Span? 
 
   context = grammar.contexts[index]
   proof has_one_closer(context, grammar.syntax)
-  proof first_rule_wins(context, source, scope, at)
   closer = try context.rules.first_where(rule => rule.action is :close)
   if matches(context, source, at, closer) { marker_span(closer, source, at) } else { none }
 }
@@ -258,7 +257,6 @@ pub fn marker_span(rule: Rule, source: Str, at: Size) -> Span {
   proved require at <= source.size and source.bytes[at..].starts_with(rule.marker)
   claim result.fits(source)
 
-  proof utf8_match(source.bytes, rule.marker.bytes, at)
   Span { start: at, end: at + rule.marker.size }
 }
 

@@ -124,8 +124,6 @@ proof fn quote_is_recognized(grammar: Grammar, source: Str, at: Int, closer: [u8
   found =
     markers.longest_at(markers.markers_in(syntax, code.place), source, at, letters) else return
   prove markers.quotes(syntax).has(found)
-  prove found.is_at(source, at, [])
-  prove found.text == quote.text
 }
 
 spec fn is_quote_hidden(syntax: Syntax, source: [u8], at: Int, closer: [u8], style: Style) -> Bool {

@@ -18,7 +18,6 @@ pub proof fn no_end_cuts_a_line_break(syntax: Syntax, source: [u8], at: Int) {
   claim if guess_at(syntax, source, at) is some(guess) { not cuts_line_break(source, guess.end) }
 
   style = style_at(syntax, source, at) else return
-  prove syntax.styles.has(style) and appears_at(source, style.open, at)
   string = Scope { syntax, source, place: :string(style) }
   closer_cuts_none(string, at + style.open.size)
   guess_cuts_none(string, at + style.open.size, 0)
@@ -73,7 +72,6 @@ proof fn step_cuts_none(scope: Scope, at: Int) {
     or not cuts_line_break(scope.source, step.end)
 
   marker_is_usable(scope, at)
-  unfold scope.step_at(at)
 }
 
 proof fn closer_cuts_none(scope: Scope, at: Int) {
@@ -101,7 +99,6 @@ proof fn broken_hole_cuts_none(string: Scope, hole: Place, brackets: [Place], at
   claim not cuts_line_break(string.source, guessed_closer(string, hole, brackets, at).end)
 
   Scope { syntax, source, .. } = string
-  unfold guessed_closer(string, hole, brackets, at)
   if ends_line(source, at) { return }
 
   place = brackets.last() else hole
@@ -117,7 +114,6 @@ proof fn broken_hole_cuts_none(string: Scope, hole: Place, brackets: [Place], at
       :open(inner) => {
         nested = Scope { ..string, place: inner }
         closer_cuts_none(nested, end)
-        line_end_cuts_none(source, at)
         if closer_from(nested, end) is some(closer) {
           broken_hole_cuts_none(string, hole, brackets, closer.end)
         }
@@ -128,7 +124,6 @@ proof fn broken_hole_cuts_none(string: Scope, hole: Place, brackets: [Place], at
     return
   }
 
-  unfold is_usable_place(syntax, hole)
   if written_closer(Scope { ..string, place: hole }, at) is some(closer) {
     prove not cuts_line_break(source, closer.end)
     return
@@ -146,7 +141,6 @@ proof fn guess_cuts_none(string: Scope, at: Int, broken_holes: Int) {
   decreases max(string.source.size - at, 0)
   claim not cuts_line_break(string.source, guess_from(string, at, broken_holes).end)
 
-  unfold guess_from(string, at, broken_holes)
   step = string.step_at(at)
   step_cuts_none(string, at)
   if step.kind is :open(hole) {

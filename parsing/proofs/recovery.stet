@@ -40,7 +40,6 @@ proof fn text_needs_no_guess(string: Scope, start: Int, end: Int, broken_holes: 
     next = string.step_at(start).end
     text_needs_no_guess(string, next, end, broken_holes)
     written_parts_join(string.source, start, next, end)
-    unfold guess_from(string, start, broken_holes)
   }
 }
 
@@ -57,7 +56,6 @@ proof fn guess_after(string: Scope, token: Token, broken_holes: Int) {
       guess == guess_from(string, token.span.end, broken_holes).after(token.items(string.source))
   }
 
-  unfold guess_from(string, token.span.start, broken_holes)
   if token.kind is :plain | :blanks {
     text_needs_no_guess(string, token.span.start, token.span.end, broken_holes)
   }

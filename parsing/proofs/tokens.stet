@@ -67,16 +67,12 @@ proof fn has_one_closer(context: Context, syntax: Syntax) {
 
   written = markers.markers_in(syntax, context.place)
   ranked = markers_of(context.rules)[..written.size]
-  prove written[0] == closer
   prove every marker in written {
     if marker.role is :close { marker == closer }
   }
 
   prove ranked.has(closer)
   prove every marker in ranked { written.has(marker) }
-  prove every marker in markers_of(context.rules) {
-    if marker.role is :close { marker == closer }
-  }
 }
 
 proof fn blanks_are_text(context: Context, source: Str, scope: Scope, start: Int, end: Int) {
