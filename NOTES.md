@@ -1,24 +1,30 @@
 # Notes
 
+## Open question
+Should trimming take a space or a tab that's written as an escape? Its ticket says that each line of the value loses those at its end, but rule 2 says that an escaped tab always survives. So an escape is never trimmed, be it `\t`, `\x20` or a `:kept` one that ends in a space or a tab, and what stands before it on its line stays too.
+
 ## Rules that must always hold
 The first six are true of the strict parse and the forgiving one alike.
 1. A brace or quote inside a nested string never closes the outer hole, however deep the nesting goes, and whichever characters the syntax gives its names.
-2. Margins are removed before escapes are decoded, so an escaped tab always survives.
+2. Margins are removed before escapes are decoded, so an escaped tab always survives. It survives trimming too.
 3. Every decoded character maps to exactly one span of the source, which is the text that produced it. No two characters share any of it.
 4. Every bad escape is reported, and none hides the ones after it.
 5. No source text crashes the parser or makes it hang.
 6. A marker that's a mistake by itself never hides a closing quote, a hole or another bad escape that follows it.
 7. The forgiving parse gives exactly the strict literal if there is one. Otherwise it has an unfinished literal or a broken hole among its mistakes, so a broken literal never passes for a good one.
 8. A lexer can always carry on. The forgiving parse fails only where there's no opening quote. Its literal ends at or after the end of that quote, within the source, and cuts no character or CR LF.
+9. Trimming never changes a literal's end, margin, holes or mistakes, in either parse.
 
 ## Other rules
 - LF and CR LF both end a line, and decode to LF in every style, raw ones too. A lone CR is an ordinary character.
 - A hole may run over several lines, even in a single-line style, if the strict parse finds the literal's end. The margin doesn't apply to lines that start inside it.
 - A closing quote that isn't alone on its line sets no margin, so no indentation is removed.
-- The margin is matched exactly, so a tab doesn't stand for spaces. A blank line that lacks it is empty, and isn't a mistake. One that has it keeps whatever goes beyond it.
+- The margin is matched exactly, so a tab doesn't stand for spaces. A blank line that lacks it is empty, and isn't a mistake. One that has it keeps whatever goes beyond it, unless the style trims.
 - A line that lacks the margin is a mistake. It loses all its indentation, which is the mistake's span. That span is empty if the line has none.
-- Text on the opening quote's line is kept as it's written, and needs no margin.
+- Text on the opening quote's line is kept as it's written, apart from any trimming, and needs no margin.
 - A line that's joined to the one before still loses its margin. Joining the last line to the closing quote's is allowed, and adds nothing.
+- Trimming goes by the lines of the source. Spaces before a line join stay even if the line that's joined on is blank.
+- Trimming makes no line join of a `\` that only has spaces after it. With `common_escapes()`, that's still a bad escape, which takes the first space.
 - A bad escape stands for no text. An unknown one takes the next character with it, even a quote, but never a line break. An incomplete one ends at its last hex digit, or at its own closing marker if it has no digits. So `:unknown` and hex digits can take the start of another marker.
 - A nested string's bad escapes are reported when that string is parsed, and not with the literal around it.
 - `parse` reports no bad escapes for a literal that has no end.
