@@ -32,7 +32,7 @@ pub spec fn element_at(scope: Scope, at: Int) -> Element? {
 
   step = scope.step_at(at)
   items: List<Item> = match step.kind {
-    :text => as_written(scope.source, at, step.end)
+    :text | :kept => as_written(scope.source, at, step.end)
     :line_break => [Item { what: :char(Int('\n')), start: at, end: step.end }]
     :line_join => []
     :escaped(code_point) => [Item { what: :char(code_point), start: at, end: step.end }]

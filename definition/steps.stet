@@ -15,6 +15,7 @@ pub spec type StepKind =
   | line_break
   | line_join
   | escaped(code_point: Int)
+  | kept  // An escape that stands for itself.
   | mistake(Problem)
   | open(Place)
   | close
@@ -65,7 +66,7 @@ pub spec fn escape_step(meaning: Meaning, marker: [u8], source: [u8], at: Int) -
   match meaning {
     :char(value) => step(:escaped(Int(value)), at)
     :line_join => step(:line_join, at)
-    :kept => step(:text, at)
+    :kept => step(:kept, at)
     :unknown => unknown_escape(source, at)
     :lone => step(:mistake(:lone_marker), at)
     :hex(count) => fixed_hex(source, at, count)

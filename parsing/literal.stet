@@ -139,7 +139,7 @@ pub fn decode(source: Str, tokens: [Token]) -> List<Part> {
     }
 
     match token.kind {
-      :plain | :blanks => piece.add_copy(source, token.span)
+      :plain | :blanks | :kept => piece.add_copy(source, token.span)
       :line_break => piece.add_decoded('\n', token.span)
       :line_join => {}
       :escaped(value) => piece.add_decoded(value, token.span)

@@ -23,6 +23,7 @@ pub type TokenKind =
   | line_break
   | line_join
   | escaped(Char)
+  | kept  // An escape that stays as it's written.
   | mistake(Problem)
   | open(context: Size, place: ProofOnly<Place>)
   | close
@@ -52,7 +53,7 @@ pub spec fn items_of(source: [u8], tokens: [Token]) -> [Item] {
 
 pub spec fn Token.items(self, source: [u8]) -> List<Item> {
   match @kind {
-    :plain | :blanks => as_written(source, @span.start, @span.end)
+    :plain | :blanks | :kept => as_written(source, @span.start, @span.end)
     :line_break => [@span.item(:char(Int('\n')))]
     :escaped(value) => [@span.item(:char(Int(value)))]
     :mistake(problem) => [@span.item(:mistake(problem))]
@@ -73,7 +74,7 @@ pub spec fn Token.fits(self, source: Str) -> Bool {
     :blanks => @span.start < @span.end
       and every at in @span.start..@span.end { blanks.has(source[at]) }
     :line_break => source.bytes[@span.start..@span.end] is ['\n'] | ['\r', '\n']
-    :plain | :line_join | :escaped(_) => @span.start < @span.end
+    :plain | :line_join | :escaped(_) | :kept => @span.start < @span.end
   }
 }
 
@@ -179,13 +180,13 @@ fn escape_token(meaning: Meaning, source: Str, marker: Span) -> Token {
   claim result.span.start == marker.start
     and marker.end <= result.span.end
     and result.span.fits(source)
-  claim result.kind is :plain | :line_join | :escaped(_) | :mistake(_)
+  claim result.kind is :line_join | :escaped(_) | :kept | :mistake(_)
   claim result.kind is not :mistake(:missing_margin)
 
   reading = match meaning {
     :char(value) => return Token { kind: :escaped(value), span: marker }
     :line_join => return Token { kind: :line_join, span: marker }
-    :kept => return Token { kind: :plain, span: marker }
+    :kept => return Token { kind: :kept, span: marker }
     :unknown => return token(:mistake(:unknown_escape), marker.start, char_end(source, marker.end))
     :lone => return Token { kind: :mistake(:lone_marker), span: marker }
     :hex(count) => hex.read_fixed(source, marker.end, count)

@@ -22,6 +22,7 @@ pub spec fn Token.is_step(self, step: Step) -> Bool {
     :line_break => step.kind is :line_break
     :line_join => step.kind is :line_join
     :escaped(value) => step.kind == :escaped(Int(value))
+    :kept => step.kind is :kept
     :mistake(problem) => step.kind == :mistake(problem)
     :open(_, place) => step.kind == :open(place)
     :close => step.kind is :close
