@@ -24,6 +24,7 @@ import ./parsing/recovery
 import ./parsing/span
 import ./parsing/syntax
 import ./parsing/tokens
+import ./parsing/trimming { trim_line_ends }
 
 // How a language writes its strings.
 pub type Syntax = syntax.Syntax
@@ -209,7 +210,8 @@ pub fn Parser.parse_forgiving(self, source: Str, at: Int) -> Literal fails Parse
   }
 }
 
-// Removes any margin from what's between a literal's quotes, and then decodes it.
+// Removes any margin from what's between a literal's quotes, trims its lines if the style asks for
+// that, and then decodes it.
 fn Parser.literal_from(
   self,
   source: Str,
@@ -238,10 +240,15 @@ fn Parser.literal_from(
     tokens.tokens_have_the_items(interior, body.tokens, body.tokens.size)
   }
 
-  if @grammar.contexts[style].kind is :string(:margin) {
+  if @grammar.contexts[style].kind is :string(:margin, _) {
     margin = find_margin(proof_only(interior), body.tokens, body.closer.start)
     body.tokens =
       remove_margin(proof_only(interior), source, body.tokens, margin?.text_in(source) else "")
+  }
+
+  // A line break can follow an unfinished single-line literal, but it isn't in the literal's text.
+  if @grammar.contexts[style].kind is :string(:verbatim | :margin, true) {
+    body.tokens = trim_line_ends(source, body.tokens)
   }
 
   Literal {

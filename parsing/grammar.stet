@@ -40,7 +40,10 @@ pub type Context {
   // No word runs over a blank.
   claim not words.has_blank(@letters())
 
-pub type ContextKind = string(Lines) | code(name_characters: List<CharRange>) | comment
+pub type ContextKind =
+  | string(lines: Lines, trims_line_ends: Bool)
+  | code(name_characters: List<CharRange>)
+  | comment
 
 pub data Rule { marker: Text, action: Action, may_end_in_word: Bool = false }
   where marker.size > 0 and not blanks.has(marker[0])
@@ -252,7 +255,8 @@ fn string_context(syntax: ProofOnly<Syntax>, style: Style, holes: [Rule]) -> Con
   }
 
   check_distinct(rules)
-  Context.new(proof_only(:string(style)), :string(style.lines), style.close, longest_first(rules))
+  kind = ContextKind.string(style.lines, style.trims_line_ends)
+  Context.new(proof_only(:string(style)), kind, style.close, longest_first(rules))
 }
 
 fn escape_rules(escape: Escape) -> List<Rule> {

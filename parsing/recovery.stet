@@ -80,7 +80,7 @@ fn unbroken_closer(grammar: Grammar, source: Str, style: Size, hole: Frame) -> S
   }
 
   closer = try strict_closer(grammar, source, hole)
-  is_single_line = grammar.contexts[style].kind is :string(:single)
+  is_single_line = grammar.contexts[style].kind is :string(:single, _)
   if is_single_line and has_line_break(grammar, source, hole) { none } else { closer }
 }
 

@@ -34,6 +34,9 @@ pub data Style {
   lines: Lines = :single,
   escapes: List<Escape> = [],  // A raw string has none.
   holes: List<Pair> = [],      // The markers around an expression, such as `${` and `}`.
+
+  // Removes the spaces and tabs before each line break in the text. An escape is never removed.
+  trims_line_ends: Bool = false,
 }
 
 // The marker is all of the escape's fixed start, such as `\n`, `\u{` or a doubled quote.

@@ -143,7 +143,7 @@ pub fn next_token(scope: ProofOnly<Scope>, context: Context, source: Str, at: Si
 
     prove first_rule(context, source, at) is none
     if line_break_end(source, at) is some(end) {
-      if context.kind is :string(:single) { return token(:cut_off, at, at) }
+      if context.kind is :string(:single, _) { return token(:cut_off, at, at) }
       return token(:line_break, at, end)
     }
   }
@@ -306,7 +306,7 @@ fn splits_word(context: Context, source: Str, at: Size) -> Bool {
 }
 
 // Returns the end of the LF or CR LF at `at`, if there is one.
-fn line_break_end(source: Str, at: Size) -> Size? {
+pub fn line_break_end(source: Str, at: Size) -> Size? {
   require at <= source.size
 
   if is_at(source, at, "\n") { at + 1 } else if is_at(source, at, "\r\n") { at + 2 } else { none }

@@ -29,7 +29,7 @@ pub spec fn Context.follows(self, syntax: Syntax) -> Bool {
   opaque
 
   kind: ContextKind = match @place {
-    :string(style) => :string(style.lines)
+    :string(style) => :string(style.lines, style.trims_line_ends)
     :code(_, _) => :code(syntax.name_characters)
     :comment(_, _) => :comment
   }

@@ -49,7 +49,7 @@ proof fn first_rule_wins(context: Context, source: Str, scope: Scope, at: Int) {
   require is_context_for(context, source, scope)
   claim first_rule(context, source, at) == markers.marker_at(scope.syntax, scope.place, source, at)
   claim context.letters() == markers.letters_in(scope.syntax, scope.place)
-  claim (context.kind is :string(:single))
+  claim (context.kind is :string(:single, _))
     == (scope.place is :string(style) and style.lines is :single)
 
   written = markers.markers_in(scope.syntax, scope.place)

@@ -1,0 +1,117 @@
+import interpolated { Escape, Literal, Pair, Parser, Span, Style, common_escapes }
+import ./helpers { parser_of, span }
+
+fn parser() -> Parser {
+  escapes = common_escapes()
+  holes: List<Pair> = [Pair { open: `${`, close: "}" }]
+  kept = [`\ `, "\\\t", `\\`].map(marker => Escape { marker, meaning: :kept })
+  parser_of([
+    Style { open: `"""`, close: `"""`, lines: :margin, escapes, holes, trims_line_ends: true },
+    Style { open: "~", close: "~", lines: :verbatim, escapes, holes, trims_line_ends: true },
+    Style { open: `"`, close: `"`, escapes, holes, trims_line_ends: true },
+    Style { open: "|", close: "|", lines: :verbatim, trims_line_ends: true },
+    Style { open: "'", close: "'", lines: :verbatim },
+    Style { open: "<<", close: ">>", lines: :margin, trims_line_ends: true },
+    Style { open: "/", close: "/", lines: :verbatim, escapes: kept, trims_line_ends: true },
+  ])
+}
+
+// In these tests, · stands for a space, ⇥ for a tab, ⏎ for LF, ␍ for CR and N for a no-break space.
+fn from_symbols(text: Str) -> Text {
+  spaced = text.replace("·", " ").replace("⇥", "\t").replace("N", "\u{a0}")
+  spaced.replace("⏎", "\n").replace("␍", "\r")
+}
+
+fn to_symbols(text: Str) -> Text {
+  spaced = text.replace(" ", "·").replace("\t", "⇥").replace("\u{a0}", "N")
+  spaced.replace("\n", "⏎").replace("\r", "␍")
+}
+
+fn bytes(range: Span) -> Text { "{range.start}..{range.end}" }
+
+fn located(literal: Literal) -> List<Text> {
+  literal.parts.map(part => match part {
+    :text(piece) => to_symbols(piece.text)
+    :hole(hole) => "hole {bytes(hole.span)} of {bytes(hole.expression)}"
+    :mistake(mistake) => "{mistake.problem.name} {bytes(mistake.span)}"
+  })
+}
+
+fn parse(source: Str, at: Int = 0) -> Literal { parser().parse(from_symbols(source), at) }
+fn parts(source: Str) -> List<Text> { located(parse(source)) }
+
+fn forgiven(source: Str) -> List<Text> {
+  located(parser().parse_forgiving(from_symbols(source), 0))
+}
+
+fn character_spans(source: Str) -> List<Span> {
+  [:text(piece)] = parse(source).parts else panic("it's all text")
+  piece.characters().map(character => character.source)
+}
+
+test "each line loses the spaces and tabs at its end, and the rest keeps its spans" {
+  source = `"""⏎··a··⏎··b⇥·⏎··"""`
+  expect parts(source) == ["a⏎b"] and parse(source).margin == span(16, 18)
+  expect character_spans(source) == [span(6, 7), span(9, 10), span(12, 13)]
+}
+
+test "a CR LF ends a line, and a lone CR doesn't" {
+  expect parts("~a·␍⏎··b··~") == ["a⏎··b··"]
+  expect character_spans("~a·␍⏎··b··~")[1] == span(3, 5)
+  expect parts("~a·␍b·␍·⏎c·␍␍⏎~") == ["a·␍b·␍⏎c·␍⏎"]
+}
+
+test "the opening quote's line is trimmed, and a blank line becomes empty" {
+  expect parts(`"""x·⏎··a⏎·····⏎···b⏎··"""`) == ["x⏎a⏎⏎·b"]
+  expect parts(`"""·⏎···⏎··"""`) == []
+}
+
+test "a raw style is trimmed too" {
+  expect parts("|··⏎⇥⏎|") == ["⏎⏎"]
+  expect parts(`<<⏎·a\·⏎·é⇥⏎·>>`) == [`a\⏎é`]
+}
+
+test "nothing is trimmed in a single-line style, or in one that doesn't ask for it" {
+  expect parts("'a·⏎'") == ["a·⏎"]
+  expect parts(`"a·"⏎`) == ["a·"]
+}
+
+test "a hole's code isn't trimmed, and a nested string follows its own style" {
+  source = `~a·${x·⏎}·⏎b·${'c·⏎'}⏎~`
+  expect parts(source) == ["a·", "hole 3..9 of 5..8", "⏎b·", "hole 13..21 of 15..20", "⏎"]
+  expect located(parse(source, 15)) == ["c·⏎"]
+}
+
+test "spaces stay before a line join, an escape or the closing quote" {
+  expect parts(`~a·\⏎b·\nc·\q·⏎~`) == ["a·b·⏎c·", "unknown_escape 11..13", "⏎"]
+  expect parts(`~a·\⏎·⏎~`) == ["a·⏎"]
+  expect parts(`"""⏎·a·\⏎·"""`) == ["a·"]
+  expect parts(`"""⏎a·⏎b·"""⏎`) == ["a⏎b·"]
+}
+
+test "a backslash before trimmed spaces joins no lines" {
+  expect parts(`~a\··⏎b~`) == ["a", "unknown_escape 2..4", "⏎b"]
+}
+
+test "a line that lacks the margin is still reported, and no empty text is left" {
+  expect parts(`"""⏎·a·⏎··${x}··⏎··"""`) == ["missing_margin 4..5", "a⏎", "hole 10..14 of 12..13"]
+}
+
+test "other kinds of space stay" {
+  expect parts("~a·N·⏎~") == ["a·N⏎"]
+  expect parts("~a\u{b}·⏎b\u{c}·⏎~") == ["a\u{b}⏎b\u{c}⏎"]
+}
+
+test "an escaped tab or space survives at the end of a line" {
+  expect parts(`~a·\t·⏎\x20⇥⏎~`) == ["a·⇥⏎·⏎"]
+  expect parts(`"""⏎⇥\t⏎⇥"""`) == ["⇥"]
+  expect parts(`/a\⇥⏎b·\··⏎c\\·⏎/`) == [`a\⇥⏎b·\·⏎c\\⏎`]
+}
+
+test "the forgiving parse trims too, and an unfinished literal's end counts as a closing quote" {
+  expect forgiven(`"""⏎a·⏎b·${x·⏎c·`)
+    == ["a⏎b·", "hole 9..13 of 11..13", "broken_hole 13..13", "⏎c·", "unfinished_literal 16..16"]
+  expect forgiven(`"a·⏎`) == ["a·", "unfinished_literal 3..3"]
+  expect forgiven(`~${)}·⏎·`)
+    == ["hole 1..5 of 3..4", "broken_hole 5..5", "⏎·", "unfinished_literal 8..8"]
+}
