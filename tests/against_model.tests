@@ -4,7 +4,7 @@ import interpolated { Escape, Pair, Style, Syntax }
 import random
 import ./comparison { Comparison }
 
-fn usual() -> Comparison {
+fn usual(trims_line_ends: Bool = false) -> Comparison {
   holes: List<Pair> = [Pair { open: `${`, close: "}" }]
   escapes: List<Escape> = [
     Escape { marker: `\t`, meaning: :char('\t') },
@@ -17,9 +17,9 @@ fn usual() -> Comparison {
 
   Comparison.new(Syntax {
     styles: [
-      Style { open: `"`, close: `"`, escapes, holes },
-      Style { open: "<<", close: ">>", lines: :margin, escapes, holes },
-      Style { open: "'", close: "'", lines: :verbatim },
+      Style { open: `"`, close: `"`, escapes, holes, trims_line_ends },
+      Style { open: "<<", close: ">>", lines: :margin, escapes, holes, trims_line_ends },
+      Style { open: "'", close: "'", lines: :verbatim, trims_line_ends },
     ],
     brackets: [Pair { open: `{`, close: "}" }, Pair { open: "(", close: ")" }],
     comments: [:line("#"), :block(Pair { open: "/*", close: "*/" })],
@@ -39,6 +39,13 @@ test "every short multi-line literal agrees with the model" {
   set_time_limit(120s)
   fragments = [" ", "\t", "\n", "\r", "t", `\`, "$\{\n}"]
   compare_all(usual(), "<<", fragments, 5, each(">>", "\n \t>>"))
+}
+
+test "every short trimmed literal agrees with the model" {
+  set_time_limit(120s)
+  fragments = [" ", "\t", "\n", "\r", "t", `\`, `${`, "}"]
+  (open, close) = each(("<<", ">>"), ("<<\n ", "\n >>"), ("'", "'"), (`"`, `"`))
+  compare_all(usual(trims_line_ends: true), open, fragments, 4, close)
 }
 
 test "every short hole agrees with the model" {
@@ -116,7 +123,7 @@ fn random_code(edit rng: random.Rng, depth: Int) -> Text {
 }
 
 test "a nested literal ends where it was written to, and agrees with the model" (seed: u64) {
-  comparison = usual()
+  comparison = usual(trims_line_ends: each(false, true))
   var rng = random.new(seed)
   for _ in 0..20 {
     literal = random_literal(edit rng, 3)
@@ -127,7 +134,7 @@ test "a nested literal ends where it was written to, and agrees with the model" 
 }
 
 test "a literal with a character missing agrees with the model" (seed: u64) {
-  comparison = usual()
+  comparison = usual(trims_line_ends: each(false, true))
   var rng = random.new(seed)
   for _ in 0..20 {
     var chars = random_literal(edit rng, 3).char_list()

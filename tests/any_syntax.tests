@@ -1,14 +1,20 @@
 // Compares the parser with the model, for random syntaxes. Their markers come from a few
 // characters, so that they often repeat, overlap and run into words.
 
-import interpolated { CharRange, Comment, Escape, Lines, Meaning, Pair, Parser, Style, Syntax }
+import interpolated {
+  CharRange, Comment, Escape, Lines, Literal, Meaning, Pair, Parser, Style, Syntax,
+}
 import random { Rng }
 import ./comparison { Comparison }
 import ./helpers { parts_of }
 import ./model { code_openers, whole_marker }
 
 const marker_parts: List<Text> = [`"`, "'", `\`, "$", `{`, "}", ")", "|", "«", "r", "e", "_", "1"]
-const layout: List<Text> = [" ", "\t", "\r", "\n", "\n ", "\n  ", "\r\n ", "\n\t", "\n \n"]
+
+const layout: List<Text> = [
+  " ", "\t", "\r", "\n", "\n ", "\n  ", "\r\n ", "\n\t", "\n \n", " \n", "\t \r\n",
+]
+
 const numbers: List<Text> = ["", "9", "41", "0e9", "20AC", "d83d", "DE00", "10ffff", "00110000"]
 
 fn pick<T: Copy>(edit rng: Rng, choices: [T]) -> T { choices[rng.below(choices.size)] }
@@ -45,6 +51,7 @@ fn random_style(edit rng: Rng) -> Style {
     lines: pick(edit rng, Lines.all),
     escapes: List.filled_by(rng.below(5), _ => random_escape(edit rng)),
     holes: List.filled_by(rng.below(3), _ => random_pair(edit rng)),
+    trims_line_ends: rng.chance(0.5),
   }
 }
 
@@ -310,6 +317,30 @@ test "forbidding a lone marker reports each one, and hides no end, hole or other
     forbidden = strict.parse(source, 0)
     expect forbidden.span == allowed.span and forbidden.expressions() == allowed.expressions()
     expect forbidden.mistakes().map(mistake => mistake.span) == expected
+  }
+}
+
+fn with_trimming(syntax: Syntax, trims_line_ends: Bool) -> Parser {
+  styles = syntax.styles.map(style => Style { ..style, trims_line_ends })
+  Parser.new(Syntax { ..syntax, styles })
+}
+
+fn without_text(literal: Literal) -> Literal {
+  Literal { ..literal, parts: literal.parts.filter(part => part is not :text(_)) }
+}
+
+// This uses no model either.
+test "trimming changes no end, margin, hole or mistake" (seed: u64) {
+  set_time_limit(120s)
+  var writer = Writer.new(seed)
+  trimming = with_trimming(writer.syntax, true)
+  keeping = with_trimming(writer.syntax, false)
+  for _ in 0..25 {
+    for source in [writer.next_literal(), writer.next_broken()] {
+      if not keeping.opens_at(source, 0) { continue }
+      expect without_text(trimming.parse_forgiving(source, 0))
+        == without_text(keeping.parse_forgiving(source, 0))
+    }
   }
 }
 

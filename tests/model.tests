@@ -331,13 +331,17 @@ fn dedent(cells: [Item]) -> (List<Item>, Span?) {
 
 fn decode(style: Style, cells: [Item]) -> List<Item> {
   var items = List<Item>(), at = 0
+  var blanks = 0  // How many of the last items are spaces and tabs, with no escape among or after.
   while at < cells.size {
     if escape_at(style, cells, at) is some(escape) {
       (decoded, end) = read_escape(escape, cells, at)
       items.extend(decoded)
+      blanks = 0
       at = end
     } else {
+      if style.trims_line_ends and is_break(cells[at]) { items.truncate(items.size - blanks) }
       items.push(cells[at])
+      blanks = if is_blank(cells[at]) { blanks + 1 } else { 0 }
       at += 1
     }
   }

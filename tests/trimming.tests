@@ -1,4 +1,5 @@
 import interpolated { Escape, Literal, Pair, Parser, Span, Style, common_escapes }
+import random
 import ./helpers { parser_of, span }
 
 fn parser() -> Parser {
@@ -114,4 +115,20 @@ test "the forgiving parse trims too, and an unfinished literal's end counts as a
   expect forgiven(`"a·⏎`) == ["a·", "unfinished_literal 3..3"]
   expect forgiven(`~${)}·⏎·`)
     == ["hole 1..5 of 3..4", "broken_hole 5..5", "⏎·", "unfinished_literal 8..8"]
+}
+
+// This is what trimming is for. No line ends in a backslash, which a space would make a bad escape.
+test "stripping a literal's lines in an editor doesn't change its value" (seed: u64) {
+  fragments = ["a", "é", "N", "·", "⇥", "␍a", `\t`, `\x20`, `\n`, `\\`, `\⏎·`]
+  var rng = random.new(seed), body = ""
+  for _ in 0..rng.below(8) {
+    for _ in 0..rng.below(6) { body.add(fragments[rng.below(fragments.size)]) }
+    body.add("·⇥".repeat(rng.below(3)) + if rng.chance(0.5) { "⏎·" } else { "␍⏎·" })
+  }
+
+  quote = each(`"""`, "~")
+  source = from_symbols(quote + body + quote)
+  stripped = source.lines().map(line => line.trim_end_chars(ascii_set(" \t"))).join("\n")
+  expect parser().parse(source, 0).plain_text() is not none
+  expect parser().parse(stripped, 0).plain_text() == parser().parse(source, 0).plain_text()
 }
