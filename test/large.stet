@@ -7,12 +7,12 @@ const count = 1_000_000
 
 data WrongAnswer { name: Text }
 
-fn new_parser() -> Parser {
+fn new_parser(trims_line_ends: Bool = false) -> Parser {
   holes: List<Pair> = [Pair { open: `${`, close: "}" }, Pair { open: "%s", close: "%e" }]
   escapes = common_escapes() + [Escape { marker: "$", meaning: :lone }]
   Parser.new(Syntax {
     styles: [
-      Style { open: "<<", close: ">>", lines: :margin, escapes, holes },
+      Style { open: "<<", close: ">>", lines: :margin, escapes, holes, trims_line_ends },
       Style { open: `"`, close: `"`, escapes, holes },
       Style { open: "😀<", close: ">" },
     ],
@@ -59,6 +59,25 @@ fn try_broken_literals() {
   try_broken("open holes and strings", "<<" + line.repeat(20), line.repeat(count), mistakes: 21)
 }
 
+// Parses a literal in a style that trims, and checks its value.
+fn try_trimmed(name: Str, body: Str, value: Str) {
+  parser = new_parser(trims_line_ends: true)
+  source = "<<{body}>>"
+  start = Clock.monotonic()
+  literal = parser.parse(source, 0)
+  Console.print("{name}: {source.size.with_commas()} bytes in {Clock.monotonic() - start}")
+  if literal.plain_text() != value { fail WrongAnswer { name } }
+}
+
+fn try_trimmed_literals() {
+  spaces = " ".repeat(count)
+  try_trimmed("trimmed lines", "\n  a b \t".repeat(count) + "\n\n  ", "a b\n".repeat(count))
+  try_trimmed("trimmed spaces", "a{spaces}\n{spaces}\nb", "a\n\nb")
+  inner = "{spaces}a{spaces}b\n{spaces}c{spaces}"
+  try_trimmed("spaces that stay", inner, inner)
+  try_trimmed("spaces between escapes", ` \t`.repeat(count) + " \nb", " \t".repeat(count) + "\nb")
+}
+
 fn main() {
   line = "the quick brown fox jumps over the lazy dog\n"
   try_body("lines", "\n" + "    {line}".repeat(count) + "\n    ", literal => {
@@ -89,4 +108,5 @@ fn main() {
   })
 
   try_broken_literals()
+  try_trimmed_literals()
 }
