@@ -9,7 +9,10 @@ pub module
 // A parser is given anyone's text, and a compiler or an editor has to survive it.
 must not panic
 
-import ./definition/literals { guess_at, true_end, true_items, true_margin, written_items }
+import ./definition/line_ends { trims }
+import ./definition/literals {
+  after_trimming, guess_at, true_end, true_items, true_margin, written_items,
+}
 import ./definition/markers { style_at }
 import ./definition/steps { cuts_line_break }
 import ./definition/syntaxes { is_usable }
@@ -20,6 +23,7 @@ import ./parsing/margin { find_margin, remove_margin }
 import ./parsing/mistake
 import ./parsing/piece
 import ./parsing/proofs/line_breaks { no_end_cuts_a_line_break }
+import ./parsing/proofs/own_text { are_classified }
 import ./parsing/recovery
 import ./parsing/span
 import ./parsing/syntax
@@ -180,7 +184,7 @@ pub fn Parser.parse_forgiving(self, source: Str, at: Int) -> Literal fails Parse
           item.is_whitespace_in(source) or literal.items_in(result.parts).has(item)
         }
       } else {
-        literal.items_in(result.parts) == guess.items
+        literal.items_in(result.parts) == after_trimming(@syntax(), source, at, guess.items)
       }
   }
 
@@ -223,16 +227,21 @@ fn Parser.literal_from(
   proved require tokens.is_body(source, body.tokens, opener.end, body.closer.start)
   proved require opener.end <= body.closer.start and body.closer.fits(source)
 
+  spec scope = extent.scope_of(@grammar, source, style)
+  proved require if trims(scope) { are_classified(scope, opener.end, body.tokens) }
+
   spec written = tokens.items_of(source, old body.tokens)
   claim every item in written {
     item.is_whitespace_in(source) or literal.items_in(result.parts).has(item)
   }
 
-  spec interior = tokens.Interior {
-    scope: extent.scope_of(@grammar, source, style),
-    start: opener.end,
-    end: body.closer.start,
+  claim every token in old body.tokens {
+    if token.is_escape() {
+      any part in result.parts { literal.shows(part, token) }
+    }
   }
+
+  spec interior = tokens.Interior { scope, start: opener.end, end: body.closer.start }
 
   var margin: Span? = none
   proof unfold @grammar.contexts[style].follows(@syntax())
@@ -248,7 +257,7 @@ fn Parser.literal_from(
 
   // A line break can follow an unfinished single-line literal, but it isn't in the literal's text.
   if @grammar.contexts[style].kind is :string(:verbatim | :margin, true) {
-    body.tokens = trim_line_ends(source, body.tokens)
+    body.tokens = trim_line_ends(proof_only(interior), source, body.tokens)
   }
 
   Literal {

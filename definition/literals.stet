@@ -5,6 +5,7 @@ import ../parsing/syntax { Syntax }
 import ./ends { Range, closer_from }
 import ./guesses { Guess, guess_from }
 import ./items { Item, items_from }
+import ./line_ends { trimmed }
 import ./margins { dedented, margin_from }
 import ./markers { style_at }
 import ./steps { Scope }
@@ -22,6 +23,17 @@ pub spec fn true_margin(syntax: Syntax, source: [u8], at: Int) -> Range? {
 
 // Each of the literal's characters, holes and mistakes, in order.
 pub spec fn true_items(syntax: Syntax, source: [u8], at: Int) -> [Item] {
+  after_trimming(syntax, source, at, untrimmed_items(syntax, source, at))
+}
+
+// What's left of these items of the literal at `at`, once any trimming is done.
+pub spec fn after_trimming(syntax: Syntax, source: [u8], at: Int, items: [Item]) -> [Item] {
+  (scope, start) = inside(syntax, source, at) else return []
+  trimmed(scope, start, items)
+}
+
+// The literal's items once any margin is removed, and before any trimming.
+pub spec fn untrimmed_items(syntax: Syntax, source: [u8], at: Int) -> [Item] {
   (scope, start) = inside(syntax, source, at) else return []
   if has_margin(scope) { dedented(scope, start) } else { items_from(scope, start) }
 }

@@ -5,11 +5,13 @@ part proofs/extent
 import ../definition/ends { Range, closer_from }
 import ../definition/guesses { guess_from, guessed_closer }
 import ../definition/items { Item, code_point_at, items_from }
+import ../definition/line_ends { is_reached, trims }
 import ../definition/literals { true_end }
 import ../definition/markers { Place }
 import ../definition/steps { Scope }
 import ../definition/words
 import ./grammar { Grammar, is_ranking, markers_of }
+import ./proofs/own_text { are_classified, token_is_classified }
 import ./span { Span }
 import ./syntax { Style, Syntax }
 import ./tokens { Interior, Token, is_body, is_text, next_token }
@@ -97,6 +99,8 @@ pub fn read_body(grammar: Grammar, source: Str, style: Size, opener: Span) -> Bo
     Interior { scope, start: opener.end, end: result.closer.start }.is_read_as(result.tokens)
   }
 
+  claim if succeeds and trims(scope) { are_classified(scope, opener.end, result.tokens) }
+
   spec escapes = escapes_from(grammar, source, style, opener.end)
   claim if succeeds { result.tokens.filter(token => token.is_escape()) == escapes }
   claim terminates
@@ -108,6 +112,10 @@ pub fn read_body(grammar: Grammar, source: Str, style: Size, opener: Span) -> Bo
     invariant opener.end <= at and is_body(source, tokens, opener.end, at)
     invariant tokens.filter(token => token.is_escape()) + escapes_from(grammar, source, style, at)
       == escapes
+    invariant if trims(scope) {
+      is_reached(scope, opener.end, at) and are_classified(scope, opener.end, tokens)
+    }
+
     decreases source.size - at
 
     var token = next_token(proof_only(scope), grammar.contexts[style], source, at)
@@ -127,6 +135,7 @@ pub fn read_body(grammar: Grammar, source: Str, style: Size, opener: Span) -> Bo
     }
 
     prove token.is_element_in(scope)
+    proof if trims(scope) { token_is_classified(scope, opener.end, token) }
     at = token.span.end
     tokens.push(token)
   }

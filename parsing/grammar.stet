@@ -37,6 +37,8 @@ pub type Context {
   // Plain text never runs over a marker or a line break.
   claim every rule in @rules { @may_start_token[rule.marker[0]] }
   claim @may_start_token['\n'] and @may_start_token['\r']
+  // It takes in all the blanks that follow it.
+  claim not @may_start_token[' '] and not @may_start_token['\t']
   // No word runs over a blank.
   claim not words.has_blank(@letters())
 

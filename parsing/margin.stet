@@ -7,6 +7,7 @@ import ../definition/ends { Range }
 import ../definition/items { Item, What, as_written }
 import ../definition/margins { blanks_end, dedented_from, is_closing_line, margin_from }
 import ../definition/steps { Scope }
+import ./proofs/own_text { are_classified, is_classified }
 import ./span { Span }
 import ./tokens {
   Interior, Token, end_of_last, is_body, is_text, items_of, start_of_first, written_parts_join,
@@ -44,6 +45,9 @@ pub fn remove_margin(
   spec dedented = margins.dedented(interior.scope, interior.start)
   claim if is_read { items_of(source, result) == dedented }
 
+  spec is_ready_to_trim = are_classified(interior.scope, interior.start, tokens)
+  claim if is_ready_to_trim { are_classified(interior.scope, interior.start, result) }
+
   // Only whitespace is removed. Every escape, hole and other character is kept.
   claim every token in tokens { token.kind is :blanks | :line_break or result.has(token) }
   claim every item in items_of(source, tokens) {
@@ -76,6 +80,8 @@ pub fn remove_margin(
     invariant if is_read {
       items_of(source, kept) + remaining(interior, tokens, margin, index) == dedented
     }
+
+    invariant if is_ready_to_trim { are_classified(interior.scope, interior.start, kept) }
 
     proof if is_read { content_follows_token(interior, tokens, margin, index) }
     spec before = kept

@@ -5,11 +5,13 @@ part proofs/recovery
 import ../definition/ends { closer_from }
 import ../definition/guesses { Guess, breaks_line, guess_from, guessed_closer, is_broken }
 import ../definition/items { as_written }
+import ../definition/line_ends { element_end, is_reached, trims }
 import ../definition/markers { Place }
 import ../definition/steps { Scope }
 import ./extent { Body, Frame, closer_after, hole_closer, scope_of }
 import ./grammar { Grammar }
 import ./mistake { Problem }
+import ./proofs/own_text { are_classified, element_is_passed_over, token_is_classified }
 import ./span { Span }
 import ./tokens {
   Token, closer_at, is_body, is_line_end, is_text, items_of, line_end, marker_span, next_token,
@@ -31,6 +33,7 @@ pub fn read_body(grammar: Grammar, source: Str, style: Size, opener: Span) -> Bo
   claim is_body(source, result.tokens, opener.end, result.closer.start)
   claim opener.end <= result.closer.start and result.closer.fits(source)
   claim closer_from(scope, opener.end) is not none or has_guess(result.tokens)
+  claim if trims(scope) { are_classified(scope, opener.end, result.tokens) }
   claim terminates
 
   var tokens = List<Token>(), at = opener.end, broken_holes = 0
@@ -39,6 +42,10 @@ pub fn read_body(grammar: Grammar, source: Str, style: Size, opener: Span) -> Bo
     invariant opener.end <= at and is_body(source, tokens, opener.end, at)
     invariant closer_from(scope, opener.end) == closer_from(scope, at) or has_guess(tokens)
     invariant guess == guess_from(scope, at, broken_holes).after(items_of(source, tokens))
+    invariant if trims(scope) {
+      is_reached(scope, opener.end, at) and are_classified(scope, opener.end, tokens)
+    }
+
     decreases source.size - at
 
     token = next_token(proof_only(scope), grammar.contexts[style], source, at)
@@ -52,6 +59,11 @@ pub fn read_body(grammar: Grammar, source: Str, style: Size, opener: Span) -> Bo
         hole = Frame { context, opener: token.span }
         unbroken = unbroken_closer(grammar, source, style, hole)
         closer = unbroken else broken_closer(grammar, source, style, hole)
+        proof if trims(scope) {
+          unfold element_end(scope, at)
+          element_is_passed_over(scope, opener.end, at, closer.end)
+        }
+
         tokens.push(hole_between(token.span, closer))
         at = closer.end
         if unbroken is none {
@@ -60,6 +72,11 @@ pub fn read_body(grammar: Grammar, source: Str, style: Size, opener: Span) -> Bo
         }
       }
       else => {
+        proof if trims(scope) {
+          unfold token.is_element_in(scope)
+          token_is_classified(scope, opener.end, token)
+        }
+
         tokens.push(token)
         at = token.span.end
       }

@@ -159,6 +159,7 @@ fn marked_token(rule: Rule, source: Str, at: Size) -> Token {
   claim at == result.span.start < result.span.end and result.span.fits(source)
   claim result.kind is not :hole(_) | :mistake(:missing_margin) | :blanks | :line_break
   claim if result.kind is :open(inner, place) { rule.opens(inner, place) }
+  claim if result.kind is :plain { not is_blank(source, result.span.end) }
 
   // A marker is valid UTF-8, so it can only match whole characters of the source.
   proof utf8_match(source.bytes, rule.marker.bytes, at)
@@ -215,7 +216,7 @@ fn char_end(source: Str, at: Size) -> Size {
 // Returns where the plain text that starts at `at` ends.
 fn plain_end(context: Context, source: Str, at: Size) -> Size {
   require at < source.size
-  claim at < result and source.is_boundary(result)
+  claim at < result and source.is_boundary(result) and not is_blank(source, result)
   claim is_unbroken(context, source, at, result)
 
   var end = at + 1

@@ -150,7 +150,8 @@ pub spec fn Token.is_element_in(self, scope: Scope) -> Bool {
 
 pub spec fn Token.ends_line(self) -> Bool { @kind is :line_break | :line_join }
 
-// True if the token's kind tells whether a line break or a run of blanks starts where it does.
+// True if the token's kind tells whether a line break or a run of blanks starts where it does, and
+// plain text leaves no blank after it.
 pub spec fn Token.is_layout_in(self, scope: Scope) -> Bool {
   opaque
 
@@ -162,6 +163,7 @@ pub spec fn Token.is_layout_in(self, scope: Scope) -> Bool {
 
   step = scope.step_at(@span.start)
   not is_blank(scope.source, @span.start)
+    and (@kind is not :plain or not is_blank(scope.source, @span.end))
     and if @kind is :line_break { @is_step(step) } else { step.kind is not :line_break }
 }
 
