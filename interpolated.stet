@@ -9,7 +9,7 @@ pub module
 // A parser is given anyone's text, and a compiler or an editor has to survive it.
 must not panic
 
-import ./definition/line_ends { trims }
+import ./definition/line_ends { trimmed, trims }
 import ./definition/literals {
   after_trimming, guess_at, true_end, true_items, true_margin, written_items,
 }
@@ -141,14 +141,14 @@ pub fn Parser.parse(self, source: Str, at: Int) -> Literal fails ParseError {
     span.range_of(result.margin) == true_margin(@syntax(), source, at)
   }
 
-  // A margin never costs a literal anything but whitespace that's written as itself.
+  // A margin and trimming never cost a literal anything but whitespace that's written as itself.
   claim if succeeds {
     every item in written_items(@syntax(), source, at) {
       item.is_whitespace_in(source) or literal.items_in(result.parts).has(item)
     }
   }
 
-  // Whatever the margin is, each escape comes out as its character or as a mistake.
+  // Whatever whitespace is removed, each escape comes out as its character or as a mistake.
   claim if succeeds {
     every escape in @escapes(source, at) {
       any part in result.parts { literal.shows(part, escape) }
@@ -176,7 +176,7 @@ pub fn Parser.parse_forgiving(self, source: Str, at: Int) -> Literal fails Parse
   }
 
   // A broken literal has the end that the rules guess, and all that's written before it. A margin
-  // never costs it anything but whitespace that's written as itself.
+  // and trimming never cost it anything but whitespace that's written as itself.
   claim if succeeds and guess_at(@syntax(), source, at) is some(guess) {
     result.span.end == guess.end
       and if @syntax().styles[result.style].lines is :margin {
@@ -186,6 +186,12 @@ pub fn Parser.parse_forgiving(self, source: Str, at: Int) -> Literal fails Parse
       } else {
         literal.items_in(result.parts) == after_trimming(@syntax(), source, at, guess.items)
       }
+  }
+
+  // Whatever its margin is, nothing is left for trimming to take.
+  claim if succeeds {
+    items = literal.items_in(result.parts)
+    after_trimming(@syntax(), source, at, items) == items
   }
 
   // A lexer can always carry on.
@@ -240,6 +246,8 @@ fn Parser.literal_from(
       any part in result.parts { literal.shows(part, token) }
     }
   }
+
+  claim trimmed(scope, opener.end, literal.items_in(result.parts)) == literal.items_in(result.parts)
 
   spec interior = tokens.Interior { scope, start: opener.end, end: body.closer.start }
 

@@ -5,11 +5,14 @@ part proofs/trimming
 
 import ../definition/items { Item, as_written }
 import ../definition/line_ends { is_trailing }
-import ../definition/margins { is_blank }
+import ../definition/literals { after_trimming }
+import ../definition/margins { blanks_end, is_blank }
+import ../definition/markers { style_at }
 import ../definition/steps { line_break_size }
 import ./grammar { blanks }
 import ./proofs/own_text { are_classified, is_classified }
 import ./span { Span }
+import ./syntax { Syntax }
 import ./tokens {
   Interior, Token, end_of_last, is_body, items_of, line_break_end, start_of_first,
   written_parts_join,
@@ -26,6 +29,8 @@ pub fn trim_line_ends(interior: ProofOnly<Interior>, source: Str, tokens: [Token
   claim is_body(source, result, start, end) and (result.is_empty() or not tokens.is_empty())
   claim items_of(source, result)
     == items_of(source, tokens).filter(item => not is_trailing(string, interior.start, item))
+
+  claim every item in items_of(source, result) { not is_trailing(string, interior.start, item) }
 
   // Every escape, hole and mistake is kept.
   claim every token in tokens { token.kind is :plain | :blanks or result.has(token) }
