@@ -33,13 +33,9 @@ pub proof fn token_is_classified(string: Scope, start: Int, token: Token) {
   require token.is_element_in(string) and token.is_layout_in(string)
   claim is_classified(string, start, token) and is_reached(string, start, token.span.end)
 
-  unfold token.is_element_in(string)
-  unfold token.is_layout_in(string)
-  unfold is_classified(string, start, token)
   if token.kind is :plain | :blanks {
     text_is_reached(string, start, token.span.start, token.span.end)
   } else {
-    unfold element_end(string, token.span.start)
     element_is_passed_over(string, start, token.span.start, token.span.end)
   }
 }
@@ -67,9 +63,6 @@ proof fn text_is_reached(string: Scope, start: Int, from: Int, end: Int) {
   if from >= end { return }
   prove every marker in markers_in(string.syntax, string.place) { marker.role is not :line_comment }
   unfold marker_at(string.syntax, string.place, string.source, from)
-  unfold string.step_at(from)
-  prove string.step_at(from).end == from + 1 and line_break_size(string.source, from) == 0
-  unfold element_end(string, from)
   element_is_passed_over(string, start, from, from + 1)
   text_is_reached(string, start, from + 1, end)
 }
