@@ -97,7 +97,7 @@ The forgiving parse has limits.
 - Each call may look as far as the end of the source, even if it returns a short literal. One call takes time in proportion to the source at worst, so lexing a file that's full of broken literals can take time in proportion to the square of its size.
 
 ## Describing a language
-A `Syntax` has `styles`, and the `brackets` and `comments` that can appear in a hole. The brackets are `()`, `[]` and `{}` unless you list others. A `Style` has its `open` and `close` quotes, and any `escapes` and `holes`. Its `lines` are `:single`, `:verbatim` or `:margin`.
+A `Syntax` has `styles`, and the `brackets` and `comments` that can appear in a hole. The brackets are `()`, `[]` and `{}` unless you list others. A `Style` has its `open` and `close` quotes, and any `escapes` and `holes`. Its `lines` are `:single`, `:verbatim` or `:margin`, and it can ask for `trims_line_ends`, which is described below.
 
 Where several markers match, the longest wins, so `"""` can stand beside `"`, `\(` beside `\`, and `{{` beside `{`. `Parser.new` fails if a marker has two meanings in one place, is empty, starts with a space or a tab, or has a line break. It also fails if a `:hex_until` escape's closing marker starts with a hex digit, or if a range of `name_characters` runs backwards or holds a space, a tab, a CR or an LF.
 
@@ -141,20 +141,32 @@ To parse a string that's nested in a hole, call `parse` at its quote, in the sam
 
 In a `:margin` style, a closing quote that's alone on its line sets the margin. The spaces and tabs before it are removed from each line, and so is the line break before it. The opening quote's line is dropped if the rest of it is blank. NOTES.md has the finer rules.
 
+## Trimming the ends of lines
+Spaces at the end of a line can't be seen, and editors often strip them. Give a style `trims_line_ends: true`, and each line of its value loses the spaces and tabs at its end, in `parse` and `parse_forgiving` alike. It's off unless you ask for it. It works in `:margin` and `:verbatim` styles, raw ones too, and does nothing in a `:single` one.
+- A line ends at an LF or CR LF in the literal's own text. That includes the opening quote's line, and the last line before a closing quote that sets a margin. `\n` ends no line.
+- A line that has only spaces and tabs becomes empty, even if it goes beyond the margin.
+- Spaces and tabs stay if a hole, an escape, a line join or the closing quote follows them on their line. An unfinished literal's end counts as a closing quote.
+- An escape is never trimmed, so write `\t` or `\x20` for a tab or a space that's meant. Other characters, such as a no-break space, always stay.
+- A hole's code isn't trimmed, and a nested string follows its own style.
+
+What's left keeps its spans, so a line break doesn't take in the spaces that stood before it. Trimming never changes a literal's end, margin, holes or mistakes.
+
 ## What's proved
 The folder definition/ says what a literal means, from your `Syntax` and the source alone. It never runs, and calls none of the parser's code. The parser is proved to agree with it, for every source and every syntax that `Parser.new` accepts.
 - **Syntaxes.** `Parser.new` accepts every syntax but those that are described above as failing, and refuses all of those.
 - **Markers.** The parser recognizes just the markers that you wrote for each place, and the longest wins, with the exceptions in a hole that NOTES.md gives. `opens_at` and `literal.style` follow the longest opening quote.
 - **The end.** A literal ends at its true end. Whatever opens in a hole is passed over whole, so a brace or quote inside a nested string never closes the outer hole. `parse` fails only if there's no such end.
-- **The parts.** They hold exactly what's written, less any margin. Ordinary text comes out with each character mapped to itself, and a line break as LF. Each escape comes out as what it means, each hole with both of its spans, and each bad escape in the literal's own text as a mistake. Nothing else does.
+- **The parts.** They hold exactly what's written, less any margin and whatever is trimmed. Ordinary text comes out with each character mapped to itself, and a line break as LF. Each escape comes out as what it means, each hole with both of its spans, and each bad escape in the literal's own text as a mistake. Nothing else does.
 - **The margin.** `literal.margin`, the whitespace that's removed and the lines that are reported for lacking it are as described above and in NOTES.md.
+- **Trimming.** A style that asks for it loses just the spaces and tabs that are described above.
 
 These have claims of their own, which would catch some slips in that definition.
 - A literal that parses by itself is passed over whole when the scan of a hole reaches its quote. The exception is where a bracket's or a comment's longer marker starts there, or a closing marker that's due and is at least as long.
 - A name is passed over whole when the scan of a hole reaches it, unless a marker is recognized at its start. So a quote or a prefix inside it opens nothing.
 - A hole ends when its scan reaches a closing marker that has any character that a name can't have, whatever follows. The exception is where a longer quote, bracket or comment opens there.
 - Where a `:lone` marker is recognized, it's a mistake at just its own span. The literal's end, and all that's written after the marker, are as if its text started there.
-- A margin never removes anything but spaces, tabs and line breaks that are written as themselves. Every escape that stands for a character comes out, so an escaped tab always survives.
+- A margin and trimming never remove anything but spaces, tabs and line breaks that are written as themselves. Every escape that stands for a character comes out, so an escaped tab always survives.
+- Trimming only takes a space or a tab that has nothing but more of those between it and a line break. It takes no hole or mistake, and nothing in a style that doesn't ask for it.
 - Every decoded character has exactly one span, which isn't empty and lies between the quotes. The spans of the characters, holes and mistakes are in order, and never overlap.
 - No piece of text is empty, or straight after another.
 - `parse` fails with `:no_opening_quote` just where `opens_at` is false. Any other failure's spans lie between `at` and where it stopped, and cut no character, so they're safe to pass to `text_in`.
@@ -163,7 +175,7 @@ These have claims of their own, which would catch some slips in that definition.
 Those are about `parse`. These are proved of `parse_forgiving`.
 - It returns exactly the strict literal if there is one. Otherwise it has one of its two mistakes, so a broken literal never passes for a good one.
 - A lexer can always carry on. It fails just where `opens_at` is false. The literal ends at or after the end of its opening quote, within the source, and cuts no character or CR LF.
-- A broken literal ends where the rules above say. In a `:single` or `:verbatim` style, its parts are exactly the characters, holes and mistakes that those rules give, each at its own span. In a `:margin` style it has all of those, except perhaps spaces, tabs and line breaks that are written as themselves. So no bad escape or escaped tab is lost.
+- A broken literal ends where the rules above say. In a `:single` or `:verbatim` style, its parts are exactly the characters, holes and mistakes that those rules give, less whatever is trimmed, each at its own span. In a `:margin` style it has all of those, except perhaps spaces, tabs and line breaks that are written as themselves. So no bad escape or `\t` is lost. In every style, nothing is left that trimming should have taken.
 - The spans of its characters, holes and mistakes lie within the literal, are in order, and never overlap. No piece of text is empty, or straight after another.
 - A literal that parses by itself is passed over whole in a broken hole too, with the same exception, and a `:lone` marker still hides nothing.
 - It always ends, and never panics, short of running out of memory.
@@ -175,8 +187,9 @@ Those are about `parse`. These are proved of `parse_forgiving`.
 - Which reason `Parser.new` gives for refusing a syntax, and which marker or range it names.
 - Which opener, closer and stopping place a failure of `parse` names, and whether it's `:unclosed` or `:mismatched`.
 - For a broken literal, what `literal.margin` is, and in a `:margin` style, just which whitespace is removed, which lines are reported for lacking the margin, and that nothing else is added.
+- That two syntaxes which differ only in trimming give the same ends, margins, holes and mistakes. The definition of those never asks whether a style trims, but no claim compares two parsers.
 - What `common_escapes()` and the default brackets hold.
 
-Beside their examples, the tests compare the results and failures of both parses with those of a slow, separate parser that cuts the margin from the lines before it decodes anything. They do that on every short literal from a few fragments and on random nested ones in one usual syntax, and on random literals in random syntaxes. test/large.stet parses a million lines, escapes, holes and levels of nesting, and as many brackets, holes, strings and comments that are left open, though nothing bounds the time in general. test/importer.sh proves and runs three programs that import the package, two of which are the examples above.
+Beside their examples, the tests compare the results and failures of both parses with those of a slow, separate parser that cuts the margin from the lines before it decodes anything. They do that on every short literal from a few fragments and on random nested ones in one usual syntax, and on random literals in random syntaxes. test/large.stet parses a million lines, escapes, holes, spaces to trim and levels of nesting, and as many brackets, holes, strings and comments that are left open, though nothing bounds the time in general. test/importer.sh proves and runs three programs that import the package, two of which are the examples above.
 
 `span.text_in(source)` checks on every call that the span fits the text, and panics if it doesn't.
