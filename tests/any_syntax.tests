@@ -6,7 +6,7 @@ import interpolated {
 }
 import random { Rng }
 import ./comparison { Comparison }
-import ./helpers { parts_of }
+import ./helpers { parts_of, span }
 import ./model { code_openers, whole_marker }
 
 const marker_parts: List<Text> = [`"`, "'", `\`, "$", `{`, "}", ")", "|", "«", "r", "e", "_", "1"]
@@ -274,10 +274,30 @@ test "a literal that parses by itself is passed over whole in a hole" (seed: u64
 
       expect parser.parse(source, 0).expressions() == [alone.span]
 
-      // It's passed over in a broken hole too, which then ends with the source.
-      expect parser.parse_forgiving("<[{nested}", 0).expressions() == [alone.span]
+      // It's passed over in a broken hole too, which then ends with the source. But it has to parse
+      // by itself there as well, which the next test shows that it may not.
+      broken = "<[{nested}"
+      still_alone = parser.parse(broken, 2) catch _ { continue }
+      if still_alone.span != alone.span { continue }
+      expect parser.parse_forgiving(broken, 0).expressions() == [alone.span]
     }
   }
+}
+
+// The bracket `}e` is recognized at the end of the source, but not in the middle of the word `e©`.
+test "whether a nested literal has an end can depend on the character after it" {
+  parser = Parser.new(Syntax {
+    styles: [
+      Style { open: "1", close: "e", lines: :verbatim, holes: [Pair { open: "1", close: "}" }] },
+      Style { open: "<", close: ">", holes: [Pair { open: "[", close: "©" }] },
+    ],
+    brackets: [Pair { open: "}e", close: ")" }],
+    name_characters: [CharRange { first: '©', last: '©' }],
+  })
+
+  expect parser.parse("<[11\n}e© >", 2).span == span(2, 7)
+  expect parser.parse("<[11\n}e", 2) fails :unclosed(_)
+  expect parser.parse_forgiving("<[11\n}e", 0).expressions() == [span(2, 4)]
 }
 
 // This uses no model either. No random range has `!`, so the closer is never wholly a word.
