@@ -3,7 +3,7 @@
 
 part proofs/trimming
 
-import ../definition/items { Item, as_written }
+import ../definition/items { Item, as_written, written_at }
 import ../definition/line_ends { is_trailing }
 import ../definition/literals { after_trimming }
 import ../definition/margins { blanks_end, is_blank }
@@ -13,10 +13,7 @@ import ./grammar { blanks }
 import ./proofs/own_text { are_classified, is_classified }
 import ./span { Span }
 import ./syntax { Syntax }
-import ./tokens {
-  Interior, Token, end_of_last, is_body, items_of, line_break_end, start_of_first,
-  written_parts_join,
-}
+import ./tokens { Interior, Token, end_of_last, is_body, items_of, line_break_end, start_of_first }
 
 // Removes the blanks before each line break. It looks for those breaks in the source, since a
 // margin takes the last line's out of the tokens.
@@ -51,7 +48,7 @@ pub fn trim_line_ends(interior: ProofOnly<Interior>, source: Str, tokens: [Token
     invariant items_of(source, trimmed) == items_of(source, tokens[..index])
       .filter(item => not is_trailing(string, interior.start, item))
 
-    proof token_is_trimmed(interior, source, token)
+    proof token_is_trimmed(interior, token)
     spec before = trimmed
     if token.kind is :plain | :blanks and line_break_end(source, token.span.end) is not none {
       rest = without_last_blanks(source, token.span)
@@ -68,9 +65,8 @@ pub fn trim_line_ends(interior: ProofOnly<Interior>, source: Str, tokens: [Token
 
 fn without_last_blanks(source: Str, span: Span) -> Span {
   proved require span.fits(source)
-  claim result.start == span.start and result.end <= span.end and result.fits(source)
-  claim result.end == span.start or not is_blank(source, result.end - 1)
-  claim every at in result.end..span.end { is_blank(source, at) }
+  claim result.start == span.start and result.end == blanks_start(source, span.start, span.end)
+  claim result.fits(source)
 
   Span { ..span, end: span.start + span.text_in(source).trim_end_chars(blanks).size }
 }

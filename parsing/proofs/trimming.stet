@@ -4,36 +4,63 @@
 part of trimming
 
 // What trimming leaves of the token's items.
-spec fn left_of(source: Str, token: Token) -> [Item] {
-  require source.size <= Size.max_items() and token.fits(source)
-
-  if token.kind is :plain | :blanks and line_break_size(source, token.span.end) > 0 {
-    as_written(source, token.span.start, without_last_blanks(source, token.span).end)
+spec fn left_of(source: [u8], token: Token) -> [Item] {
+  if token.kind is :plain | :blanks {
+    as_written(source, token.span.start, trimmed_end(source, token.span))
   } else {
     token.items(source)
   }
 }
 
-proof fn token_is_trimmed(interior: Interior, source: Str, token: Token) {
+spec fn trimmed_end(source: [u8], text: Span) -> Int {
+  if line_break_size(source, text.end) == 0 { return text.end }
+  blanks_start(source, text.start, text.end)
+}
+
+// Where the blanks that are last between `start` and `end` begin.
+spec fn blanks_start(source: [u8], start: Int, end: Int) -> Int {
+  require start <= end
+  decreases end - start
+  claim start <= result <= end and (result == start or not is_blank(source, result - 1))
+  claim every at in result..end { is_blank(source, at) }
+
+  if start < end and is_blank(source, end - 1) { blanks_start(source, start, end - 1) } else { end }
+}
+
+proof fn token_is_trimmed(interior: Interior, token: Token) {
   spec string = interior.scope
-  spec start = interior.start
 
-  require string.source == source and token.fits(source) and is_classified(string, start, token)
+  require is_classified(string, interior.start, token)
 
-  claim token.items(source).filter(item => not is_trailing(string, start, item))
-    == left_of(source, token)
+  claim token.items(string.source).filter(item => not is_trailing(string, interior.start, item))
+    == left_of(string.source, token)
 
-  unfold is_classified(string, start, token)
-  if token.kind is :plain | :blanks and line_break_size(source, token.span.end) > 0 {
-    cut = without_last_blanks(source, token.span).end
-    written_parts_join(source, token.span.start, cut, token.span.end)
-    prove every item in as_written(source, token.span.start, cut) {
-      not is_trailing(string, start, item)
-    }
-
-    prove every item in as_written(source, cut, token.span.end) { is_trailing(string, start, item) }
+  unfold is_classified(string, interior.start, token)
+  if token.kind is :plain | :blanks {
+    text_is_trimmed(interior, token, token.span.end)
   } else {
-    prove every item in token.items(source) { not is_trailing(string, start, item) }
+    prove every item in token.items(string.source) { not is_trailing(string, interior.start, item) }
+  }
+}
+
+proof fn text_is_trimmed(interior: Interior, token: Token, end: Size) {
+  spec string = interior.scope
+  spec start = token.span.start
+
+  require token.kind is :plain | :blanks and is_classified(string, interior.start, token)
+  require start <= end <= token.span.end
+  decreases end
+
+  spec cut = trimmed_end(string.source, token.span)
+  claim as_written(string.source, start, end)
+      .filter(item => not is_trailing(string, interior.start, item))
+    == as_written(string.source, start, min(end, cut))
+
+  if end == start { return }
+  text_is_trimmed(interior, token, end - 1)
+  unfold is_classified(string, interior.start, token)
+  prove every item in written_at(string.source, end - 1) {
+    is_trailing(string, interior.start, item) == (cut < end)
   }
 }
 
