@@ -35,7 +35,6 @@ proof fn token_is_trimmed(interior: Interior, token: Token) {
   claim token.items(string.source).filter(item => not is_trailing(string, interior.start, item))
     == left_of(string.source, token)
 
-  unfold is_classified(string, interior.start, token)
   if token.kind is :plain | :blanks {
     text_is_trimmed(interior, token, token.span.end)
   } else {
@@ -58,7 +57,6 @@ proof fn text_is_trimmed(interior: Interior, token: Token, end: Size) {
 
   if end == start { return }
   text_is_trimmed(interior, token, end - 1)
-  unfold is_classified(string, interior.start, token)
   prove every item in written_at(string.source, end - 1) {
     is_trailing(string, interior.start, item) == (cut < end)
   }
