@@ -160,11 +160,13 @@ The folder definition/ says what a literal means, from your `Syntax` and the sou
 - **The margin.** `literal.margin`, the whitespace that's removed and the lines that are reported for lacking it are as described above and in NOTES.md.
 - **Trimming.** A style that asks for it loses just the spaces and tabs that are described above.
 
-These have claims of their own, which would catch some slips in that definition.
+The proofs go by your `Syntax`, and share the limits under "Describing a language". So a quote in a regex, or name characters that don't suit your language, can still end a hole in the wrong place, with no mistake reported. An `:unknown` escape or hex digits can still take the start of the next marker.
+
+The next rules of `parse` are also proved one by one, which would catch some slips in the definition.
 - A literal that parses by itself is passed over whole when the scan of a hole reaches its quote. The exception is where a bracket's or a comment's longer marker starts there, or a closing marker that's due and is at least as long.
 - A name is passed over whole when the scan of a hole reaches it, unless a marker is recognized at its start. So a quote or a prefix inside it opens nothing.
 - A hole ends when its scan reaches a closing marker that has any character that a name can't have, whatever follows. The exception is where a longer quote, bracket or comment opens there.
-- Where a `:lone` marker is recognized, it's a mistake at just its own span. The literal's end, and all that's written after the marker, are as if its text started there.
+- Where a `:lone` marker is recognized, it's a mistake at just its own span. It hides no closing quote, hole or bad escape that follows it.
 - A margin and trimming never remove anything but spaces, tabs and line breaks that are written as themselves. Every escape that stands for a character comes out, so an escaped tab always survives.
 - Trimming only takes a space or a tab that has nothing but more of those between it and a line break. It takes no hole or mistake, and nothing in a style that doesn't ask for it.
 - Every decoded character has exactly one span, which isn't empty and lies between the quotes. The spans of the characters, holes and mistakes are in order, and never overlap.
@@ -172,12 +174,14 @@ These have claims of their own, which would catch some slips in that definition.
 - `parse` fails with `:no_opening_quote` just where `opens_at` is false. Any other failure's spans lie between `at` and where it stopped, and cut no character, so they're safe to pass to `text_in`.
 - `parse` always ends, and never panics, short of running out of memory.
 
-Those are about `parse`. These are proved of `parse_forgiving`.
-- It returns exactly the strict literal if there is one. Otherwise it has one of its two mistakes, so a broken literal never passes for a good one.
+These are proved of `parse_forgiving`. A broken literal here is one that `parse` finds no end for. If `"Hi ${name` is left open, but later code happens to close the hole and then the quote, both parses take it for a good literal.
+- It returns just what `parse` does if that succeeds. A broken literal always has `:unfinished_literal` or `:broken_hole` among its mistakes.
 - A lexer can always carry on. It fails just where `opens_at` is false. The literal ends at or after the end of its opening quote, within the source, and cuts no character or CR LF.
-- A broken literal ends where the rules above say. In a `:single` or `:verbatim` style, its parts are exactly the characters, holes and mistakes that those rules give, less whatever is trimmed, each at its own span. In a `:margin` style it has all of those, except perhaps spaces, tabs and line breaks that are written as themselves. So no bad escape or `\t` is lost. In every style, nothing is left that trimming should have taken.
-- The spans of its characters, holes and mistakes lie within the literal, are in order, and never overlap. No piece of text is empty, or straight after another.
-- A literal that parses by itself is passed over whole in a broken hole too, with the same exception, and a `:lone` marker still hides nothing.
+- A broken literal ends where "Carrying on after a broken literal" says, and has nothing left that trimming should have taken.
+- In a `:single` or `:verbatim` style, a broken literal has exactly the characters, holes and mistakes that it should, each at its own span.
+- In a `:margin` style, a broken literal loses nothing but spaces, tabs and line breaks that are written as themselves, so it keeps every hole, bad escape and `\t`.
+- In every style, the spans of the characters, holes and mistakes lie within the literal, are in order, and never overlap. No piece of text is empty, or straight after another.
+- A literal that parses by itself is passed over whole in a broken hole too, with the same exception as for `parse`, and a `:lone` marker still hides nothing.
 - It always ends, and never panics, short of running out of memory.
 
 `mistakes`, `expressions`, `plain_text`, `characters` and `source_of_range` are proved to agree with the parts and with `source_of`.
@@ -189,7 +193,8 @@ Those are about `parse`. These are proved of `parse_forgiving`.
 - For a broken literal, what `literal.margin` is, and in a `:margin` style, just which whitespace is removed, which lines are reported for lacking the margin, and that nothing else is added.
 - That two syntaxes which differ only in trimming give the same ends, margins, holes and mistakes. The definition of those never asks whether a style trims, but no claim compares two parsers.
 - What `common_escapes()` and the default brackets hold.
+- That one call takes time in proportion to the source at worst.
 
-Beside their examples, the tests compare the results and failures of both parses with those of a slow, separate parser that cuts the margin from the lines before it decodes anything. They do that on every short literal from a few fragments and on random nested ones in one usual syntax, and on random literals in random syntaxes. test/large.stet parses a million lines, escapes, holes, spaces to trim and levels of nesting, and as many brackets, holes, strings and comments that are left open, though nothing bounds the time in general. test/importer.sh proves and runs three programs that import the package, two of which are the examples above.
+Beside their examples, the tests compare the results and failures of both parses with those of a slow, separate parser that cuts the margin from the lines before it decodes anything. They do that on every short literal from a few fragments and on random nested ones in one usual syntax, and on random literals in random syntaxes. test/large.stet parses a million lines, escapes, holes, spaces to trim and levels of nesting, and as many brackets, holes, strings and comments that are left open. test/importer.sh proves and runs three programs that import the package, two of which are the examples above.
 
 `span.text_in(source)` checks on every call that the span fits the text, and panics if it doesn't.
