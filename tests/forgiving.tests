@@ -1,5 +1,5 @@
 import interpolated { Pair, Parser, Problem, Span, Style, Syntax, common_escapes }
-import ./helpers { outline, span }
+import ./helpers { outline, outline_with_offsets, span }
 
 fn syntax() -> Syntax {
   escapes = common_escapes()
@@ -20,18 +20,10 @@ fn parser() -> Parser { Parser.new(syntax()) }
 fn with_breaks(text: Str) -> Text { text.replace("⏎", "\n").replace("␍", "\r") }
 fn with_symbols(text: Str) -> Text { text.replace("\n", "⏎").replace("\r", "␍") }
 
-fn bytes(range: Span) -> Text { "{range.start}..{range.end}" }
-
 // Returns the literal's end, and its parts with their spans.
 fn located(source: Str) -> (Int, List<Text>) {
   literal = parser().parse_forgiving(with_breaks(source), 0)
-  parts = literal.parts.map(part => match part {
-    :text(piece) => with_symbols(piece.text)
-    :hole(hole) => "hole {bytes(hole.span)} of {bytes(hole.expression)}"
-    :mistake(mistake) => "{mistake.problem.name} {bytes(mistake.span)}"
-  })
-
-  (literal.span.end, parts)
+  (literal.span.end, outline_with_offsets(literal).map(part => with_symbols(part)))
 }
 
 fn margin_of(source: Str) -> Span? { parser().parse_forgiving(with_breaks(source), 0).margin }

@@ -31,3 +31,21 @@ pub fn origins(parser: Parser, source: Str) -> List<Text> {
 
   found
 }
+
+// Lists the parts of the literal that is the whole of `source`, which both parses have to agree on.
+pub fn located_parts(parser: Parser, source: Str) -> List<Text> {
+  literal = parser.parse(source, 0)
+  expect literal.span == span(0, source.size) and parser.parse_forgiving(source, 0) == literal
+  outline_with_offsets(literal)
+}
+
+// Like `outline`, but with the offsets of each hole, its expression and each mistake.
+pub fn outline_with_offsets(literal: Literal) -> List<Text> {
+  literal.parts.map(part => match part {
+    :text(piece) => piece.text
+    :hole(hole) => "hole {offsets(hole.span)} of {offsets(hole.expression)}"
+    :mistake(mistake) => "{mistake.problem.name} {offsets(mistake.span)}"
+  })
+}
+
+fn offsets(range: Span) -> Text { "{range.start}..{range.end}" }
