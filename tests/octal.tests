@@ -35,3 +35,17 @@ test "an author's own escape for NUL can have digits after it" {
   own = quoted([Escape { marker: `\0`, meaning: :char('\0') }])
   expect located_parts(own, `"\012"`) == ["\u{0}12"]
 }
+
+// This uses no model, which could share a wrong rule with the parser.
+test "no octal escape passes for good text" {
+  parser = quoted(common_escapes())
+  width = each(1, 2, 3)
+  for number in 0..512 {
+    escape = `\` + number.to_radix(8, width)
+    if escape == `\0` { continue }  // It's a NUL, in octal too.
+
+    literal = parser.parse("\"a{escape}b\"", 0)
+    mistakes = literal.mistakes().map(mistake => (mistake.problem, mistake.span.start))
+    expect (escape, mistakes) == (escape, [(:unknown_escape, 2)])
+  }
+}
