@@ -14,6 +14,7 @@ The first six are true of the strict parse and the forgiving one alike.
 7. The forgiving parse gives exactly the strict literal if there is one. Otherwise it has an unfinished literal or a broken hole among its mistakes, so a broken literal never passes for a good one.
 8. A lexer can always carry on. The forgiving parse fails only where there's no opening quote. Its literal ends at or after the end of that quote, within the source, and cuts no character or CR LF.
 9. Trimming never changes a literal's end, margin, holes or mistakes, in either parse.
+10. With the common escapes, an octal escape never passes for good text, in either parse.
 
 ## Other rules
 - LF and CR LF both end a line, and decode to LF in every style, raw ones too. A lone CR is an ordinary character.

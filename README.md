@@ -110,6 +110,7 @@ An `Escape` is a marker and one of these meanings. `common_escapes()` has the us
 | Meaning | Marker | What it does |
 |-|-|-|
 | `:char('\t')` | `\t`, or a doubled quote | Stands for that character |
+| `:nul` | `\0` | Stands for NUL, but with a digit from 0 to 7 after it, the two are an unknown escape |
 | `:hex(2)` | `\x` | Reads that many hex digits, as a code point |
 | `:hex_until("}")` | `\u{` | Reads hex digits up to a closing marker |
 | `:utf16` | `\u` | Reads four hex digits, and joins a surrogate pair |
@@ -118,7 +119,7 @@ An `Escape` is a marker and one of these meanings. `common_escapes()` has the us
 | `:unknown` | `\` | With the next character, is a bad escape |
 | `:lone` | `$` in Dart | Is a bad escape by itself, and what follows is read as usual |
 
-There are no octal or named escapes (with `common_escapes()`, `\012` is a NUL and two digits), no holes without a closing marker (`$name`), and no heredocs. For Rust's `r#"…"#`, list a style for each number of `#` that you allow. A hole is scanned for your strings, brackets and comments alone, so a quote in a regex literal would open a string.
+Octal isn't decoded, so with `common_escapes()`, `\012` is the unknown escape `\01` and a `2`. Named escapes have to be listed one by one. There are no holes without a closing marker (`$name`), and no heredocs. For Rust's `r#"…"#`, list a style for each number of `#` that you allow. A hole is scanned for your strings, brackets and comments alone, so a quote in a regex literal would open a string.
 
 `:unknown` and hex digits can take the start of another marker. If `$` is `:unknown`, then `"5$"` is never closed, and the only mistake in `"$\q"` is `$\`. Likewise `\x` takes the `E` of a closing `EOF`. So give `:lone` to a marker that's wrong by itself. Its problem is `:lone_marker`.
 
@@ -166,6 +167,7 @@ The next rules of `parse` are also proved one by one, which would catch some sli
 - A literal that parses by itself is passed over whole when the scan of a hole reaches its quote. The exception is where a bracket's or a comment's longer marker starts there, or a closing marker that's due and is at least as long.
 - A name is passed over whole when the scan of a hole reaches it, unless a marker is recognized at its start. So a quote or a prefix inside it opens nothing.
 - A hole ends when its scan reaches a closing marker that has any character that a name can't have, whatever follows. The exception is where a longer quote, bracket or comment opens there.
+- In a style whose escapes are just `common_escapes()`, an octal escape never passes for good text. It's an unknown escape when the scan reaches it, unless the style's closing quote or a hole starts there. `\0` by itself doesn't count as one.
 - Where a `:lone` marker is recognized, it's a mistake at just its own span. It hides no closing quote, hole or bad escape that follows it.
 - A margin and trimming never remove anything but spaces, tabs and line breaks that are written as themselves. Every escape that stands for a character comes out, so an escaped tab always survives.
 - Trimming only takes a space or a tab that has nothing but more of those between it and a line break. It takes no hole or mistake, and nothing in a style that doesn't ask for it.
@@ -192,7 +194,7 @@ These are proved of `parse_forgiving`. A broken literal here is one that `parse`
 - Which opener, closer and stopping place a failure of `parse` names, and whether it's `:unclosed` or `:mismatched`.
 - For a broken literal, what `literal.margin` is, and in a `:margin` style, just which whitespace is removed, which lines are reported for lacking the margin, and that nothing else is added.
 - That two syntaxes which differ only in trimming give the same ends, margins, holes and mistakes. The definition of those never asks whether a style trims, but no claim compares two parsers.
-- What `common_escapes()` and the default brackets hold.
+- What else `common_escapes()` holds, and what the default brackets are.
 - That one call takes time in proportion to the source at worst.
 
 Beside their examples, the tests compare the results and failures of both parses with those of a slow, separate parser that cuts the margin from the lines before it decodes anything. They do that on every short literal from a few fragments and on random nested ones in one usual syntax, and on random literals in random syntaxes. test/large.stet parses a million lines, escapes, holes, spaces to trim and levels of nesting, and as many brackets, holes, strings and comments that are left open. test/importer.sh proves and runs three programs that import the package, two of which are the examples above.

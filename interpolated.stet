@@ -55,13 +55,14 @@ pub type ParseError = extent.ParseError
 pub type Unclosed = extent.Unclosed
 
 // The backslash escapes that most languages share: \n \r \t \0 \\ \" \' \$ \{ \} \x41 and \u{41}.
-// A backslash at the end of a line joins it to the next, and any other is a bad escape.
+// A backslash at the end of a line joins it to the next, and any other is a bad escape. So is an
+// octal escape, such as \033.
 pub fn common_escapes() -> List<Escape> {
   [
     Escape { marker: `\n`, meaning: :char('\n') },
     Escape { marker: `\r`, meaning: :char('\r') },
     Escape { marker: `\t`, meaning: :char('\t') },
-    Escape { marker: `\0`, meaning: :char('\0') },
+    Escape { marker: `\0`, meaning: :nul },
     Escape { marker: `\\`, meaning: :char('\\') },
     Escape { marker: `\"`, meaning: :char('"') },
     Escape { marker: `\'`, meaning: :char('\'') },

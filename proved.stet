@@ -1,8 +1,8 @@
 // What's proved of `common_escapes()`. The other proofs go by whichever escapes a Syntax has.
 
-import ./definition/markers
-import ./definition/steps { Scope }
-import ./interpolated { Style, Syntax, common_escapes }
+import ./definition/markers { escape_markers, marker_at, markers_in }
+import ./definition/steps { Scope, marked_step }
+import ./interpolated { Escape, Style, Syntax, common_escapes }
 
 // An octal escape never passes for good text. It's a mistake, unless the style's closing quote or
 // one of its holes is written there.
@@ -10,6 +10,24 @@ pub proof fn octal_escape_is_never_text(syntax: Syntax, style: Style, source: St
   spec string = Scope { syntax, source, place: :string(style) }
   claim if style.escapes == common_escapes() and is_octal_escape(source, at) {
     string.step_at(at).kind is :mistake(:unknown_escape) | :close | :open(_)
+  }
+
+  if style.escapes != common_escapes() or not is_octal_escape(source, at) { return }
+
+  // The backslash is a marker, so it isn't read as plain text.
+  backslash = Escape { marker: `\`, meaning: :unknown }
+  prove style.escapes.has(backslash)
+  prove markers_in(syntax, string.place).has(escape_markers(backslash)[0])
+  prove escape_markers(backslash)[0].is_at(source, at, [])
+  prove marker_at(syntax, string.place, source, at) is not none
+
+  // Each of the escapes that could win there makes a mistake of it.
+  found = marker_at(syntax, string.place, source, at) else return
+  prove markers_in(syntax, string.place).has(found)
+  prove every escape in common_escapes() {
+    if escape_markers(escape).has(found) {
+      marked_step(found, source, at + found.text.size).kind is :mistake(:unknown_escape)
+    }
   }
 }
 

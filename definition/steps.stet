@@ -65,6 +65,8 @@ pub spec fn escape_step(meaning: Meaning, marker: [u8], source: [u8], at: Int) -
 
   match meaning {
     :char(value) => step(:escaped(Int(value)), at)
+    :nul if source.get(at) is some('0'..='7') => step(:mistake(:unknown_escape), at + 1)
+    :nul => step(:escaped(0), at)
     :line_join => step(:line_join, at)
     :kept => step(:kept, at)
     :unknown => unknown_escape(source, at)

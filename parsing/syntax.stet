@@ -44,6 +44,7 @@ pub data Escape { marker: Text, meaning: Meaning }
 
 pub type Meaning =
   | char(Char)
+  | nul  // It's a NUL, but with a digit from 0 to 7 after it, the two are a bad escape.
   | hex(DigitCount)  // Exactly this many hex digits follow, as in `\x41`.
   | hex_until(Text)  // One or more hex digits follow, and then this marker, as in `\u{41}`.
   | utf16  // Four hex digits follow. A surrogate pair of these is one character, as in JSON.

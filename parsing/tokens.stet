@@ -186,6 +186,7 @@ fn escape_token(meaning: Meaning, source: Str, marker: Span) -> Token {
 
   reading = match meaning {
     :char(value) => return Token { kind: :escaped(value), span: marker }
+    :nul => return nul_token(source, marker)
     :line_join => return Token { kind: :line_join, span: marker }
     :kept => return Token { kind: :kept, span: marker }
     :unknown => return token(:mistake(:unknown_escape), marker.start, char_end(source, marker.end))
@@ -199,6 +200,15 @@ fn escape_token(meaning: Meaning, source: Str, marker: Span) -> Token {
     :char(value) => token(:escaped(value), marker.start, reading.end)
     :bad(problem) => token(:mistake(problem), marker.start, reading.end)
   }
+}
+
+// Whoever writes `\033` means an octal escape, and not a NUL and two digits.
+fn nul_token(source: Str, marker: Span) -> Token {
+  if source.get(marker.end) is some('0'..='7') {
+    return token(:mistake(:unknown_escape), marker.start, marker.end + 1)
+  }
+
+  Token { kind: :escaped('\0'), span: marker }
 }
 
 // Returns the end of the character at `at`, or `at` itself at the end of a line or of the source.

@@ -32,6 +32,7 @@ fn random_pair(edit rng: Rng) -> Pair {
 fn random_escape(edit rng: Rng) -> Escape {
   meanings: List<Meaning> = [
     :char(pick(edit rng, "\t\n é".char_list())),
+    :nul,
     :hex(u8(rng.between(1, 8))),
     :hex_until(random_marker(edit rng)),
     :utf16,
@@ -143,7 +144,7 @@ fn Writer.add_escape(edit self, escape: Escape) {
   for _ in 0..@rng.between(1, 2) {
     @text.add(escape.marker)
     match escape.meaning {
-      :hex(_) | :utf16 => @text.add(pick(edit @rng, numbers))
+      :nul | :hex(_) | :utf16 => @text.add(pick(edit @rng, numbers))
       :hex_until(closer) => @text.add(pick(edit @rng, numbers) + closer)
       :line_join | :unknown => @text.add(pick(edit @rng, layout + ["😀"]))
       :char(_) | :kept | :lone => {}
@@ -206,6 +207,7 @@ test "an escape that's accepted decodes when it's written correctly" (seed: u64)
     escape = random_escape(edit rng)
     (rest, value): (Text, Text) = match escape.meaning {
       :char(char) => ("", "{char}")
+      :nul => ("", "\0")
       :hex(count) => ("9".pad_start(count, '0'), "\t")
       :hex_until(closer) => ("9{closer}", "\t")
       :utf16 => ("0009", "\t")

@@ -367,6 +367,8 @@ fn read_escape(escape: Escape, cells: [Item], start: Int) -> (List<Item>, Int) {
     :line_join => return ([], at)
     :kept => return (copy cells[start..at], at)
     :char(char) => (:char(char), at)
+    :nul if char_at(cells, at) is some('0'..='7') => (:mistake(:unknown_escape), at + 1)
+    :nul => (:char('\0'), at)
     :unknown =>
       (:mistake(:unknown_escape), if char_at(cells, at) is none | some('\n') { at } else { at + 1 })
     :lone => (:mistake(:lone_marker), at)
