@@ -56,7 +56,7 @@ pub proof fn closer_after(grammar: Grammar, source: Str, context: Size, token: T
 }
 
 // A literal that parses by itself is passed over whole in a hole or a bracket, so nothing in it can
-// close that. Only another kind of marker, that's written there and is as long, can hide its quote.
+// close that. Only another kind of marker, that's recognized and is as long, can hide its quote.
 pub proof fn nested_literal_is_passed_over(
   grammar: Grammar,
   source: Str,
@@ -68,7 +68,7 @@ pub proof fn nested_literal_is_passed_over(
   spec code = Scope { syntax, source, place: :code(closer, is_hole) }
   claim if markers.style_at(syntax, source, at) is some(style)
       and true_end(syntax, source, at) is some(end)
-      and not is_quote_hidden(syntax, source, at, closer, style) {
+      and not is_quote_hidden(syntax, source, at, closer, is_hole, style) {
     closer_from(code, at) == closer_from(code, end)
   }
 
@@ -88,8 +88,8 @@ pub proof fn nested_literal_ends_no_broken_hole(
   spec string = Scope { syntax, source, place: :string(outer) }
   claim if markers.style_at(syntax, source, at) is some(style)
       and true_end(syntax, source, at) is some(end)
-      and (brackets.last() else hole) is :code(closer, _)
-      and not is_quote_hidden(syntax, source, at, closer, style) {
+      and (brackets.last() else hole) is :code(closer, is_hole)
+      and not is_quote_hidden(syntax, source, at, closer, is_hole, style) {
     guessed_closer(string, hole, brackets, at) == guessed_closer(string, hole, brackets, end)
   }
 
@@ -104,7 +104,7 @@ proof fn quote_is_recognized(grammar: Grammar, source: Str, at: Int, closer: [u8
   spec syntax = grammar.syntax
   spec code = Scope { syntax, source, place: :code(closer, is_hole) }
   claim if markers.style_at(syntax, source, at) is some(style)
-      and not is_quote_hidden(syntax, source, at, closer, style) {
+      and not is_quote_hidden(syntax, source, at, closer, is_hole, style) {
     markers.marker_at(syntax, code.place, source, at) is some(marker)
       and marker.text == style.open
       and marker.role == :open(:string(style))
@@ -112,7 +112,7 @@ proof fn quote_is_recognized(grammar: Grammar, source: Str, at: Int, closer: [u8
   }
 
   style = markers.style_at(syntax, source, at) else return
-  if is_quote_hidden(syntax, source, at, closer, style) { return }
+  if is_quote_hidden(syntax, source, at, closer, is_hole, style) { return }
 
   // The literal's quote matches in code too.
   letters = markers.letters_in(syntax, code.place)
@@ -126,12 +126,20 @@ proof fn quote_is_recognized(grammar: Grammar, source: Str, at: Int, closer: [u8
   prove markers.quotes(syntax).has(found)
 }
 
-spec fn is_quote_hidden(syntax: Syntax, source: [u8], at: Int, closer: [u8], style: Style) -> Bool {
-  others = [markers.closing(closer)]
+spec fn is_quote_hidden(
+  syntax: Syntax,
+  source: [u8],
+  at: Int,
+  closer: [u8],
+  is_hole: Bool,
+  style: Style,
+) -> Bool {
+  letters = words.name_letters(syntax.name_characters)
+  others = [markers.code_closing(syntax, closer, is_hole)]
     + markers.code_openers(syntax.brackets, is_hole: false)
     + syntax.comments.map(markers.comment_opener)
   any other in others {
-    other.text.size >= style.open.size and appears_at(source, other.text, at)
+    other.text.size >= style.open.size and other.is_at(source, at, letters)
   }
 }
 
