@@ -5,7 +5,7 @@ Should trimming take a space or a tab that's written as an escape? Its ticket sa
 
 ## Rules that must always hold
 The first six are true of the strict parse and the forgiving one alike.
-1. A brace or quote inside a nested string never closes the outer hole, however deep the nesting goes, and whichever characters the syntax gives its names.
+1. A brace or quote inside a nested string never closes the outer hole, however deep the nesting goes, however that string's quote is spelled, and whichever characters the syntax gives its names.
 2. Margins are removed before escapes are decoded, so an escaped tab always survives. It survives trimming too.
 3. Every decoded character maps to exactly one span of the source, which is the text that produced it. No two characters share any of it.
 4. Every bad escape is reported, and none hides the ones after it.
@@ -32,7 +32,7 @@ The first six are true of the strict parse and the forgiving one alike.
 - In a hole, a marker isn't recognized if it would start or end in the middle of a word, which is a run of ASCII letters, digits, underscores and the syntax's `name_characters`. So `or"x"` doesn't hold the raw string `r"x"`. A new word starts after each marker, so a hole that opens with `%e` does hold one in `%er"x"`.
 - An opening quote may end in the middle of a word, in a hole too, since what follows it is text. So the quote `%q` opens a string in `%qabc;`, and the quote `text` opens one in `texture`.
 - A hole's closing marker may also end in the middle of a word, if it has any character that a name can't have. So `%e` closes a hole in `%eb`, unless a longer marker is written there, but `end` closes nothing in `endpoint`. A bracket's closer never may, however it's spelled.
-- In a hole, a marker that could both close what's open and open something new closes it, as the second bar of `|x|` does.
+- In a hole, a marker that could both close what's open and open something new closes it, as the second bar of `|x|` does. Where that closer isn't recognized, because it would end in the middle of a word, an opening quote that's spelled like it opens its string.
 - In a hole, a closing bracket that isn't due is only refused if no other marker matches there, even a shorter one. So `${x}}` is a hole and a brace, even if `}}` is a bracket.
 - In a broken hole, a closing bracket that isn't due is read like any other plain code, a word or a character at a time. So a marker can start inside it: a stray `|}` ends a hole that `}` closes.
 - Inside a broken hole's open brackets, an opener or the due closer wins over the hole's closing marker, even if it's shorter. So `}}` doesn't end a hole in `{a}}`.

@@ -164,7 +164,7 @@ The folder definition/ says what a literal means, from your `Syntax` and the sou
 The proofs go by your `Syntax`, and share the limits under "Describing a language". So a quote in a regex, or name characters that don't suit your language, can still end a hole in the wrong place, with no mistake reported. An `:unknown` escape or hex digits can still take the start of the next marker.
 
 The next rules of `parse` are also proved one by one, which would catch some slips in the definition.
-- A literal that parses by itself is passed over whole when the scan of a hole reaches its quote. The exception is where a bracket's or a comment's longer marker starts there, or a closing marker that's due and is at least as long.
+- A literal that parses by itself is passed over whole when the scan of a hole reaches its quote. The exception is where a bracket's or a comment's longer marker is recognized there, or a closing marker that's due and is at least as long.
 - A name is passed over whole when the scan of a hole reaches it, unless a marker is recognized at its start. So a quote or a prefix inside it opens nothing.
 - A hole ends when its scan reaches a closing marker that has any character that a name can't have, whatever follows. The exception is where a longer quote, bracket or comment opens there.
 - In a style whose escapes are just `common_escapes()`, an octal escape never passes for good text. It's an unknown escape when the scan reaches it, unless the style's closing quote or a hole starts there. `\0` by itself doesn't count as one.

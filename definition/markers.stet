@@ -33,15 +33,18 @@ pub spec fn letters_in(syntax: Syntax, place: Place) -> [CharRange] {
   if place is :code(_, _) { name_letters(syntax.name_characters) } else { [] }
 }
 
+// The closer comes first, so where it's recognized, it wins over an opener that's spelled like it.
 pub spec fn markers_in(syntax: Syntax, place: Place) -> [Marker] {
+  [closer_of(syntax, place)] + inner_markers(syntax, place)
+}
+
+pub spec fn inner_markers(syntax: Syntax, place: Place) -> [Marker] {
   match place {
-    :string(style) => [closing(style.close)]
-      + code_openers(style.holes, is_hole: true)
-      + style.escapes.flat_map(escape_markers)
-    :code(closer, is_hole) => [code_closing(syntax, closer, is_hole)]
-      + openers(syntax).filter(opener => opener.text != closer)
-    :comment(pair, false) => [closing(pair.close)]
-    :comment(pair, true) => [closing(pair.close), Marker { text: pair.open, role: :open(place) }]
+    :string(style) =>
+      code_openers(style.holes, is_hole: true) + style.escapes.flat_map(escape_markers)
+    :code(_, _) => openers(syntax)
+    :comment(_, false) => []
+    :comment(pair, true) => [Marker { text: pair.open, role: :open(place) }]
   }
 }
 
@@ -100,6 +103,7 @@ pub spec fn code_closing(syntax: Syntax, text: [u8], is_hole: Bool) -> Marker {
   Marker { ..closing(text), may_end_in_word: is_hole and not could_be_name }
 }
 
+// If several are as long, this is the first of them.
 pub spec fn longest_at(markers: [Marker], source: [u8], at: Int, letters: [CharRange]) -> Marker? {
   opaque
 

@@ -185,7 +185,7 @@ pub fn hole_closer(grammar: Grammar, source: Str, hole: Frame) -> Span {
 fn stopped(grammar: Grammar, frame: Frame, token: Token, hole: Span?) -> ParseError {
   require frame.context < grammar.contexts.size
 
-  expected = grammar.contexts[frame.context].closer
+  expected = grammar.contexts[frame.context].closer.marker
   unclosed = Unclosed { opener: frame.opener, expected, stopped_at: token.span.start, hole }
   if token.kind is :stray_closer { :mismatched(unclosed) } else { :unclosed(unclosed) }
 }

@@ -28,14 +28,16 @@ pub type Grammar {
 pub type Context {
   pub readonly place: ProofOnly<Place>,
   pub readonly kind: ContextKind,
-  pub readonly closer: Text,
-  pub readonly rules: List<Rule>,             // The first that matches wins.
+  pub readonly closer: Rule,
+  pub readonly rules: List<Rule>,  // What opens or escapes there. The first that matches wins.
+  pub readonly stray_closers: List<Rule>,
   pub readonly may_start_token: [Bool; 256],  // Plain text runs on until such a byte.
 }
+  claim @closer.action is :close and every rule in @stray_closers { rule.action is :stray_closer }
   // No token starts in the middle of a character.
   claim every byte in 0x80..0xc0 { not @may_start_token[byte] }
   // Plain text never runs over a marker or a line break.
-  claim every rule in @rules { @may_start_token[rule.marker[0]] }
+  claim every rule in [@closer] + @rules + @stray_closers { @may_start_token[rule.marker[0]] }
   claim @may_start_token['\n'] and @may_start_token['\r']
   // It takes in all the blanks that follow it.
   claim not @may_start_token[' '] and not @may_start_token['\t']
@@ -177,12 +179,12 @@ fn comment_rule(
   nests = comment is :nesting_block(_)
   place: ProofOnly<Place> = proof_only(:comment(pair, nests))
   opener = Rule.new(pair.open, :open(first_comment + contexts.size, place))
-  var rules: List<Rule> = [Rule.new(pair.close, :close)]
-  if nests { rules.push(opener) }
+  closer = Rule.new(pair.close, :close)
+  rules: List<Rule> = if nests { [opener] } else { [] }
 
-  prove markers_of(rules) == markers.markers_in(syntax, place)
-  check_distinct(rules)
-  contexts.push(Context.new(place, :comment, pair.close, longest_first(rules)))
+  prove markers_of(rules) == markers.inner_markers(syntax, place)
+  check_distinct([closer] + rules)
+  contexts.push(Context.new(place, :comment, closer, rules, stray_closers: []))
   opener
 }
 
@@ -203,31 +205,16 @@ fn code_context(syntax: Syntax, closer: Closer, openers: [Rule]) -> Context {
   // What follows a hole is text, so `%e` closes one in `%eb`. But `end` doesn't in `endpoint`.
   may_end_in_word =
     closer.is_hole and not names.could_be_name(syntax.name_characters, closer.marker)
-  var rules: List<Rule> = [Rule { ..Rule.new(closer.marker, :close), may_end_in_word }]
-  spec closing = markers.code_closing(syntax, closer.marker, closer.is_hole)
+  closing = Rule { ..Rule.new(closer.marker, :close), may_end_in_word }
 
-  // A marker that both closes and opens, as in `|x|`, closes.
-  rules.append(without_marker(openers, closer.marker))
-  prove markers_of(rules)
-    == [closing] + markers_of(openers).filter(opener => opener.text != closer.marker)
-  prove if is_unambiguous(markers_of(openers)) { is_unambiguous(markers_of(rules)) }
-  rules = longest_first(rules)
-
-  spec ranked = rules
+  var strays = List<Rule>()
   for index, bracket in syntax.brackets {
-    invariant markers_of(rules)
-      == markers_of(ranked) + markers.stray_closers(syntax, closer.place())[..index]
+    invariant markers_of(strays) == markers.stray_closers(syntax, closer.place())[..index]
 
-    rules.push(Rule.new(bracket.close, :stray_closer))
+    strays.push(Rule.new(bracket.close, :stray_closer))
   }
 
-  Context.new(proof_only(closer.place()), :code(syntax.name_characters), closer.marker, rules)
-}
-
-fn without_marker(rules: [Rule], marker: Str) -> List<Rule> {
-  claim markers_of(result) == markers_of(rules).filter(other => other.text != marker)
-
-  rules.filter(rule => rule.marker != marker)
+  Context.new(proof_only(closer.place()), :code(syntax.name_characters), closing, openers, strays)
 }
 
 fn string_context(syntax: ProofOnly<Syntax>, style: Style, holes: [Rule]) -> Context {
@@ -244,21 +231,19 @@ fn string_context(syntax: ProofOnly<Syntax>, style: Style, holes: [Rule]) -> Con
     result.follows(syntax)
   }
 
-  var rules: List<Rule> = [Rule.new(style.close, :close)]
-  rules.extend(holes)
+  closer = Rule.new(style.close, :close)
+  var rules = copy holes
   for index, escape in style.escapes {
     invariant opens_no_more(rules, holes)
     invariant markers_of(rules)
-      == [markers.closing(style.close)]
-        + markers_of(holes)
-        + style.escapes[..index].flat_map(markers.escape_markers)
+      == markers_of(holes) + style.escapes[..index].flat_map(markers.escape_markers)
 
     rules.append(escape_rules(escape))
   }
 
-  check_distinct(rules)
+  check_distinct([closer] + rules)
   kind = ContextKind.string(style.lines, style.trims_line_ends)
-  Context.new(proof_only(:string(style)), kind, style.close, longest_first(rules))
+  Context.new(proof_only(:string(style)), kind, closer, rules, stray_closers: [])
 }
 
 fn escape_rules(escape: Escape) -> List<Rule> {
@@ -285,18 +270,28 @@ fn escape_rules(escape: Escape) -> List<Rule> {
 fn Context.new(
   place: ProofOnly<Place>,
   kind: ContextKind,
-  closer: Str,
-  take rules: List<Rule>,
+  take closer: Rule,
+  rules: [Rule],
+  take stray_closers: List<Rule>,
 ) -> Context {
   proved require if kind is :code(listed) { not words.has_blank(listed) }
-  claim result.rules == old rules and result.place == place and result.kind == kind
+  proved require closer.action is :close
+  proved require every rule in stray_closers { rule.action is :stray_closer }
+  claim result.place == place and result.kind == kind
+  claim result.closer == old closer and result.stray_closers == old stray_closers
+  claim is_permutation(result.rules, rules)
+  claim if is_unambiguous(markers_of(rules)) {
+    is_ranking(markers_of(result.rules), markers_of(rules))
+  }
 
   var may_start_token = [false; 256]
   may_start_token['\n'] = true
   may_start_token['\r'] = true
+  may_start_token[closer.marker[0]] = true
   for rule in rules { may_start_token[rule.marker[0]] = true }
+  for rule in stray_closers { may_start_token[rule.marker[0]] = true }
 
-  Context { place, kind, closer, rules, may_start_token }
+  Context { place, kind, closer, rules: longest_first(rules), stray_closers, may_start_token }
 }
 
 fn Rule.new(marker: Str, take action: Action) -> Rule {

@@ -136,7 +136,7 @@ pub fn next_token(scope: ProofOnly<Scope>, context: Context, source: Str, at: Si
   }
 
   if context.may_start_token[source[at]] {
-    if context.rules.first_where(rule => matches(context, source, at, rule)) is some(rule) {
+    if winning_rule(context, source, at) is some(rule) {
       prove first_rule(context, source, at) == rule.as_marker()
       return marked_token(rule, source, at)
     }
@@ -249,7 +249,20 @@ pub fn rule_at(grammar: Grammar, index: Size, source: Str, at: Size) -> read Rul
 
   context = grammar.contexts[index]
   proof first_rule_wins(context, source, Scope { syntax: grammar.syntax, source, place }, at)
-  context.rules.first_where(rule => matches(context, source, at, rule))
+  winning_rule(context, source, at)
+}
+
+fn winning_rule(context: Context, source: Str, at: Size) -> read Rule? {
+  require at <= source.size
+  claim result?.as_marker() == first_rule(context, source, at)
+  claim if result is some(rule) { matches(context, source, at, rule) }
+
+  inner: read Rule? = context.rules.first_where(rule => matches(context, source, at, rule))
+
+  // A marker that could both close and open, as in `|x|`, closes.
+  if (inner?.marker.size else 0) > context.closer.marker.size { return inner }
+  if matches(context, source, at, context.closer) { return context.closer }
+  inner else context.stray_closers.first_where(rule => matches(context, source, at, rule))
 }
 
 // Returns the context's closing marker if it matches at `at`, even where a longer marker does too.
@@ -260,9 +273,8 @@ pub fn closer_at(grammar: Grammar, index: Size, source: Str, at: Size) -> Span? 
   claim if result is some(closer) { closer.fits(source) }
 
   context = grammar.contexts[index]
-  proof has_one_closer(context, grammar.syntax)
-  closer = try context.rules.first_where(rule => rule.action is :close)
-  if matches(context, source, at, closer) { marker_span(closer, source, at) } else { none }
+  if not matches(context, source, at, context.closer) { return none }
+  marker_span(context.closer, source, at)
 }
 
 pub fn marker_span(rule: Rule, source: Str, at: Size) -> Span {

@@ -149,11 +149,12 @@ fn Scanner.is_broken(self, style: Style, hole: Opened) -> Bool {
 fn Scanner.broken_end(self, style: Style, hole: Opened) -> (Int, Text) {
   var due = List<Text>(), start = hole.end, at = start
   while at < @line_end(at) {
-    marker = @marker_in_code(start, at, due.last() else hole.closer, is_hole: due.is_empty())
-    if due.last() == marker {
+    (marker, closes) =
+      @marker_in_code(start, at, due.last() else hole.closer, is_hole: due.is_empty())
+    if closes and not due.is_empty() {
       _ = due.pop()
       start = at + marker.char_count()
-    } else if marker.is_empty() or due.is_empty() and marker == hole.closer {
+    } else if marker.is_empty() or closes {
       if @has_in_code(start, at, hole.closer, not @could_be_name(hole.closer)) {
         return (at + hole.closer.char_count(), hole.closer)
       }
@@ -185,8 +186,8 @@ fn Scanner.code_end(
 ) -> Int {
   var start = open.end, at = start
   loop {
-    marker = @marker_in_code(start, at, open.closer, is_hole)
-    if marker == open.closer { return at + marker.char_count() }
+    (marker, closes) = @marker_in_code(start, at, open.closer, is_hole)
+    if closes { return at + marker.char_count() }
     if not marker.is_empty() {
       start = @nested_end(marker, at, hole, is_one_line)
       at = start
@@ -201,13 +202,13 @@ fn Scanner.code_end(
 }
 
 // Returns the longest marker at `at` that opens something or is `closer`, or else an empty text.
-fn Scanner.marker_in_code(self, start: Int, at: Int, closer: Str, is_hole: Bool) -> Text {
-  markers = code_openers(@syntax) + [closer]
-  var before_text = @syntax.styles.map(style => style.open).filter(quote => quote != closer)
-  if is_hole and not @could_be_name(closer) { before_text.push(closer) }
-
-  found = markers.filter(each => @has_in_code(start, at, each, before_text.has(each)))
-  found.max_by(each => each.size) else ""
+// The Bool is true if it closes.
+fn Scanner.marker_in_code(self, start: Int, at: Int, closer: Str, is_hole: Bool) -> (Text, Bool) {
+  quotes = @syntax.styles.map(style => style.open)
+  found = code_openers(@syntax).filter(each => @has_in_code(start, at, each, quotes.has(each)))
+  opener = found.max_by(each => each.size) else ""
+  can_close = @has_in_code(start, at, closer, is_hole and not @could_be_name(closer))
+  if can_close and closer.size >= opener.size { (closer, true) } else { (opener, false) }
 }
 
 // Lists the markers that open something in a hole.

@@ -24,7 +24,7 @@ pub spec fn Context.letters(self) -> [CharRange] {
   if @kind is :code(listed) { name_letters(listed) } else { [] }
 }
 
-// True if the context has its place's markers, longest first, and then its stray closers.
+// True if the context has just its place's markers.
 pub spec fn Context.follows(self, syntax: Syntax) -> Bool {
   opaque
 
@@ -34,11 +34,10 @@ pub spec fn Context.follows(self, syntax: Syntax) -> Bool {
     :comment(_, _) => :comment
   }
 
-  written = markers.markers_in(syntax, @place)
   @kind == kind
-    and written.size <= @rules.size
-    and is_ranking(markers_of(@rules)[..written.size], written)
-    and markers_of(@rules)[written.size..] == markers.stray_closers(syntax, @place)
+    and @closer.as_marker() == markers.closer_of(syntax, @place)
+    and is_ranking(markers_of(@rules), markers.inner_markers(syntax, @place))
+    and markers_of(@stray_closers) == markers.stray_closers(syntax, @place)
 }
 
 // True if `ranked` has the markers that were written, longest first, and none has two meanings.

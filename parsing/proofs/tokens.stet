@@ -42,7 +42,14 @@ pub spec fn is_text(scope: Scope, start: Int, end: Int) -> Bool {
 }
 
 spec fn first_rule(context: Context, source: [u8], at: Int) -> Marker? {
-  markers.first_at(markers_of(context.rules), source, at, context.letters())
+  letters = context.letters()
+  closer = context.closer.as_marker()
+  inner = markers.first_at(markers_of(context.rules), source, at, letters)
+  if closer.is_at(source, at, letters) and closer.text.size >= (inner?.text.size else 0) {
+    return closer
+  }
+
+  inner else markers.first_at(markers_of(context.stray_closers), source, at, letters)
 }
 
 proof fn first_rule_wins(context: Context, source: Str, scope: Scope, at: Int) {
@@ -52,28 +59,8 @@ proof fn first_rule_wins(context: Context, source: Str, scope: Scope, at: Int) {
   claim (context.kind is :string(:single, _))
     == (scope.place is :string(style) and style.lines is :single)
 
-  written = markers.markers_in(scope.syntax, scope.place)
-  ranked = markers_of(context.rules)[..written.size]
-  first_is_longest(ranked, written, source, at, context.letters())
-}
-
-proof fn has_one_closer(context: Context, syntax: Syntax) {
-  require context.follows(syntax)
-
-  spec closer = markers.closer_of(syntax, context.place)
-  claim any rule in context.rules { rule.action is :close }
-  claim every rule in context.rules {
-    if rule.action is :close { rule.as_marker() == closer }
-  }
-
-  written = markers.markers_in(syntax, context.place)
-  ranked = markers_of(context.rules)[..written.size]
-  prove every marker in written {
-    if marker.role is :close { marker == closer }
-  }
-
-  prove ranked.has(closer)
-  prove every marker in ranked { written.has(marker) }
+  written = markers.inner_markers(scope.syntax, scope.place)
+  first_is_longest(markers_of(context.rules), written, source, at, context.letters())
 }
 
 proof fn blanks_are_text(context: Context, source: Str, scope: Scope, start: Int, end: Int) {
