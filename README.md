@@ -138,7 +138,7 @@ Offsets and spans count bytes of the source that you passed.
 | `piece.source_of_range(start, end)` | The source of several characters, to underline part of a regex, say |
 | `piece.characters()` | Each character, with its source |
 
-To parse a string that's nested in a hole, call `parse` at its quote, in the same source. That's when its own mistakes are reported. One call of `parse` takes time in proportion to the literal's size, with no limit on nesting, so parsing every level reads the innermost text once for each. A wide range of name characters costs no more than a narrow one, though the ranges are tried one by one.
+To parse a string that's nested in a hole, call `parse` at its quote, in the same source. That's when its own mistakes are reported. One call of `parse` takes time in proportion to the literal's size, with no limit on nesting, so parsing every level reads the innermost text once for each. A wide range of name characters costs no more than a narrow one, though the ranges are tried one by one. A long table of escapes is searched by halves, so those that a literal doesn't use cost it little.
 
 In a `:margin` style, a closing quote that's alone on its line sets the margin. The spaces and tabs before it are removed from each line, and so is the line break before it. The opening quote's line is dropped if the rest of it is blank. NOTES.md has the finer rules.
 
@@ -195,8 +195,8 @@ These are proved of `parse_forgiving`. A broken literal here is one that `parse`
 - For a broken literal, what `literal.margin` is, and in a `:margin` style, just which whitespace is removed, which lines are reported for lacking the margin, and that nothing else is added.
 - That two syntaxes which differ only in trimming give the same ends, margins, holes and mistakes. The definition of those never asks whether a style trims, but no claim compares two parsers.
 - What else `common_escapes()` holds, and what the default brackets are.
-- That one call takes time in proportion to the source at worst.
+- That one call takes time in proportion to the source at worst, and that unused escapes cost little.
 
-Beside their examples, the tests compare the results and failures of both parses with those of a slow, separate parser that cuts the margin from the lines before it decodes anything. They do that on every short literal from a few fragments and on random nested ones in one usual syntax, and on random literals in random syntaxes. test/large.stet parses a million lines, escapes, holes, spaces to trim and levels of nesting, and as many brackets, holes, strings and comments that are left open. test/importer.sh proves and runs three programs that import the package, two of which are the examples above.
+Beside their examples, the tests compare the results and failures of both parses with those of a slow, separate parser that cuts the margin from the lines before it decodes anything. They do that on every short literal from a few fragments and on random nested ones in one usual syntax, and on random literals in random syntaxes. test/large.stet parses a million lines, escapes, holes, spaces to trim and levels of nesting, and as many brackets, holes, strings and comments that are left open. test/escape_tables.stet times tables of 30,000 escapes against short ones. test/importer.sh proves and runs three programs that import the package, two of which are the examples above.
 
 `span.text_in(source)` checks on every call that the span fits the text, and panics if it doesn't.

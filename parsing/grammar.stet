@@ -6,10 +6,14 @@ import ../definition/markers { Marker, Place, Role }
 import ../definition/syntaxes { are_distinct, are_usable_pairs, is_marker }
 import ../definition/words { name_letters }
 import ./hex { hex_digits }
+import ./marker_index { MarkerIndex }
 import ./names
 import ./syntax { CharRange, Comment, Escape, Lines, Meaning, Pair, Style, Syntax, SyntaxError }
 
 pub const blanks = ascii_set(" \t")
+
+// Trying this many rules in turn is about as quick as searching an index.
+const max_unindexed_rules = 64
 
 // The first contexts are the syntax's styles, in its order. `quotes` has the rules that open them.
 pub type Grammar {
@@ -29,11 +33,15 @@ pub type Context {
   pub readonly place: ProofOnly<Place>,
   pub readonly kind: ContextKind,
   pub readonly closer: Rule,
-  pub readonly rules: List<Rule>,  // What opens or escapes there. The first that matches wins.
+  pub readonly rules: List<Rule>,    // What opens or escapes there. The first that matches wins.
+  pub readonly index: MarkerIndex?,  // Of `rules`, if there are many.
   pub readonly stray_closers: List<Rule>,
+  pub readonly may_start_rule: [Bool; 256],   // The first bytes of `rules`.
   pub readonly may_start_token: [Bool; 256],  // Plain text runs on until such a byte.
 }
   claim @closer.action is :close and every rule in @stray_closers { rule.action is :stray_closer }
+  claim if @index is some(index) { index.markers == @rules.map(rule => rule.marker) }
+  claim every rule in @rules { @may_start_rule[rule.marker[0]] }
   // No token starts in the middle of a character.
   claim every byte in 0x80..0xc0 { not @may_start_token[byte] }
   // Plain text never runs over a marker or a line break.
@@ -284,14 +292,29 @@ fn Context.new(
     is_ranking(markers_of(result.rules), markers_of(rules))
   }
 
-  var may_start_token = [false; 256]
+  var may_start_rule = [false; 256]
+  for rule in rules { may_start_rule[rule.marker[0]] = true }
+
+  var may_start_token = may_start_rule
   may_start_token['\n'] = true
   may_start_token['\r'] = true
   may_start_token[closer.marker[0]] = true
-  for rule in rules { may_start_token[rule.marker[0]] = true }
   for rule in stray_closers { may_start_token[rule.marker[0]] = true }
 
-  Context { place, kind, closer, rules: longest_first(rules), stray_closers, may_start_token }
+  ranked = longest_first(rules)
+  var index: MarkerIndex? = none
+  if ranked.size > max_unindexed_rules { index = MarkerIndex.new(ranked.map(rule => rule.marker)) }
+
+  Context {
+    place,
+    kind,
+    closer,
+    rules: ranked,
+    index,
+    stray_closers,
+    may_start_rule,
+    may_start_token,
+  }
 }
 
 fn Rule.new(marker: Str, take action: Action) -> Rule {

@@ -10,6 +10,7 @@ import ../definition/steps { Scope, Step }
 import ../definition/words { is_inside_word }
 import ./grammar { Context, Grammar, Rule, blanks, first_is_longest, markers_of }
 import ./hex
+import ./marker_index { MarkerIndex }
 import ./mistake { Problem }
 import ./names { is_in_name }
 import ./span { Span, char_at_boundary }
@@ -252,17 +253,55 @@ pub fn rule_at(grammar: Grammar, index: Size, source: Str, at: Size) -> read Rul
   winning_rule(context, source, at)
 }
 
-fn winning_rule(context: Context, source: Str, at: Size) -> read Rule? {
+inline fn winning_rule(context: Context, source: Str, at: Size) -> read Rule? {
   require at <= source.size
   claim result?.as_marker() == first_rule(context, source, at)
   claim if result is some(rule) { matches(context, source, at, rule) }
 
-  inner: read Rule? = context.rules.first_where(rule => matches(context, source, at, rule))
+  inner = inner_rule(context, source, at)
 
   // A marker that could both close and open, as in `|x|`, closes.
   if (inner?.marker.size else 0) > context.closer.marker.size { return inner }
   if matches(context, source, at, context.closer) { return context.closer }
   inner else context.stray_closers.first_where(rule => matches(context, source, at, rule))
+}
+
+// Returns the first of the context's `rules` that matches.
+inline fn inner_rule(context: Context, source: Str, at: Size) -> read Rule? {
+  require at <= source.size
+  claim result == context.rules.first_where(rule => matches(context, source, at, rule))
+
+  if not context.may_start_rule[try source.get(at)] { return none }
+  if context.index is some(index) { return indexed_rule(context, index, source, at) }
+  context.rules.first_where(rule => matches(context, source, at, rule))
+}
+
+fn indexed_rule(context: Context, index: MarkerIndex, source: Str, at: Size) -> read Rule? {
+  require at <= source.size
+  proved require index.markers == context.rules.map(rule => rule.marker)
+  claim result == context.rules.first_where(rule => matches(context, source, at, rule))
+
+  written = index.prefixes_of(source.bytes[at..])
+  var first = context.rules.size
+  for done, prefix in reverse written {
+    invariant first == context.rules.size
+      or first < context.rules.size and matches(context, source, at, context.rules[first])
+    invariant every longer in written[done..] {
+      longer.position >= first or not matches(context, source, at, context.rules[longer.position])
+    }
+
+    if prefix.position < first and matches(context, source, at, context.rules[prefix.position]) {
+      first = prefix.position
+    }
+  }
+
+  prove every position in 0..first {
+    not matches(context, source, at, context.rules[position])
+  } by {
+    prove index.markers[position] == context.rules[position].marker
+  }
+
+  context.rules.get(first)
 }
 
 // Returns the context's closing marker if it matches at `at`, even where a longer marker does too.

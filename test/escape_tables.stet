@@ -24,7 +24,7 @@ fn literal_of(text: Str) -> Text { "~{text.repeat(copies)}~" }
 // Takes the best of several runs, since other work on the machine can hold any one of them up.
 fn time_of<E>(work: fn() fails E) -> Duration {
   var best = 24h
-  for _ in 0..7 {
+  for _ in 0..20 {
     start = Clock.monotonic()
     work()
     best = min(best, Clock.monotonic() - start)

@@ -342,6 +342,30 @@ test "forbidding a lone marker reports each one, and hides no end, hole or other
   }
 }
 
+// The parser searches a long list of markers in another way. These ones sort among the syntax's
+// own, but no literal has their `@` or `~`.
+fn with_unused_markers(edit rng: Rng, syntax: Syntax) -> Syntax {
+  unused =
+    List.filled_by(100, number => random_marker(edit rng) + pick(edit rng, ["@", "~"]) + "{number}")
+  escapes = unused.map(marker => Escape { marker, meaning: :lone })
+  Syntax {
+    ..syntax,
+    styles: syntax.styles.map(style => Style { ..style, escapes: style.escapes + escapes }),
+    comments: syntax.comments + unused.map(marker => Comment.line(marker)),
+  }
+}
+
+test "many markers that a literal doesn't use change nothing" (seed: u64) {
+  set_time_limit(120s)
+  var writer = Writer.new(seed)
+  parser = Parser.new(with_unused_markers(edit writer.rng, writer.syntax))
+  comparison = Comparison { syntax: writer.syntax, parser }
+  for _ in 0..20 {
+    comparison.check(writer.next_literal())
+    comparison.check(writer.next_broken())
+  }
+}
+
 fn with_trimming(syntax: Syntax, trims_line_ends: Bool) -> Parser {
   styles = syntax.styles.map(style => Style { ..style, trims_line_ends })
   Parser.new(Syntax { ..syntax, styles })
