@@ -1,4 +1,4 @@
-import interpolated { CharRange, Escape, Pair, Parser, Style, Syntax, SyntaxError }
+import interpolated { CharRange, Escape, Pair, Parser, Style, Syntax, SyntaxError, common_escapes }
 import ./helpers { parser_of }
 
 fn quoted() -> Style {
@@ -54,6 +54,17 @@ test refusal {
 
 expect refusal(:invalid_range(CharRange { first: '\0', last: '\u{10ffff}' }))
   == "the range from U+0000 to U+10FFFF runs backwards, or holds a space, a tab, a CR or an LF"
+
+fn with_escapes(escapes: List<Escape>) -> Parser { parser_of([Style { ..quoted(), escapes }]) }
+fn line_join(marker: Str) -> Escape { Escape { marker, meaning: :line_join } }
+
+test "a second line join is refused under its own marker" {
+  expect with_escapes(common_escapes() + [line_join(`\`)]) fails :ambiguous_marker(`\`)
+  expect refusal(:ambiguous_marker(`\`)) == `the marker '\' has two meanings in the same place`
+
+  marker = each("^", "^ ")
+  expect with_escapes([line_join(marker), line_join(marker)]) fails :ambiguous_marker(marker)
+}
 
 fn message(source: Str) -> Text {
   parser = parser_of([quoted()])
