@@ -201,6 +201,40 @@ test "a syntax is refused only if a marker has two meanings, or would be read as
   }
 }
 
+// Each pair is a marker, and a copy of the syntax that lists it twice in one place.
+fn with_each_repeat(syntax: Syntax) -> List<(Text, Syntax)> {
+  var repeats = List<(Text, Syntax)>()
+  for style in syntax.styles {
+    repeats.push((style.open, Syntax { ..syntax, styles: [style, style] }))
+    for escape in style.escapes + [Escape { marker: style.close, meaning: :kept }] {
+      repeating = Style { ..style, escapes: style.escapes + [escape] }
+      repeats.push((escape.marker, Syntax { ..syntax, styles: [repeating] }))
+    }
+
+    for hole in style.holes {
+      repeats.push(
+        (hole.open, Syntax { ..syntax, styles: [Style { ..style, holes: [hole, hole] }] })
+      )
+    }
+  }
+
+  for pair in syntax.brackets {
+    repeats.push((pair.open, Syntax { ..syntax, brackets: [pair, pair] }))
+  }
+
+  for opener in code_openers(syntax) {
+    repeats.push((opener, Syntax { ..syntax, comments: syntax.comments + [:line(opener)] }))
+  }
+
+  repeats
+}
+
+test "a marker that's listed twice is named just as it's spelled in the syntax" (seed: u64) {
+  for (marker, syntax) in with_each_repeat(Writer.new(seed).syntax) {
+    expect Parser.new(syntax) fails :ambiguous_marker(marker)
+  }
+}
+
 test "an escape that's accepted decodes when it's written correctly" (seed: u64) {
   var rng = random.new(seed)
   for _ in 0..20 {
