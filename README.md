@@ -99,7 +99,7 @@ The forgiving parse has limits.
 ## Describing a language
 A `Syntax` has `styles`, and the `brackets` and `comments` that can appear in a hole. The brackets are `()`, `[]` and `{}` unless you list others. A `Style` has its `open` and `close` quotes, and any `escapes` and `holes`. Its `lines` are `:single`, `:verbatim` or `:margin`, and it can ask for `trims_line_ends`, which is described below.
 
-Where several markers match, the longest wins, so `"""` can stand beside `"`, `\(` beside `\`, and `{{` beside `{`. `Parser.new` fails if a marker has two meanings in one place, is empty, starts with a space or a tab, or has a line break. It also fails if a `:hex_until` escape's closing marker starts with a hex digit, or if a range of `name_characters` runs backwards or holds a space, a tab, a CR or an LF.
+Where several markers match, the longest wins, so `"""` can stand beside `"`, `\(` beside `\`, and `{{` beside `{`. `Parser.new` fails if a marker has two meanings in one place, is empty, starts with a space or a tab, or has a line break. It also fails if a `:hex_until` escape's closing marker starts with a hex digit, or if a range of `name_characters` runs backwards or holds a space, a tab, a CR or an LF. A refusal spells any marker just as your syntax does.
 
 One place is a style's text, with its closing quote, holes and escapes. Another is the inside of a nesting comment. All the markers that open a string, a bracket or a comment share a third, so a style that opens with `[` needs `brackets` without it. Listing a marker twice in one place counts as two meanings, though a `:line_join` can share its marker with something else.
 

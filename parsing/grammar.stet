@@ -322,6 +322,9 @@ fn Rule.new(marker: Str, take action: Action) -> Rule {
   Rule { marker, action }
 }
 
+// The marker as it's spelled in the Syntax, without the line break that a line join's rule adds.
+fn Rule.spelling(self) -> Str { @marker.trim_suffix("\n").trim_suffix("\r") }
+
 // A marker that started with a blank or had a line break could be mistaken for a line's layout.
 fn check_marker(marker: Str) {
   claim succeeds == is_marker(marker)
@@ -346,7 +349,7 @@ fn check_distinct(rules: [Rule]) {
       every earlier in 0..later { rules[earlier].marker != rules[later].marker }
     }
 
-    if seen.has(rule.marker) { fail SyntaxError.ambiguous_marker(rule.marker) }
+    if seen.has(rule.marker) { fail SyntaxError.ambiguous_marker(rule.spelling()) }
     seen.add(rule.marker)
   }
 }
