@@ -1,14 +1,11 @@
 # Notes
 
-## Open question
-Should trimming take a space or a tab that's written as an escape? Its ticket says that each line of the value loses those at its end, but rule 2 says that an escaped tab always survives. So an escape is never trimmed, be it `\t`, `\x20` or a `:kept` one that ends in a space or a tab, and what stands before it on its line stays too.
-
 ## Rules that must always hold
 The first six are true of the strict parse and the forgiving one alike.
 1. A brace or quote inside a nested string never closes the outer hole, however deep the nesting goes, however that string's quote is spelled, and whichever characters the syntax gives its names.
-2. Margins are removed before escapes are decoded, so an escaped tab always survives. It survives trimming too.
+2. Margins are removed before escapes are decoded, so an escaped tab always survives. No escape is ever trimmed, be it `\t`, `\x20` or a `:kept` one that ends in a space or a tab, and the spaces and tabs before one stay.
 3. Every decoded character maps to exactly one span of the source, which is the text that produced it. No two characters share any of it.
-4. Every bad escape is reported, and none hides the ones after it.
+4. Every bad escape is reported, and none hides the ones after it. The one exception is that an unknown escape or hex digits can take the start of the next marker.
 5. No source text crashes the parser or makes it hang.
 6. A marker that's a mistake by itself never hides a closing quote, a hole or another bad escape that follows it.
 7. The forgiving parse gives exactly the strict literal if there is one. Otherwise it has an unfinished literal or a broken hole among its mistakes, so a broken literal never passes for a good one.
@@ -26,7 +23,7 @@ The first six are true of the strict parse and the forgiving one alike.
 - A line that's joined to the one before still loses its margin. Joining the last line to the closing quote's is allowed, and adds nothing.
 - Trimming goes by the lines of the source. Spaces before a line join stay even if the line that's joined on is blank.
 - Trimming makes no line join of a `\` that only has spaces after it. With `common_escapes()`, that's still a bad escape, which takes the first space.
-- A bad escape stands for no text. An unknown one takes the next character with it, even a quote, but never a line break. An incomplete one ends at its last hex digit, or at its own closing marker if it has no digits. So `:unknown` and hex digits can take the start of another marker.
+- A bad escape stands for no text. An unknown one takes the next character with it, even a quote, but never a line break. An incomplete one ends at its last hex digit, or at its own closing marker if it has no digits.
 - A nested string's bad escapes are reported when that string is parsed, and not with the literal around it.
 - `parse` reports no bad escapes for a literal that has no end.
 - In a hole, a marker isn't recognized if it would start or end in the middle of a word, which is a run of ASCII letters, digits, underscores and the syntax's `name_characters`. So `or"x"` doesn't hold the raw string `r"x"`. A new word starts after each marker, so a hole that opens with `%e` does hold one in `%er"x"`.

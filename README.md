@@ -119,9 +119,11 @@ An `Escape` is a marker and one of these meanings. `common_escapes()` has the us
 | `:unknown` | `\` | With the next character, is a bad escape |
 | `:lone` | `$` in Dart | Is a bad escape by itself, and what follows is read as usual |
 
-Octal isn't decoded, so with `common_escapes()`, `\012` is the unknown escape `\01` and a `2`. Named escapes have to be listed one by one. There are no holes without a closing marker (`$name`), and no heredocs. For Rust's `r#"…"#`, list a style for each number of `#` that you allow. A hole is scanned for your strings, brackets and comments alone, so a quote in a regex literal would open a string.
+Octal isn't decoded, so with `common_escapes()`, `\012` is the unknown escape `\01` and a `2`. Named escapes have to be listed one by one. There are no holes without a closing marker (`$name`), and no heredocs. For Rust's `r#"…"#`, list a style for each number of `#` that you allow. A line join keeps the next line's indentation beyond any margin.
 
-`:unknown` and hex digits can take the start of another marker. If `$` is `:unknown`, then `"5$"` is never closed, and the only mistake in `"$\q"` is `$\`. Likewise `\x` takes the `E` of a closing `EOF`. So give `:lone` to a marker that's wrong by itself. Its problem is `:lone_marker`.
+A hole is scanned for your strings, brackets and comments alone. So a quote or a comment's marker is read as code in a regex literal, and in a format such as `{x:#x}` or `{x:'>9}`.
+
+`:unknown` and hex digits can take the start of another marker. If `$` is `:unknown`, then `"5$"` is never closed, and the only mistake in `"$\q"` is `$\`. Likewise `\x` takes the `E` of a closing `EOF`, and `\0` takes any octal digit. So give `:lone` to a marker that's wrong by itself. Its problem is `:lone_marker`.
 
 ## What you get back
 Offsets and spans count bytes of the source that you passed.
@@ -161,7 +163,7 @@ The folder definition/ says what a literal means, from your `Syntax` and the sou
 - **The margin.** `literal.margin`, the whitespace that's removed and the lines that are reported for lacking it are as described above and in NOTES.md.
 - **Trimming.** A style that asks for it loses just the spaces and tabs that are described above.
 
-The proofs go by your `Syntax`, and share the limits under "Describing a language". So a quote in a regex, or name characters that don't suit your language, can still end a hole in the wrong place, with no mistake reported. An `:unknown` escape or hex digits can still take the start of the next marker.
+The proofs go by your `Syntax`, and share the limits under "Describing a language". So a quote in a regex, or name characters that don't suit your language, can still end a hole in the wrong place, with no mistake reported. An unknown escape or hex digits can still take the start of the next marker.
 
 The next rules of `parse` are also proved one by one, which would catch some slips in the definition.
 - A literal that parses by itself is passed over whole when the scan of a hole reaches its quote. The exception is where a bracket's or a comment's longer marker is recognized there, or a closing marker that's due and is at least as long.
