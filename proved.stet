@@ -18,8 +18,6 @@ pub proof fn octal_escape_is_never_text(syntax: Syntax, style: Style, source: St
   backslash = Escape { marker: `\`, meaning: :unknown }
   prove style.escapes.has(backslash)
   prove markers_in(syntax, string.place).has(escape_markers(backslash)[0])
-  prove escape_markers(backslash)[0].is_at(source, at, [])
-  prove marker_at(syntax, string.place, source, at) is not none
 
   // Each of the escapes that could win there makes a mistake of it.
   found = marker_at(syntax, string.place, source, at) else return

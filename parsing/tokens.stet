@@ -123,10 +123,8 @@ pub fn next_token(scope: ProofOnly<Scope>, context: Context, source: Str, at: Si
 
   spec is_in_scope = is_context_for(context, source, scope)
   proof if is_in_scope { first_rule_wins(context, source, scope, at) }
-  proof unfold scope.step_at(at)
   if blanks.has(source[at]) {
     end = source.bytes.skip(at, blanks)
-    prove end == blanks_end(source, at)
     prove every start in at..end + 1 {
       if is_in_scope { is_text(scope, start, end) }
     } by {
@@ -137,12 +135,8 @@ pub fn next_token(scope: ProofOnly<Scope>, context: Context, source: Str, at: Si
   }
 
   if context.may_start_token[source[at]] {
-    if winning_rule(context, source, at) is some(rule) {
-      prove first_rule(context, source, at) == rule.as_marker()
-      return marked_token(rule, source, at)
-    }
+    if winning_rule(context, source, at) is some(rule) { return marked_token(rule, source, at) }
 
-    prove first_rule(context, source, at) is none
     if line_break_end(source, at) is some(end) {
       if context.kind is :string(:single, _) { return token(:cut_off, at, at) }
       return token(:line_break, at, end)
@@ -295,11 +289,7 @@ fn indexed_rule(context: Context, index: MarkerIndex, source: Str, at: Size) -> 
     }
   }
 
-  prove every position in 0..first {
-    not matches(context, source, at, context.rules[position])
-  } by {
-    prove index.markers[position] == context.rules[position].marker
-  }
+  prove every position in 0..first { not matches(context, source, at, context.rules[position]) }
 
   context.rules.get(first)
 }

@@ -52,13 +52,7 @@ proof fn marker_is_usable(scope: Scope, at: Int) {
 
   Scope { syntax, place, .. } = scope
   unfold is_usable_place(syntax, place)
-  prove every marker in markers_in(syntax, place) { is_usable_marker(syntax, place, marker) } by {
-    cases place
-  }
-
-  prove every marker in markers.stray_closers(syntax, place) {
-    is_usable_marker(syntax, place, marker)
-  }
+  prove every marker in markers_in(syntax, place) { is_usable_marker(syntax, place, marker) }
 }
 
 // A line comment does take the CR at its end.

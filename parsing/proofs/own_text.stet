@@ -61,7 +61,6 @@ proof fn text_is_reached(string: Scope, start: Int, from: Int, end: Int) {
   }
 
   if from >= end { return }
-  prove every marker in markers_in(string.syntax, string.place) { marker.role is not :line_comment }
   unfold marker_at(string.syntax, string.place, string.source, from)
   element_is_passed_over(string, start, from, from + 1)
   text_is_reached(string, start, from + 1, end)
