@@ -21,16 +21,10 @@ fn with_holes(added: [Escape]) -> Style {
 
 fn literal_of(text: Str) -> Text { "~{text.repeat(copies)}~" }
 
-// Takes the best of several runs, since other work on the machine can hold any one of them up.
 fn time_of<E>(work: fn() fails E) -> Duration {
-  var best = 24h
-  for _ in 0..20 {
-    start = Clock.monotonic()
-    work()
-    best = min(best, Clock.monotonic() - start)
-  }
-
-  best
+  start = Clock.monotonic()
+  work()
+  Clock.monotonic() - start
 }
 
 // Parses literals that have one byte between them.
@@ -60,8 +54,14 @@ fn Rivals.new(name: Str, short: Style, long: Style) -> Rivals {
 fn Rivals.compare(self, name: Str, source: Str) {
   if lex(@long, source) != lex(@short, source) { fail Failure.wrong_answer(name) }
 
-  usual = time_of(() => { _ = lex(@short, source) })
-  found = time_of(() => { _ = lex(@long, source) })
+  // Other work on the machine can hold any run up, so the two take turns, and their best runs
+  // count.
+  var usual = 24h, found = 24h
+  for _ in 0..20 {
+    usual = min(usual, time_of(() => { _ = lex(@short, source) }))
+    found = min(found, time_of(() => { _ = lex(@long, source) }))
+  }
+
   Console.print("  {name}: {found}, against {usual} with a short table")
   if found > usual * max_slowdown { fail Failure.too_slow(name) }
 }
