@@ -3,6 +3,7 @@
 import interpolated { Escape, Pair, Style, Syntax }
 import random
 import ./comparison { Comparison }
+import ./helpers { pick }
 
 fn usual(trims_line_ends: Bool = false) -> Comparison {
   holes: List<Pair> = [Pair { open: `${`, close: "}" }]
@@ -87,8 +88,6 @@ const text_fragments: List<Text> = [
 
 const line_starts: List<Text> = ["\n", "\n ", "\n  ", "\r\n  ", "\n   ", "\n\t"]
 const code_fragments: List<Text> = ["x", " ", "\n", `\`, "é", ">>", "# }\"\n", `/*'}*/`, `'}"\'`]
-
-fn pick(edit rng: random.Rng, choices: [Text]) -> Text { choices[rng.below(choices.size)] }
 
 // Writes a literal that has an end, with others nested up to `depth` deep.
 fn random_literal(edit rng: random.Rng, depth: Int) -> Text {

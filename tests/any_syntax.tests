@@ -6,7 +6,7 @@ import interpolated {
 }
 import random { Rng }
 import ./comparison { Comparison }
-import ./helpers { parts_of, span }
+import ./helpers { parts_of, pick, span }
 import ./model { code_openers, whole_marker }
 
 const marker_parts: List<Text> = [`"`, "'", `\`, "$", `{`, "}", ")", "|", "«", "r", "e", "_", "1"]
@@ -16,8 +16,6 @@ const layout: List<Text> = [
 ]
 
 const numbers: List<Text> = ["", "9", "41", "0e9", "20AC", "d83d", "DE00", "10ffff", "00110000"]
-
-fn pick<T: Copy>(edit rng: Rng, choices: [T]) -> T { choices[rng.below(choices.size)] }
 
 fn random_marker(edit rng: Rng) -> Text {
   var marker = pick(edit rng, marker_parts)

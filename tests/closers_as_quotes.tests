@@ -1,20 +1,16 @@
 // Syntaxes in which an opening quote is spelled like a hole's or a bracket's closer.
 
-import interpolated { CharRange, Pair, Parser, Style, Syntax, Unclosed, common_escapes }
-import ./helpers { located_parts, outline_with_offsets, span }
-
-fn with_hole(open: Str, close: Str) -> Style {
-  Style { open: `"`, close: `"`, escapes: common_escapes(), holes: [Pair { open, close }] }
-}
+import interpolated { CharRange, Pair, Parser, Style, Syntax, Unclosed }
+import ./helpers { located_parts, outline_with_offsets, span, style_with_hole }
 
 // `end` opens a string, which a semicolon closes.
 fn wordy(open: Str, close: Str) -> Syntax {
-  Syntax { styles: [with_hole(open, close), Style { open: "end", close: ";" }] }
+  Syntax { styles: [style_with_hole(open, close), Style { open: "end", close: ";" }] }
 }
 
 test "an apostrophe that starts a word opens a string, and otherwise closes the hole" {
   parser = Parser.new(Syntax {
-    styles: [with_hole("`", "'"), Style { open: "'", close: "'" }],
+    styles: [style_with_hole("`", "'"), Style { open: "'", close: "'" }],
     name_characters: [CharRange { first: '\'', last: '\'' }],
   })
 

@@ -1,9 +1,8 @@
-import interpolated { Comment, Pair, Parser, Style, Syntax, Unclosed }
-import ./helpers { parts_of, span }
+import interpolated { Comment, Pair, Parser, Syntax, Unclosed }
+import ./helpers { parts_of, span, usual_style }
 
 fn with_comments(comments: List<Comment>) -> Parser {
-  style = Style { open: `"`, close: `"`, holes: [Pair { open: `${`, close: "}" }] }
-  Parser.new(Syntax { styles: [style], comments })
+  Parser.new(Syntax { styles: [usual_style()], comments })
 }
 
 fn parser() -> Parser {

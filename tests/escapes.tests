@@ -1,10 +1,8 @@
 import interpolated { Escape, Parser, Style, common_escapes }
-import ./helpers { origins, parser_of, parts_of, span }
-
-fn quoted(escapes: List<Escape>) -> Parser { parser_of([Style { open: `"`, close: `"`, escapes }]) }
+import ./helpers { origins, parser_of, parts_of, span, with_escapes }
 
 fn parser() -> Parser {
-  quoted(common_escapes() + [Escape { marker: `\u`, meaning: :utf16 }])
+  with_escapes(common_escapes() + [Escape { marker: `\u`, meaning: :utf16 }])
 }
 
 fn parts(source: Str) -> List<Text> { parts_of(parser(), source) }
@@ -47,7 +45,7 @@ test "an incomplete escape leaves the closing quote alone" {
 test "an escape's closing marker can't start with a hex digit" {
   closer = each("end", "F", "0;")
   escape = Escape { marker: "&", meaning: :hex_until(closer) }
-  expect quoted([escape]) fails :closer_like_digit(closer)
+  expect with_escapes([escape]) fails :closer_like_digit(closer)
 }
 
 test "a number that's no character is reported" {
@@ -69,17 +67,20 @@ test "an unknown escape doesn't take a line break" {
   escapes: List<Escape> = [Escape { marker: `\`, meaning: :unknown }]
   verbatim = parser_of([Style { open: "'", close: "'", lines: :verbatim, escapes }])
   expect parts_of(verbatim, "'\\\r\na'") == [`unknown_escape(\)`, "\na"]
-  expect quoted(escapes).parse("\"\\\n\"", 0) fails :unclosed(_)
+  expect with_escapes(escapes).parse("\"\\\n\"", 0) fails :unclosed(_)
 }
 
 test "a doubled quote can be an escape" {
-  doubled = quoted([Escape { marker: `""`, meaning: :char('"') }])
+  doubled = with_escapes([Escape { marker: `""`, meaning: :char('"') }])
   expect parts_of(doubled, `""`).is_empty()
   expect origins(doubled, `"a"""`) == ["a", `""`]
 }
 
 test "a kept escape stays as it's written, and doesn't close the literal" {
-  raw = quoted([Escape { marker: `\"`, meaning: :kept }, Escape { marker: `\\`, meaning: :kept }])
+  raw = with_escapes([
+    Escape { marker: `\"`, meaning: :kept },
+    Escape { marker: `\\`, meaning: :kept },
+  ])
   expect origins(raw, `"\"\\"`) == [`\`, `"`, `\`, `\`]
 }
 
@@ -91,8 +92,8 @@ test "only a literal without mistakes has a plain text" {
 
 test "an escape can't share its marker, or end with an invalid one" {
   marker = each(`"`, `\n`)
-  expect quoted(common_escapes() + [Escape { marker, meaning: :kept }]) fails :ambiguous_marker(
-    marker
-  )
-  expect quoted([Escape { marker: "&", meaning: :hex_until("") }]) fails :invalid_marker("")
+  expect with_escapes(
+    common_escapes() + [Escape { marker, meaning: :kept }]
+  ) fails :ambiguous_marker(marker)
+  expect with_escapes([Escape { marker: "&", meaning: :hex_until("") }]) fails :invalid_marker("")
 }

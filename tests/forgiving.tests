@@ -1,13 +1,11 @@
-import interpolated { Pair, Parser, Problem, Span, Style, Syntax, common_escapes }
-import ./helpers { outline, outline_with_offsets, span }
+import interpolated { Pair, Parser, Problem, Span, Style, Syntax }
+import ./helpers { outline, outline_with_offsets, span, usual_style }
 
 fn syntax() -> Syntax {
-  escapes = common_escapes()
-  holes: List<Pair> = [Pair { open: `${`, close: "}" }]
   Syntax {
     styles: [
-      Style { open: `"`, close: `"`, escapes, holes },
-      Style { open: `"""`, close: `"""`, lines: :margin, escapes, holes },
+      usual_style(),
+      Style { ..usual_style(`"""`, `"""`), lines: :margin },
       Style { open: "'", close: "'" },
     ],
     comments: [:line("//")],

@@ -1,8 +1,38 @@
-import interpolated { Literal, Parser, Span, Style, Syntax }
+// The styles that most tests start from, and ways to write down what the parser returns.
+
+import interpolated { Escape, Literal, Pair, Parser, Span, Style, Syntax, common_escapes }
+import random { Rng }
 
 pub fn span(start: Size, end: Size) -> Span { Span { start, end } }
 
+pub fn pick<T: Copy>(edit rng: Rng, choices: [T]) -> T { choices[rng.below(choices.size)] }
+
+// A single-line style with the common escapes, and holes from `${` to `}`.
+pub fn usual_style(open: Str = `"`, close: Str = `"`) -> Style {
+  Style { open, close, escapes: common_escapes(), holes: [Pair { open: `${`, close: "}" }] }
+}
+
+// The usual style, with this kind of hole in place of its own.
+pub fn style_with_hole(open: Str, close: Str) -> Style {
+  Style { ..usual_style(), holes: [Pair { open, close }] }
+}
+
+// Python's f-strings, in which a doubled brace stands for one.
+pub fn python_style() -> Style {
+  escapes: List<Escape> = [
+    Escape { marker: `{{`, meaning: :char('{') },
+    Escape { marker: `}}`, meaning: :char('}') },
+  ]
+
+  Style { open: `f"`, close: `"`, escapes, holes: [Pair { open: `{`, close: `}` }] }
+}
+
 pub fn parser_of(styles: List<Style>) -> Parser { Parser.new(Syntax { styles }) }
+
+// Parses the usual style, with these escapes in place of the common ones.
+pub fn with_escapes(escapes: List<Escape>) -> Parser {
+  parser_of([Style { ..usual_style(), escapes }])
+}
 
 // Lists a literal's parts in a form that's easy to compare.
 pub fn outline(literal: Literal, source: Str) -> List<Text> {

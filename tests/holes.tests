@@ -1,5 +1,5 @@
-import interpolated { Escape, Hole, Pair, Parser, Style, Syntax, Unclosed, common_escapes }
-import ./helpers { parser_of, parts_of, span }
+import interpolated { Hole, Pair, Parser, Style, Syntax, Unclosed, common_escapes }
+import ./helpers { parser_of, parts_of, python_style, span, style_with_hole }
 
 fn styles() -> List<Style> {
   holes: List<Pair> = [
@@ -84,10 +84,6 @@ test "a quote that's a word opens a string at the start of a longer one, in a ho
   expect parts_of(wordy, source) == ["hole(texture};)"]
 }
 
-fn style_with_hole(open: Str, close: Str) -> Style {
-  Style { open: `"`, close: `"`, escapes: common_escapes(), holes: [Pair { open, close }] }
-}
-
 test "a hole's closer that isn't wholly a word closes it before a letter, in a nested string too" {
   lettered = parser_of([style_with_hole("%s", "%e")])
   expect parts_of(lettered, `"%s a %eb%s c %e"`) == ["hole( a )", "b", "hole( c )"]
@@ -119,19 +115,7 @@ test "a closing bracket that isn't due gives way to any other marker, even a sho
 }
 
 test "a doubled brace can be an escape beside a hole" {
-  python = parser_of([
-    Style {
-      open: `f"`,
-      close: `"`,
-      escapes: [
-        Escape { marker: `{{`, meaning: :char('{') },
-        Escape { marker: `}}`, meaning: :char('}') },
-      ],
-      holes: [Pair { open: `{`, close: `}` }],
-    },
-  ])
-
-  expect parts_of(python, `f"{{{x}}}"`) == [`{`, "hole(x)", "}"]
+  expect parts_of(parser_of([python_style()]), `f"{{{x}}}"`) == [`{`, "hole(x)", "}"]
 }
 
 test "the innermost thing that's left open is reported, with the hole that it's in" {

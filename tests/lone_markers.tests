@@ -1,15 +1,11 @@
 import interpolated { Escape, Pair, Parser, Problem, Style, common_escapes }
-import ./helpers { parser_of, parts_of, span }
+import ./helpers { parser_of, parts_of, python_style, span, usual_style }
 
 fn lone(marker: Str) -> Escape { Escape { marker, meaning: :lone } }
 
 fn dart() -> Parser {
-  escapes = common_escapes() + [lone("$")]
-  holes: List<Pair> = [Pair { open: `${`, close: "}" }]
-  parser_of([
-    Style { open: `"`, close: `"`, escapes, holes },
-    Style { open: "'", close: "'", lines: :margin, escapes, holes },
-  ])
+  style = Style { ..usual_style(), escapes: common_escapes() + [lone("$")] }
+  parser_of([style, Style { ..style, open: "'", close: "'", lines: :margin }])
 }
 
 test "a lone marker leaves the closing quote alone" {
@@ -34,19 +30,9 @@ test parts {
 }
 
 test "a brace can close a hole, be doubled, or be a mistake by itself" {
-  python = parser_of([
-    Style {
-      open: `f"`,
-      close: `"`,
-      escapes: [
-        Escape { marker: `{{`, meaning: :char('{') },
-        Escape { marker: `}}`, meaning: :char('}') },
-        lone("}"),
-      ],
-      holes: [Pair { open: `{`, close: `}` }],
-    },
-  ])
-
+  var style = python_style()
+  style.escapes.push(lone("}"))
+  python = parser_of([style])
   expect parts_of(python, `f"{x}}a}}"`) == ["hole(x)", "lone_marker(})", "a}"]
   expect parts_of(python, `f"{f"}"}!"`) == [`hole(f"}")`, "!"]
 }

@@ -1,9 +1,8 @@
-import interpolated { Lines, Pair, Parser, Style, common_escapes }
-import ./helpers { origins, parser_of, parts_of, span }
+import interpolated { Lines, Parser, Style }
+import ./helpers { origins, parser_of, parts_of, span, style_with_hole }
 
 fn parser(lines: Lines = :margin) -> Parser {
-  holes: List<Pair> = [Pair { open: "$(", close: ")" }]
-  parser_of([Style { open: "<<", close: ">>", lines, escapes: common_escapes(), holes }])
+  parser_of([Style { ..style_with_hole("$(", ")"), open: "<<", close: ">>", lines }])
 }
 
 fn parts(source: Str) -> List<Text> { parts_of(parser(), source) }

@@ -1,19 +1,14 @@
-import interpolated { CharRange, Pair, Parser, Style, Syntax, common_escapes }
+import interpolated { CharRange, Pair, Parser, Style, Syntax }
 import random
-import ./helpers { parts_of, span }
+import ./helpers { parts_of, pick, span, usual_style }
 
 const accented = CharRange { first: '\u{c0}', last: '\u{10ffff}' }
 
 fn only(char: Char) -> CharRange { CharRange { first: char, last: char } }
 
 fn syntax(name_characters: List<CharRange>) -> Syntax {
-  holes: List<Pair> = [Pair { open: `${`, close: "}" }]
   Syntax {
-    styles: [
-      Style { open: `"`, close: `"`, escapes: common_escapes(), holes },
-      Style { open: `r"`, close: `"` },
-      Style { open: "'", close: "'" },
-    ],
+    styles: [usual_style(), Style { open: `r"`, close: `"` }, Style { open: "'", close: "'" }],
     name_characters,
   }
 }
@@ -45,7 +40,7 @@ test "a name is passed over whole, whichever characters it has and markers it sp
   choices = "#$'()[]\\\{\u{7f}\u{80}ü\u{7ff}\u{800}名\u{ffff}😀\u{10ffff}".char_list()
   var ranges = List<CharRange>(), name = "x"
   for _ in 0..rng.between(1, 5) {
-    char = choices[rng.below(choices.size)]
+    char = pick(edit rng, choices)
     ranges.push(only(char))
     name.add(if rng.chance(0.5) { "{char}r" } else { "{char}" })
   }

@@ -1,11 +1,7 @@
-import interpolated { Escape, Pair, Parser, Style, common_escapes }
-import ./helpers { located_parts, parser_of }
+import interpolated { Escape, Parser, common_escapes }
+import ./helpers { located_parts, with_escapes }
 
-fn quoted(escapes: List<Escape>) -> Parser {
-  parser_of([Style { open: `"`, close: `"`, escapes, holes: [Pair { open: `${`, close: "}" }] }])
-}
-
-fn parts(source: Str) -> List<Text> { located_parts(quoted(common_escapes()), source) }
+fn parts(source: Str) -> List<Text> { located_parts(with_escapes(common_escapes()), source) }
 
 test "a zero and an octal digit are an unknown escape, and what follows is read as usual" {
   expect parts(`"\033[0m"`) == ["unknown_escape 1..4", "3[0m"]
@@ -22,7 +18,7 @@ test parts {
 }
 
 fn with_terminal_escape(marker: Str) -> Parser {
-  quoted(common_escapes() + [Escape { marker, meaning: :char('\u{1b}') }])
+  with_escapes(common_escapes() + [Escape { marker, meaning: :char('\u{1b}') }])
 }
 
 test "an author's longer marker wins, even if it's only one digit longer" {
@@ -32,13 +28,13 @@ test "an author's longer marker wins, even if it's only one digit longer" {
 }
 
 test "an author's own escape for NUL can have digits after it" {
-  own = quoted([Escape { marker: `\0`, meaning: :char('\0') }])
+  own = with_escapes([Escape { marker: `\0`, meaning: :char('\0') }])
   expect located_parts(own, `"\012"`) == ["\u{0}12"]
 }
 
 // This uses no model, which could share a wrong rule with the parser.
 test "no octal escape passes for good text" {
-  parser = quoted(common_escapes())
+  parser = with_escapes(common_escapes())
   width = each(1, 2, 3)
   for number in 0..512 {
     escape = `\` + number.to_radix(8, width)

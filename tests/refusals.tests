@@ -1,26 +1,24 @@
 import interpolated { CharRange, Escape, Pair, Parser, Style, Syntax, SyntaxError, common_escapes }
-import ./helpers { parser_of }
-
-fn quoted() -> Style {
-  Style { open: "'", close: "'", holes: [Pair { open: "<", close: ">" }] }
-}
+import ./helpers { parser_of, usual_style, with_escapes }
 
 // The proofs say that these are refused, but not which reason is given.
 test "no hole, bracket, comment or escape can have a marker that could be taken for layout" {
   marker = each("", " #", "\t#", "\n", "#\n#", "#\r")
   pair = each(Pair { open: marker, close: ";" }, Pair { open: ";", close: marker })
   syntax = each(
-    Syntax { styles: [Style { ..quoted(), holes: [pair] }] },
-    Syntax { styles: [Style { ..quoted(), escapes: [Escape { marker, meaning: :line_join }] }] },
+    Syntax { styles: [Style { ..usual_style(), holes: [pair] }] },
+    Syntax {
+      styles: [Style { ..usual_style(), escapes: [Escape { marker, meaning: :line_join }] }],
+    },
     Syntax {
       styles: [
-        Style { ..quoted(), escapes: [Escape { marker: "&", meaning: :hex_until(marker) }] },
+        Style { ..usual_style(), escapes: [Escape { marker: "&", meaning: :hex_until(marker) }] },
       ],
     },
-    Syntax { styles: [quoted()], brackets: [pair] },
-    Syntax { styles: [quoted()], comments: [:line(marker)] },
-    Syntax { styles: [quoted()], comments: [:block(pair)] },
-    Syntax { styles: [quoted()], comments: [:nesting_block(pair)] },
+    Syntax { styles: [usual_style()], brackets: [pair] },
+    Syntax { styles: [usual_style()], comments: [:line(marker)] },
+    Syntax { styles: [usual_style()], comments: [:block(pair)] },
+    Syntax { styles: [usual_style()], comments: [:nesting_block(pair)] },
   )
 
   expect Parser.new(syntax) fails :invalid_marker(marker)
@@ -28,7 +26,7 @@ test "no hole, bracket, comment or escape can have a marker that could be taken 
 
 fn with_range(range: CharRange) -> Parser {
   fine = CharRange { first: '!', last: '!' }
-  Parser.new(Syntax { styles: [quoted()], name_characters: [fine, range, fine] })
+  Parser.new(Syntax { styles: [usual_style()], name_characters: [fine, range, fine] })
 }
 
 test "a range can't run backwards or hold whitespace" {
@@ -55,7 +53,6 @@ test refusal {
 expect refusal(:invalid_range(CharRange { first: '\0', last: '\u{10ffff}' }))
   == "the range from U+0000 to U+10FFFF runs backwards, or holds a space, a tab, a CR or an LF"
 
-fn with_escapes(escapes: List<Escape>) -> Parser { parser_of([Style { ..quoted(), escapes }]) }
 fn line_join(marker: Str) -> Escape { Escape { marker, meaning: :line_join } }
 
 test "a second line join is refused under its own marker" {
@@ -67,7 +64,7 @@ test "a second line join is refused under its own marker" {
 }
 
 fn message(source: Str) -> Text {
-  parser = parser_of([quoted()])
+  parser = parser_of([Style { open: "'", close: "'", holes: [Pair { open: "<", close: ">" }] }])
   _ = parser.parse(source, 1) catch e { return "{e}" }
   "it has an end"
 }

@@ -1,15 +1,13 @@
-import interpolated { Escape, Literal, Pair, Parser, Span, Style, common_escapes }
+import interpolated { Escape, Literal, Parser, Span, Style }
 import random
-import ./helpers { parser_of, span }
+import ./helpers { parser_of, pick, span, usual_style }
 
 fn parser() -> Parser {
-  escapes = common_escapes()
-  holes: List<Pair> = [Pair { open: `${`, close: "}" }]
   kept = [`\ `, "\\\t", `\\`].map(marker => Escape { marker, meaning: :kept })
   parser_of([
-    Style { open: `"""`, close: `"""`, lines: :margin, escapes, holes, trims_line_ends: true },
-    Style { open: "~", close: "~", lines: :verbatim, escapes, holes, trims_line_ends: true },
-    Style { open: `"`, close: `"`, escapes, holes, trims_line_ends: true },
+    Style { ..usual_style(`"""`, `"""`), lines: :margin, trims_line_ends: true },
+    Style { ..usual_style("~", "~"), lines: :verbatim, trims_line_ends: true },
+    Style { ..usual_style(), trims_line_ends: true },
     Style { open: "|", close: "|", lines: :verbatim, trims_line_ends: true },
     Style { open: "'", close: "'", lines: :verbatim },
     Style { open: "<<", close: ">>", lines: :margin, trims_line_ends: true },
@@ -122,7 +120,7 @@ test "stripping a literal's lines in an editor doesn't change its value" (seed: 
   fragments = ["a", "é", "N", "·", "⇥", "␍a", `\t`, `\x20`, `\n`, `\\`, `\⏎·`]
   var rng = random.new(seed), body = ""
   for _ in 0..rng.below(8) {
-    for _ in 0..rng.below(6) { body.add(fragments[rng.below(fragments.size)]) }
+    for _ in 0..rng.below(6) { body.add(pick(edit rng, fragments)) }
     body.add("·⇥".repeat(rng.below(3)) + if rng.chance(0.5) { "⏎·" } else { "␍⏎·" })
   }
 
