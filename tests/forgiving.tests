@@ -1,5 +1,5 @@
 import interpolated { Pair, Parser, Problem, Span, Style, Syntax }
-import ./helpers { outline, outline_with_offsets, span, usual_style }
+import ./helpers { from_symbols, outline, outline_with_offsets, span, to_symbols, usual_style }
 
 fn syntax() -> Syntax {
   Syntax {
@@ -14,20 +14,16 @@ fn syntax() -> Syntax {
 
 fn parser() -> Parser { Parser.new(syntax()) }
 
-// In these tests, ⏎ stands for LF and ␍ for CR.
-fn with_breaks(text: Str) -> Text { text.replace("⏎", "\n").replace("␍", "\r") }
-fn with_symbols(text: Str) -> Text { text.replace("\n", "⏎").replace("\r", "␍") }
-
 // Returns the literal's end, and its parts with their spans.
 fn located(source: Str) -> (Int, List<Text>) {
-  literal = parser().parse_forgiving(with_breaks(source), 0)
-  (literal.span.end, outline_with_offsets(literal).map(part => with_symbols(part)))
+  literal = parser().parse_forgiving(from_symbols(source), 0)
+  (literal.span.end, outline_with_offsets(literal))
 }
 
-fn margin_of(source: Str) -> Span? { parser().parse_forgiving(with_breaks(source), 0).margin }
+fn margin_of(source: Str) -> Span? { parser().parse_forgiving(from_symbols(source), 0).margin }
 
 test "a literal that has an end is the strict one" {
-  source = with_breaks(each(`"" x`, `"a\q${f("}")}"`, `"""⏎  a⏎ b⏎  """`, `"${a +⏎ b}"`))
+  source = from_symbols(each(`"" x`, `"a\q${f("}")}"`, `"""⏎  a⏎ b⏎  """`, `"${a +⏎ b}"`))
   expect parser().parse_forgiving(source, 0) == parser().parse(source, 0)
 }
 
@@ -40,7 +36,7 @@ test "an unfinished literal ends before a forbidden line break, or with the sour
   expect located(`"a \q b \z␍⏎next`)
     == (
       10,
-      ["a ", "unknown_escape 3..5", " b ", "unknown_escape 8..10", "unfinished_literal 10..10"],
+      ["a·", "unknown_escape 3..5", "·b·", "unknown_escape 8..10", "unfinished_literal 10..10"],
     )
   expect located(`"`) == (1, ["unfinished_literal 1..1"])
   expect located(`"${a}⏎"`) == (5, ["hole 1..5 of 3..4", "unfinished_literal 5..5"])
@@ -49,7 +45,7 @@ test "an unfinished literal ends before a forbidden line break, or with the sour
 }
 
 test "an unfinished literal has no margin, and keeps its last line" {
-  expect located(`"""⏎  a⏎  `) == (10, ["  a⏎  ", "unfinished_literal 10..10"])
+  expect located(`"""⏎  a⏎  `) == (10, ["··a⏎··", "unfinished_literal 10..10"])
   expect located(`"""⏎a⏎`) == (6, ["a⏎", "unfinished_literal 6..6"])
   expect located(`""" ⏎`) == (5, ["unfinished_literal 5..5"])
   expect margin_of(each(`"""⏎  a⏎  `, `"""⏎a⏎`)) is none
@@ -64,21 +60,21 @@ test "an unfinished literal has no plain value" {
 }
 
 test "a hole that's never closed ends at the literal's closing quote" {
-  expect located(`"Hi ${name");`) == (11, ["Hi ", "hole 4..10 of 6..10", "broken_hole 10..10"])
+  expect located(`"Hi ${name");`) == (11, ["Hi·", "hole 4..10 of 6..10", "broken_hole 10..10"])
   expect located(`"${a", "b")`) == (10, ["hole 1..9 of 3..9", "broken_hole 9..9"])
   expect located(`"${"`) == (4, ["hole 1..3 of 3..3", "broken_hole 3..3"])
 }
 
 test "a hole whose brackets don't match ends at its closer" {
   expect located(`"${sum(a, {b}} \q" + 1`)
-    == (18, ["hole 1..14 of 3..13", "broken_hole 14..14", " ", "unknown_escape 15..17"])
+    == (18, ["hole 1..14 of 3..13", "broken_hole 14..14", "·", "unknown_escape 15..17"])
   expect located(`"${a)} ${b}"`)
-    == (12, ["hole 1..6 of 3..5", "broken_hole 6..6", " ", "hole 7..11 of 9..10"])
+    == (12, ["hole 1..6 of 3..5", "broken_hole 6..6", "·", "hole 7..11 of 9..10"])
 }
 
 test "a hole in a single-line style doesn't take a later line's closer" {
   expect located(`"Hi ${name⏎  y = 2⏎}⏎`)
-    == (10, ["Hi ", "hole 4..10 of 6..10", "broken_hole 10..10", "unfinished_literal 10..10"])
+    == (10, ["Hi·", "hole 4..10 of 6..10", "broken_hole 10..10", "unfinished_literal 10..10"])
   expect located(`"${a +⏎ b}"`) == (11, ["hole 1..10 of 3..9"])
 }
 
@@ -107,10 +103,10 @@ test "the closing quote after a broken hole sets the margin" {
     == (
       30,
       [
-        "a ",
+        "a·",
         "hole 8..13 of 10..13",
         "broken_hole 13..13",
-        "⏎\t",
+        "⏎⇥",
         "hole 18..22 of 20..21",
         "unknown_escape 22..24",
       ],
@@ -147,15 +143,15 @@ fn closed_by(close: Str, text: Str) -> Text {
     comments: [:block(Pair { open: "/*", close: "*/" })],
   })
 
-  source = with_breaks(text)
-  with_symbols(outline(varied.parse_forgiving(source, 0), source).join(", "))
+  source = from_symbols(text)
+  outline(varied.parse_forgiving(source, 0), source).map(part => to_symbols(part)).join(", ")
 }
 
 test closed_by {
   ">", `"<(a+>b"`            => "hole((a+), broken_hole(), b"
   "%e", `"<[a%eb"`           => "hole([a), broken_hole(), b"
-  "end", `"<(bend ends end"` => "hole((bend ends ), broken_hole()"
-  "}}", `"<({a}} }}"`        => `hole(({a}} ), broken_hole()`
+  "end", `"<(bend ends end"` => "hole((bend·ends·), broken_hole()"
+  "}}", `"<({a}} }}"`        => `hole(({a}}·), broken_hole()`
   "(>", `"<[(>"`             => "hole([(>), broken_hole()"
   "}", `"<a|}b"`             => "hole(a|), broken_hole(), b"
   ">", `"<r");⏎`             => `hole(r");), broken_hole(), unfinished_literal()`

@@ -34,6 +34,28 @@ pub fn with_escapes(escapes: List<Escape>) -> Parser {
   parser_of([Style { ..usual_style(), escapes }])
 }
 
+// Where whitespace matters, · stands for a space, ⇥ for a tab, ⏎ for LF, ␍ for CR and ⍽ for a
+// no-break space.
+const symbols: List<(Text, Text)> = [
+  ("·", " "),
+  ("⇥", "\t"),
+  ("⏎", "\n"),
+  ("␍", "\r"),
+  ("⍽", "\u{a0}"),
+]
+
+pub fn from_symbols(text: Str) -> Text {
+  var replaced: Text = text
+  for (symbol, whitespace) in symbols { replaced = replaced.replace(symbol, whitespace) }
+  replaced
+}
+
+pub fn to_symbols(text: Str) -> Text {
+  var replaced: Text = text
+  for (symbol, whitespace) in symbols { replaced = replaced.replace(whitespace, symbol) }
+  replaced
+}
+
 // Lists a literal's parts in a form that's easy to compare.
 pub fn outline(literal: Literal, source: Str) -> List<Text> {
   literal.parts.map(part => match part {
@@ -52,14 +74,15 @@ pub fn parts_of(parser: Parser, source: Str) -> List<Text> {
 
 // Lists the source text of each decoded character, in the literal that starts `source`.
 pub fn origins(parser: Parser, source: Str) -> List<Text> {
-  var found = List<Text>()
-  for part in parser.parse(source, 0).parts {
-    if part is :text(piece) {
-      for character in piece.characters() { found.push(character.source.text_in(source)) }
-    }
-  }
+  character_spans(parser.parse(source, 0)).map(each => copy each.text_in(source))
+}
 
-  found
+// Lists the span of each decoded character.
+pub fn character_spans(literal: Literal) -> List<Span> {
+  literal.parts.flat_map(part => match part {
+    :text(piece) => piece.characters().map(character => character.source)
+    :hole(_) | :mistake(_) => []
+  })
 }
 
 // Lists the parts of the literal that is the whole of `source`, which both parses have to agree on.
@@ -69,10 +92,11 @@ pub fn located_parts(parser: Parser, source: Str) -> List<Text> {
   outline_with_offsets(literal)
 }
 
-// Like `outline`, but with the offsets of each hole, its expression and each mistake.
+// Like `outline`, but with the offsets of each hole, its expression and each mistake, and with
+// symbols for the text's whitespace.
 pub fn outline_with_offsets(literal: Literal) -> List<Text> {
   literal.parts.map(part => match part {
-    :text(piece) => piece.text
+    :text(piece) => to_symbols(piece.text)
     :hole(hole) => "hole {offsets(hole.span)} of {offsets(hole.expression)}"
     :mistake(mistake) => "{mistake.problem.name} {offsets(mistake.span)}"
   })

@@ -1,6 +1,8 @@
-import interpolated { Escape, Literal, Parser, Span, Style }
+import interpolated { Escape, Literal, Parser, Style }
 import random
-import ./helpers { parser_of, pick, span, usual_style }
+import ./helpers {
+  character_spans, from_symbols, outline_with_offsets, parser_of, pick, span, usual_style,
+}
 
 fn parser() -> Parser {
   kept = [`\ `, "\\\t", `\\`].map(marker => Escape { marker, meaning: :kept })
@@ -15,48 +17,22 @@ fn parser() -> Parser {
   ])
 }
 
-// In these tests, · stands for a space, ⇥ for a tab, ⏎ for LF, ␍ for CR and N for a no-break space.
-fn from_symbols(text: Str) -> Text {
-  spaced = text.replace("·", " ").replace("⇥", "\t").replace("N", "\u{a0}")
-  spaced.replace("⏎", "\n").replace("␍", "\r")
-}
-
-fn to_symbols(text: Str) -> Text {
-  spaced = text.replace(" ", "·").replace("\t", "⇥").replace("\u{a0}", "N")
-  spaced.replace("\n", "⏎").replace("\r", "␍")
-}
-
-fn bytes(range: Span) -> Text { "{range.start}..{range.end}" }
-
-fn located(literal: Literal) -> List<Text> {
-  literal.parts.map(part => match part {
-    :text(piece) => to_symbols(piece.text)
-    :hole(hole) => "hole {bytes(hole.span)} of {bytes(hole.expression)}"
-    :mistake(mistake) => "{mistake.problem.name} {bytes(mistake.span)}"
-  })
-}
-
 fn parse(source: Str, at: Int = 0) -> Literal { parser().parse(from_symbols(source), at) }
-fn parts(source: Str) -> List<Text> { located(parse(source)) }
+fn parts(source: Str) -> List<Text> { outline_with_offsets(parse(source)) }
 
 fn forgiven(source: Str) -> List<Text> {
-  located(parser().parse_forgiving(from_symbols(source), 0))
-}
-
-fn character_spans(source: Str) -> List<Span> {
-  [:text(piece)] = parse(source).parts else panic("it's all text")
-  piece.characters().map(character => character.source)
+  outline_with_offsets(parser().parse_forgiving(from_symbols(source), 0))
 }
 
 test "each line loses the spaces and tabs at its end, and the rest keeps its spans" {
   source = `"""⏎··a··⏎··b⇥·⏎··"""`
   expect parts(source) == ["a⏎b"] and parse(source).margin == span(16, 18)
-  expect character_spans(source) == [span(6, 7), span(9, 10), span(12, 13)]
+  expect character_spans(parse(source)) == [span(6, 7), span(9, 10), span(12, 13)]
 }
 
 test "a CR LF ends a line, and a lone CR doesn't" {
   expect parts("~a·␍⏎··b··~") == ["a⏎··b··"]
-  expect character_spans("~a·␍⏎··b··~")[1] == span(3, 5)
+  expect character_spans(parse("~a·␍⏎··b··~"))[1] == span(3, 5)
   expect parts("~a·␍b·␍·⏎c·␍␍⏎~") == ["a·␍b·␍⏎c·␍⏎"]
 }
 
@@ -78,7 +54,7 @@ test "nothing is trimmed in a single-line style, or in one that doesn't ask for 
 test "a hole's code isn't trimmed, and a nested string follows its own style" {
   source = `~a·${x·⏎}·⏎b·${'c·⏎'}⏎~`
   expect parts(source) == ["a·", "hole 3..9 of 5..8", "⏎b·", "hole 13..21 of 15..20", "⏎"]
-  expect located(parse(source, 15)) == ["c·⏎"]
+  expect outline_with_offsets(parse(source, 15)) == ["c·⏎"]
 }
 
 test "spaces stay before a line join, an escape or the closing quote" {
@@ -97,7 +73,7 @@ test "a line that lacks the margin is still reported, and no empty text is left"
 }
 
 test "other kinds of space stay" {
-  expect parts("~a·N·⏎~") == ["a·N⏎"]
+  expect parts("~a·⍽·⏎~") == ["a·⍽⏎"]
   expect parts("~a\u{b}·⏎b\u{c}·⏎~") == ["a\u{b}⏎b\u{c}⏎"]
 }
 
@@ -117,7 +93,7 @@ test "the forgiving parse trims too, and an unfinished literal's end counts as a
 
 // This is what trimming is for. No line ends in a backslash, which a space would make a bad escape.
 test "stripping a literal's lines in an editor doesn't change its value" (seed: u64) {
-  fragments = ["a", "é", "N", "·", "⇥", "␍a", `\t`, `\x20`, `\n`, `\\`, `\⏎·`]
+  fragments = ["a", "é", "⍽", "·", "⇥", "␍a", `\t`, `\x20`, `\n`, `\\`, `\⏎·`]
   var rng = random.new(seed), body = ""
   for _ in 0..rng.below(8) {
     for _ in 0..rng.below(6) { body.add(pick(edit rng, fragments)) }
