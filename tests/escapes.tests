@@ -1,4 +1,6 @@
-import interpolated { Escape, Parser, Style, common_escapes }
+import interpolated { Escape, Parser, Style, Syntax, common_escapes }
+import random
+import ./generators { random_escape }
 import ./helpers { origins, parser_of, parts_of, span, with_escapes }
 
 fn parser() -> Parser {
@@ -96,4 +98,25 @@ test "an escape can't share its marker, or end with an invalid one" {
     common_escapes() + [Escape { marker, meaning: :kept }]
   ) fails :ambiguous_marker(marker)
   expect with_escapes([Escape { marker: "&", meaning: :hex_until("") }]) fails :invalid_marker("")
+}
+
+test "an escape that's accepted decodes when it's written correctly" (seed: u64) {
+  var rng = random.new(seed)
+  for _ in 0..20 {
+    escape = random_escape(edit rng)
+    (rest, value): (Text, Text) = match escape.meaning {
+      :char(char) => ("", "{char}")
+      :nul => ("", "\0")
+      :hex(count) => ("9".pad_start(count, '0'), "\t")
+      :hex_until(closer) => ("9{closer}", "\t")
+      :utf16 => ("0009", "\t")
+      :line_join => ("\n", "")
+      :kept => ("", escape.marker)
+      :unknown | :lone => continue
+    }
+
+    style = Style { open: "<", close: ">", escapes: [escape] }
+    parser = Parser.new(Syntax { styles: [style] }) catch _ { continue }
+    expect parser.parse("<{escape.marker}{rest}>", 0).plain_text() == value
+  }
 }

@@ -1,5 +1,8 @@
-import interpolated { Hole, Pair, Parser, Style, Syntax, Unclosed, common_escapes }
-import ./helpers { parser_of, parts_of, python_style, span, style_with_hole }
+import interpolated { CharRange, Hole, Pair, Parser, Style, Syntax, Unclosed, common_escapes }
+import random
+import ./generators { Writer, marker_parts, random_marker, random_range }
+import ./helpers { parser_of, parts_of, pick, python_style, span, style_with_hole }
+import ./model { code_openers }
 
 fn styles() -> List<Style> {
   holes: List<Pair> = [
@@ -158,4 +161,66 @@ test "a hole's or a bracket's marker can't have a second meaning" {
   expect parser_of([
     Style { open: "'", close: "'", holes: [Pair { open: "$", close: "" }] },
   ]) fails :invalid_marker("")
+}
+
+// This uses no model, which could share a wrong rule with the parser. No random marker has any of
+// the outer style's characters, but a literal's text often has the © that closes its hole.
+test "a literal that parses by itself is passed over whole in a hole" (seed: u64) {
+  set_time_limit(120s)
+  outer = Style { open: "<", close: ">", holes: [Pair { open: "[", close: "©" }] }
+  var seeds = random.new(seed)
+  for _ in 0..10 {
+    var writer = Writer.new(seeds.next())
+    parser = Parser.new(Syntax { ..writer.syntax, styles: writer.syntax.styles + [outer] })
+    for _ in 0..20 {
+      nested = writer.next_literal()
+      source = "<[{nested}© >"  // Without the space, `©>` would be one word in some syntaxes.
+      alone = parser.parse(source, 2) catch _ { continue }
+      if alone.span.text_in(source) != nested { continue }
+
+      // The longest marker wins, so the text may spell a bracket or a comment instead.
+      quote = writer.syntax.styles[alone.style].open
+      longer = code_openers(writer.syntax).filter(marker => marker.size > quote.size)
+      if longer.any(marker => nested.starts_with(marker)) { continue }
+
+      expect parser.parse(source, 0).expressions() == [alone.span]
+
+      // It's passed over in a broken hole too, which then ends with the source. But it has to parse
+      // by itself there as well, which the next test shows that it may not.
+      broken = "<[{nested}"
+      still_alone = parser.parse(broken, 2) catch _ { continue }
+      if still_alone.span != alone.span { continue }
+      expect parser.parse_forgiving(broken, 0).expressions() == [alone.span]
+    }
+  }
+}
+
+// The bracket `}e` is recognized at the end of the source, but not in the middle of the word `e©`.
+test "whether a nested literal has an end can depend on the character after it" {
+  parser = Parser.new(Syntax {
+    styles: [
+      Style { open: "1", close: "e", lines: :verbatim, holes: [Pair { open: "1", close: "}" }] },
+      Style { open: "<", close: ">", holes: [Pair { open: "[", close: "©" }] },
+    ],
+    brackets: [Pair { open: "}e", close: ")" }],
+    name_characters: [CharRange { first: '©', last: '©' }],
+  })
+
+  expect parser.parse("<[11\n}e© >", 2).span == span(2, 7)
+  expect parser.parse("<[11\n}e", 2) fails :unclosed(_)
+  expect parser.parse_forgiving("<[11\n}e", 0).expressions() == [span(2, 4)]
+}
+
+// This uses no model either. No random range has `!`, so the closer is never wholly a word.
+test "a closer that isn't wholly a word ends its hole, whatever text follows" (seed: u64) {
+  var rng = random.new(seed)
+  for _ in 0..20 {
+    close = pick(edit rng, marker_parts + [""]) + "!" + random_marker(edit rng)
+    style = Style { open: "<", close: ">", holes: [Pair { open: "#", close }] }
+    parser = Parser.new(Syntax { styles: [style], name_characters: [random_range(edit rng)] })
+    text = random_marker(edit rng)
+    inner = "<# {close}{text}>"
+    expect parts_of(parser, inner) == ["hole( )", text]
+    expect parts_of(parser, "<#{inner}{close}{text}>") == ["hole({inner})", text]
+  }
 }

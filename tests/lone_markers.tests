@@ -1,4 +1,5 @@
-import interpolated { Escape, Pair, Parser, Problem, Style, common_escapes }
+import interpolated { Escape, Pair, Parser, Problem, Style, Syntax, common_escapes }
+import ./generators { Writer }
 import ./helpers { parser_of, parts_of, python_style, span, usual_style }
 
 fn lone(marker: Str) -> Escape { Escape { marker, meaning: :lone } }
@@ -50,3 +51,30 @@ test "a lone marker is refused where another escape would be" {
 }
 
 expect "{Problem.lone_marker}" == "this can't stand by itself in a string"
+
+// This uses no model, which could share a wrong rule with the parser. No random marker has ©, but a
+// literal's text often does.
+test "forbidding a lone marker reports each one, and hides no end, hole or other mistake" (
+  seed: u64,
+) {
+  set_time_limit(120s)
+  var writer = Writer.new(seed)
+  lone = Escape { marker: "©", meaning: :lone }
+  styles = writer.syntax.styles.map(style => Style { ..style, escapes: style.escapes + [lone] })
+  lenient = Parser.new(writer.syntax)
+  strict = Parser.new(Syntax { ..writer.syntax, styles })
+  for _ in 0..50 {
+    source = writer.next_literal()
+    allowed = lenient.parse(source, 0) catch _ { continue }
+    expected = allowed.parts.flat_map(part => match part {
+      :text(piece) =>
+        piece.characters().map(each => each.source).filter(span => span.text_in(source) == "©")
+      :mistake(mistake) => [mistake.span]
+      :hole(_) => []
+    })
+
+    forbidden = strict.parse(source, 0)
+    expect forbidden.span == allowed.span and forbidden.expressions() == allowed.expressions()
+    expect forbidden.mistakes().map(mistake => mistake.span) == expected
+  }
+}

@@ -1,5 +1,8 @@
 import interpolated { CharRange, Escape, Pair, Parser, Style, Syntax, SyntaxError, common_escapes }
+import random
+import ./generators { Writer, has_closer_like_digit, is_ambiguous, random_syntax }
 import ./helpers { parser_of, usual_style, with_escapes }
+import ./model { code_openers }
 
 // The proofs say that these are refused, but not which reason is given.
 test "no hole, bracket, comment or escape can have a marker that could be taken for layout" {
@@ -73,4 +76,53 @@ test message {
   "=x"     => "no string starts at byte 1"
   "='a<b"  => "what opens at byte 3 has no closing >"
   "='<(b]" => "expected ) before the bracket at byte 5"
+}
+
+test "a syntax is refused only if a marker has two meanings, or would be read as a digit" (
+  seed: u64,
+) {
+  var rng = random.new(seed)
+  for _ in 0..20 {
+    syntax = random_syntax(edit rng)
+    match (is_ambiguous(syntax), has_closer_like_digit(syntax)) {
+      (false, false) => expect Parser.new(syntax) succeeds
+      (true, false) => expect Parser.new(syntax) fails :ambiguous_marker(_)
+      (false, true) => expect Parser.new(syntax) fails :closer_like_digit(_)
+      (true, true) => expect Parser.new(syntax) fails :ambiguous_marker(_) | :closer_like_digit(_)
+    }
+  }
+}
+
+// Each pair is a marker, and a copy of the syntax that lists it twice in one place.
+fn with_each_repeat(syntax: Syntax) -> List<(Text, Syntax)> {
+  var repeats = List<(Text, Syntax)>()
+  for style in syntax.styles {
+    repeats.push((style.open, Syntax { ..syntax, styles: [style, style] }))
+    for escape in style.escapes + [Escape { marker: style.close, meaning: :kept }] {
+      repeating = Style { ..style, escapes: style.escapes + [escape] }
+      repeats.push((escape.marker, Syntax { ..syntax, styles: [repeating] }))
+    }
+
+    for hole in style.holes {
+      repeats.push(
+        (hole.open, Syntax { ..syntax, styles: [Style { ..style, holes: [hole, hole] }] })
+      )
+    }
+  }
+
+  for pair in syntax.brackets {
+    repeats.push((pair.open, Syntax { ..syntax, brackets: [pair, pair] }))
+  }
+
+  for opener in code_openers(syntax) {
+    repeats.push((opener, Syntax { ..syntax, comments: syntax.comments + [:line(opener)] }))
+  }
+
+  repeats
+}
+
+test "a marker that's listed twice is named just as it's spelled in the syntax" (seed: u64) {
+  for (marker, syntax) in with_each_repeat(Writer.new(seed).syntax) {
+    expect Parser.new(syntax) fails :ambiguous_marker(marker)
+  }
 }

@@ -1,5 +1,6 @@
-import interpolated { Escape, Literal, Parser, Style }
+import interpolated { Escape, Literal, Parser, Style, Syntax }
 import random
+import ./generators { Writer }
 import ./helpers {
   character_spans, from_symbols, outline_with_offsets, parser_of, pick, span, usual_style,
 }
@@ -105,4 +106,28 @@ test "stripping a literal's lines in an editor doesn't change its value" (seed: 
   stripped = source.lines().map(line => line.trim_end_chars(ascii_set(" \t"))).join("\n")
   expect parser().parse(source, 0).plain_text() is not none
   expect parser().parse(stripped, 0).plain_text() == parser().parse(source, 0).plain_text()
+}
+
+fn with_trimming(syntax: Syntax, trims_line_ends: Bool) -> Parser {
+  styles = syntax.styles.map(style => Style { ..style, trims_line_ends })
+  Parser.new(Syntax { ..syntax, styles })
+}
+
+fn without_text(literal: Literal) -> Literal {
+  Literal { ..literal, parts: literal.parts.filter(part => part is not :text(_)) }
+}
+
+// This uses no model, which could share a wrong rule with the parser.
+test "trimming changes no end, margin, hole or mistake" (seed: u64) {
+  set_time_limit(120s)
+  var writer = Writer.new(seed)
+  trimming = with_trimming(writer.syntax, true)
+  keeping = with_trimming(writer.syntax, false)
+  for _ in 0..25 {
+    for source in [writer.next_literal(), writer.next_broken()] {
+      if not keeping.opens_at(source, 0) { continue }
+      expect without_text(trimming.parse_forgiving(source, 0))
+        == without_text(keeping.parse_forgiving(source, 0))
+    }
+  }
 }
