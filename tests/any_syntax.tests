@@ -1,10 +1,10 @@
 // Compares the parser with the model, for random syntaxes.
 
-import interpolated { Comment, Escape, Parser, Style, Syntax }
+import interpolated { Comment, Parser, Style, Syntax }
 import random { Rng }
 import ./comparison { Comparison }
 import ./generators { Writer, random_marker }
-import ./helpers { pick }
+import ./helpers { lone, pick }
 
 test "a literal in a random syntax agrees with the model" (seed: u64) {
   set_time_limit(120s)
@@ -43,7 +43,7 @@ test "a broken literal with more text after it agrees with the model" (seed: u64
 fn with_unused_markers(edit rng: Rng, syntax: Syntax) -> Syntax {
   unused =
     List.filled_by(100, number => random_marker(edit rng) + pick(edit rng, ["@", "~"]) + "{number}")
-  escapes = unused.map(marker => Escape { marker, meaning: :lone })
+  escapes = unused.map(marker => lone(marker))
   Syntax {
     ..syntax,
     styles: syntax.styles.map(style => Style { ..style, escapes: style.escapes + escapes }),

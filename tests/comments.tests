@@ -1,16 +1,14 @@
 import interpolated { Comment, Pair, Parser, Syntax, Unclosed }
 import ./helpers { parts_of, span, usual_style }
 
-fn with_comments(comments: List<Comment>) -> Parser {
-  Parser.new(Syntax { styles: [usual_style()], comments })
-}
-
 fn parser() -> Parser {
-  with_comments([
+  comments: List<Comment> = [
     :line("//"),
     :block(Pair { open: "/*", close: "*/" }),
     :nesting_block(Pair { open: "(*", close: "*)" }),
-  ])
+  ]
+
+  Parser.new(Syntax { styles: [usual_style()], comments })
 }
 
 test "a brace or quote in a comment doesn't count" {
@@ -38,11 +36,4 @@ test "a line comment that hides the hole's end leaves the hole unclosed" {
     stopped_at: 10,
     hole: span(1, 3),
   })
-}
-
-test "a comment's marker can't have a second meaning" {
-  expect with_comments([:line(`"`)]) fails :ambiguous_marker(`"`)
-  expect with_comments([:nesting_block(Pair { open: "#", close: "#" })]) fails :ambiguous_marker(
-    "#"
-  )
 }

@@ -44,12 +44,6 @@ test "an incomplete escape leaves the closing quote alone" {
   expect parts("\"{escape}\"") == ["malformed_escape({escape})"]
 }
 
-test "an escape's closing marker can't start with a hex digit" {
-  closer = each("end", "F", "0;")
-  escape = Escape { marker: "&", meaning: :hex_until(closer) }
-  expect with_escapes([escape]) fails :closer_like_digit(closer)
-}
-
 test "a number that's no character is reported" {
   escape = each(`\u{110000}`, `\u{dfff}`, `\u{10000000000000041}`, `\ud800`, `\udc00`)
   expect parts("\"{escape}\"") == ["not_a_character({escape})"]
@@ -90,14 +84,6 @@ test "only a literal without mistakes has a plain text" {
   expect parser().parse(`""`, 0).plain_text() == ""
   expect parser().parse(`"a\tb"`, 0).plain_text() == "a\tb"
   expect parser().parse(each(`"\q"`, `"a\q"`), 0).plain_text() is none
-}
-
-test "an escape can't share its marker, or end with an invalid one" {
-  marker = each(`"`, `\n`)
-  expect with_escapes(
-    common_escapes() + [Escape { marker, meaning: :kept }]
-  ) fails :ambiguous_marker(marker)
-  expect with_escapes([Escape { marker: "&", meaning: :hex_until("") }]) fails :invalid_marker("")
 }
 
 test "an escape that's accepted decodes when it's written correctly" (seed: u64) {

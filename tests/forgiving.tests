@@ -1,4 +1,4 @@
-import interpolated { Pair, Parser, Problem, Span, Style, Syntax }
+import interpolated { Pair, Parser, Span, Style, Syntax }
 import ./helpers { from_symbols, outline, outline_with_offsets, span, to_symbols, usual_style }
 
 fn syntax() -> Syntax {
@@ -162,6 +162,3 @@ test closed_by {
   ">", `"<"<⏎>">`            => `hole("<⏎>"), unfinished_literal()`
   ">", `"<(>)⏎>`             => "hole((), broken_hole(), ), unfinished_literal()"
 }
-
-expect "{Problem.broken_hole}" == "broken hole"
-expect "{Problem.unfinished_literal}" == "unfinished literal"

@@ -27,6 +27,8 @@ pub fn python_style() -> Style {
   Style { open: `f"`, close: `"`, escapes, holes: [Pair { open: `{`, close: `}` }] }
 }
 
+pub fn lone(marker: Str) -> Escape { Escape { marker, meaning: :lone } }
+
 pub fn parser_of(styles: List<Style>) -> Parser { Parser.new(Syntax { styles }) }
 
 // Parses the usual style, with these escapes in place of the common ones.

@@ -153,16 +153,6 @@ test "nesting has no limit" {
   expect parser().parse(source, 0).expressions() == [span(3, source.size - 2)]
 }
 
-test "a hole's or a bracket's marker can't have a second meaning" {
-  expect parser_of([
-    Style { open: "'", close: "'", holes: [Pair { open: "'", close: "}" }] },
-  ]) fails :ambiguous_marker("'")
-  expect parser_of([Style { open: "(", close: ")" }]) fails :ambiguous_marker("(")
-  expect parser_of([
-    Style { open: "'", close: "'", holes: [Pair { open: "$", close: "" }] },
-  ]) fails :invalid_marker("")
-}
-
 // This uses no model, which could share a wrong rule with the parser. No random marker has any of
 // the outer style's characters, but a literal's text often has the © that closes its hole.
 test "a literal that parses by itself is passed over whole in a hole" (seed: u64) {

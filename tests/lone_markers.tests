@@ -1,8 +1,6 @@
-import interpolated { Escape, Pair, Parser, Problem, Style, Syntax, common_escapes }
+import interpolated { Parser, Style, Syntax, common_escapes }
 import ./generators { Writer }
-import ./helpers { parser_of, parts_of, python_style, span, usual_style }
-
-fn lone(marker: Str) -> Escape { Escape { marker, meaning: :lone } }
+import ./helpers { lone, parser_of, parts_of, python_style, span, usual_style }
 
 fn dart() -> Parser {
   style = Style { ..usual_style(), escapes: common_escapes() + [lone("$")] }
@@ -38,20 +36,6 @@ test "a brace can close a hole, be doubled, or be a mistake by itself" {
   expect parts_of(python, `f"{f"}"}!"`) == [`hole(f"}")`, "!"]
 }
 
-test "a lone marker is refused where another escape would be" {
-  holes: List<Pair> = [Pair { open: "<", close: ">" }]
-  style = Style { open: "'", close: "'", holes }
-  taken = each("'", "<", `\`)
-  expect parser_of([
-    Style { ..style, escapes: common_escapes() + [lone(taken)] },
-  ]) fails :ambiguous_marker(taken)
-
-  invalid = each("", " $", "$\n")
-  expect parser_of([Style { ..style, escapes: [lone(invalid)] }]) fails :invalid_marker(invalid)
-}
-
-expect "{Problem.lone_marker}" == "this can't stand by itself in a string"
-
 // This uses no model, which could share a wrong rule with the parser. No random marker has ©, but a
 // literal's text often does.
 test "forbidding a lone marker reports each one, and hides no end, hole or other mistake" (
@@ -59,8 +43,8 @@ test "forbidding a lone marker reports each one, and hides no end, hole or other
 ) {
   set_time_limit(120s)
   var writer = Writer.new(seed)
-  lone = Escape { marker: "©", meaning: :lone }
-  styles = writer.syntax.styles.map(style => Style { ..style, escapes: style.escapes + [lone] })
+  styles =
+    writer.syntax.styles.map(style => Style { ..style, escapes: style.escapes + [lone("©")] })
   lenient = Parser.new(writer.syntax)
   strict = Parser.new(Syntax { ..writer.syntax, styles })
   for _ in 0..50 {

@@ -52,16 +52,3 @@ test "an offset that isn't at an opening quote is refused" {
   expect parser().opens_at(source, 1) and not parser().opens_at(source, at)
   expect parser().parse(source, at) fails :no_opening_quote(at)
 }
-
-test "a marker that could be taken for layout is refused" {
-  marker = each("", " '", "\t'", "'\n", "'\r")
-  expect parser_of([Style { open: marker, close: "'" }]) fails :invalid_marker(marker)
-  expect parser_of([Style { open: "'", close: marker }]) fails :invalid_marker(marker)
-}
-
-test "two styles can't share an opening quote" {
-  expect parser_of([
-    Style { open: "<", close: ">" },
-    Style { open: "<", close: "/" },
-  ]) fails :ambiguous_marker("<")
-}

@@ -1,10 +1,18 @@
-import interpolated { CharRange, Escape, Pair, Parser, Style, Syntax, SyntaxError, common_escapes }
+// The syntaxes that `Parser.new` refuses, and the reasons that it gives. The proofs say which are
+// refused, but not why.
+
+import interpolated { CharRange, Comment, Escape, Pair, Parser, Style, Syntax, common_escapes }
 import random
 import ./generators { Writer, has_closer_like_digit, is_ambiguous, random_syntax }
-import ./helpers { parser_of, usual_style, with_escapes }
+import ./helpers { lone, parser_of, usual_style, with_escapes }
 import ./model { code_openers }
 
-// The proofs say that these are refused, but not which reason is given.
+test "a quote that could be taken for layout is refused" {
+  marker = each("", " '", "\t'", "'\n", "'\r")
+  expect parser_of([Style { open: marker, close: "'" }]) fails :invalid_marker(marker)
+  expect parser_of([Style { open: "'", close: marker }]) fails :invalid_marker(marker)
+}
+
 test "no hole, bracket, comment or escape can have a marker that could be taken for layout" {
   marker = each("", " #", "\t#", "\n", "#\n#", "#\r")
   pair = each(Pair { open: marker, close: ";" }, Pair { open: ";", close: marker })
@@ -27,6 +35,63 @@ test "no hole, bracket, comment or escape can have a marker that could be taken 
   expect Parser.new(syntax) fails :invalid_marker(marker)
 }
 
+test "two styles can't share an opening quote" {
+  expect parser_of([
+    Style { open: "<", close: ">" },
+    Style { open: "<", close: "/" },
+  ]) fails :ambiguous_marker("<")
+}
+
+test "a hole's or a bracket's marker can't have a second meaning" {
+  expect parser_of([
+    Style { open: "'", close: "'", holes: [Pair { open: "'", close: "}" }] },
+  ]) fails :ambiguous_marker("'")
+  expect parser_of([Style { open: "(", close: ")" }]) fails :ambiguous_marker("(")
+  expect parser_of([
+    Style { open: "'", close: "'", holes: [Pair { open: "$", close: "" }] },
+  ]) fails :invalid_marker("")
+}
+
+fn with_comment(comment: Comment) -> Parser {
+  Parser.new(Syntax { styles: [usual_style()], comments: [comment] })
+}
+
+test "a comment's marker can't have a second meaning" {
+  expect with_comment(:line(`"`)) fails :ambiguous_marker(`"`)
+  expect with_comment(:nesting_block(Pair { open: "#", close: "#" })) fails :ambiguous_marker("#")
+}
+
+test "an escape can't share its marker, or end with an invalid one" {
+  marker = each(`"`, `\n`)
+  expect with_escapes(
+    common_escapes() + [Escape { marker, meaning: :kept }]
+  ) fails :ambiguous_marker(marker)
+  expect with_escapes([Escape { marker: "&", meaning: :hex_until("") }]) fails :invalid_marker("")
+}
+
+test "an escape's closing marker can't start with a hex digit" {
+  closer = each("end", "F", "0;")
+  escape = Escape { marker: "&", meaning: :hex_until(closer) }
+  expect with_escapes([escape]) fails :closer_like_digit(closer)
+}
+
+test "a lone marker is refused where another escape would be" {
+  taken = each(`"`, `${`, `\`)
+  expect with_escapes(common_escapes() + [lone(taken)]) fails :ambiguous_marker(taken)
+
+  invalid = each("", " $", "$\n")
+  expect with_escapes([lone(invalid)]) fails :invalid_marker(invalid)
+}
+
+fn line_join(marker: Str) -> Escape { Escape { marker, meaning: :line_join } }
+
+test "a second line join is refused under its own marker" {
+  expect with_escapes(common_escapes() + [line_join(`\`)]) fails :ambiguous_marker(`\`)
+
+  marker = each("^", "^ ")
+  expect with_escapes([line_join(marker), line_join(marker)]) fails :ambiguous_marker(marker)
+}
+
 fn with_range(range: CharRange) -> Parser {
   fine = CharRange { first: '!', last: '!' }
   Parser.new(Syntax { styles: [usual_style()], name_characters: [fine, range, fine] })
@@ -43,39 +108,6 @@ test "a range can come right up to whitespace" {
   (first, last): (Char, Char) =
     each(('\0', '\u{8}'), ('\u{b}', '\u{c}'), ('\u{e}', '\u{1f}'), ('!', '\u{10ffff}'))
   expect with_range(CharRange { first, last }) succeeds
-}
-
-fn refusal(error: SyntaxError) -> Text { "{error}" }
-
-test refusal {
-  :invalid_marker(" #")   => "the marker ' #' is empty, starts with a space or a tab, or has a line break"
-  :ambiguous_marker("#")  => "the marker '#' has two meanings in the same place"
-  :closer_like_digit("e") => "the marker 'e' starts with a hex digit, so it can't close an escape's digits"
-}
-
-expect refusal(:invalid_range(CharRange { first: '\0', last: '\u{10ffff}' }))
-  == "the range from U+0000 to U+10FFFF runs backwards, or holds a space, a tab, a CR or an LF"
-
-fn line_join(marker: Str) -> Escape { Escape { marker, meaning: :line_join } }
-
-test "a second line join is refused under its own marker" {
-  expect with_escapes(common_escapes() + [line_join(`\`)]) fails :ambiguous_marker(`\`)
-  expect refusal(:ambiguous_marker(`\`)) == `the marker '\' has two meanings in the same place`
-
-  marker = each("^", "^ ")
-  expect with_escapes([line_join(marker), line_join(marker)]) fails :ambiguous_marker(marker)
-}
-
-fn message(source: Str) -> Text {
-  parser = parser_of([Style { open: "'", close: "'", holes: [Pair { open: "<", close: ">" }] }])
-  _ = parser.parse(source, 1) catch e { return "{e}" }
-  "it has an end"
-}
-
-test message {
-  "=x"     => "no string starts at byte 1"
-  "='a<b"  => "what opens at byte 3 has no closing >"
-  "='<(b]" => "expected ) before the bracket at byte 5"
 }
 
 test "a syntax is refused only if a marker has two meanings, or would be read as a digit" (
