@@ -21,64 +21,32 @@ fn new_parser(trims_line_ends: Bool = false) -> Parser {
   })
 }
 
-fn try_body(name: Str, body: Str, is_right: fn(Literal) -> Bool) {
-  parser = new_parser()
-  source = "<<{body}>>"
+// Parses the source, prints how long that took, and then checks the answer.
+fn try_source<E>(
+  name: Str,
+  source: Str,
+  parse: fn(Str) -> Literal fails E,
+  is_right: fn(Literal) -> Bool,
+) {
   start = Clock.monotonic()
-  literal = parser.parse(source, 0)
+  literal = parse(source)
   Console.print("{name}: {source.size.with_commas()} bytes in {Clock.monotonic() - start}")
-  if literal.span.end != source.size or not is_right(literal) { fail WrongAnswer { name } }
+  if not is_right(literal) { fail WrongAnswer { name } }
 }
 
-// Parses a literal that has no end, and checks where it's ended and how many mistakes it has.
-fn try_broken(name: Str, literal: Str, rest: Str, mistakes: Int) {
-  parser = new_parser()
-  source = literal + rest
-  start = Clock.monotonic()
-  found = parser.parse_forgiving(source, 0)
-  Console.print("{name}: {source.size.with_commas()} bytes in {Clock.monotonic() - start}")
-  if found.span.end != literal.size or found.mistakes().size != mistakes {
-    fail WrongAnswer { name }
-  }
+// Parses a multi-line literal, which has to end with the source.
+fn try_body(name: Str, body: Str, is_right: fn(Literal) -> Bool, trims_line_ends: Bool = false) {
+  parser = new_parser(trims_line_ends)
+  whole = "<<{body}>>"
+  try_source(
+    name,
+    whole,
+    source => parser.parse(source, 0),
+    literal => { literal.span.end == whole.size and is_right(literal) },
+  )
 }
 
-fn try_broken_literals() {
-  try_broken("unfinished lines", "<<" + " a\\q\n".repeat(count), "", mistakes: count + 1)
-  try_broken("unfinished holes", `"` + `a${f("")}`.repeat(count), "\n", mistakes: 1)
-  try_broken("open brackets", `"${` + "(".repeat(count) + `}"`, ";", mistakes: 1)
-  try_broken("stray brackets", `"${` + ")".repeat(count) + `"`, ";", mistakes: 1)
-  try_broken("false closers", `"%s(` + "%".repeat(count) + `%e"`, ";", mistakes: 1)
-  try_broken("closed strings", `"${` + `"}"`.repeat(count), "\n", mistakes: 2)
-  try_broken("open strings", `"${"`, `${"`.repeat(count), mistakes: 1)
-  try_broken("open comments", `"${` + "/* ".repeat(count), "", mistakes: 2)
-
-  // Each of the twenty holes is read to the end of the source, and so is a string that opens in
-  // one.
-  try_broken("open holes", "<<" + "\n$\{x".repeat(20), "\n$\{x".repeat(count), mistakes: 21)
-  line = "\n$\{<<"
-  try_broken("open holes and strings", "<<" + line.repeat(20), line.repeat(count), mistakes: 21)
-}
-
-// Parses a literal in a style that trims, and checks its value.
-fn try_trimmed(name: Str, body: Str, value: Str) {
-  parser = new_parser(trims_line_ends: true)
-  source = "<<{body}>>"
-  start = Clock.monotonic()
-  literal = parser.parse(source, 0)
-  Console.print("{name}: {source.size.with_commas()} bytes in {Clock.monotonic() - start}")
-  if literal.plain_text() != value { fail WrongAnswer { name } }
-}
-
-fn try_trimmed_literals() {
-  spaces = " ".repeat(count)
-  try_trimmed("trimmed lines", "\n  a b \t".repeat(count) + "\n\n  ", "a b\n".repeat(count))
-  try_trimmed("trimmed spaces", "a{spaces}\n{spaces}\nb", "a\n\nb")
-  inner = "{spaces}a{spaces}b\n{spaces}c{spaces}"
-  try_trimmed("spaces that stay", inner, inner)
-  try_trimmed("spaces between escapes", ` \t`.repeat(count) + " \nb", " \t".repeat(count) + "\nb")
-}
-
-fn main() {
+fn try_good_literals() {
   line = "the quick brown fox jumps over the lazy dog\n"
   try_body("lines", "\n" + "    {line}".repeat(count) + "\n    ", literal => {
     literal.plain_text() == line.repeat(count)
@@ -106,7 +74,54 @@ fn main() {
   try_body("a wide margin", "\n a".repeat(count) + "\n" + " ".repeat(count), literal => {
     literal.mistakes().size == count
   })
+}
 
+// Parses a literal that has no end, and checks where it's ended and how many mistakes it has.
+fn try_broken(name: Str, literal: Str, rest: Str, mistakes: Int) {
+  parser = new_parser()
+  try_source(
+    name,
+    literal + rest,
+    source => parser.parse_forgiving(source, 0),
+    found => {
+      found.span.end == literal.size and found.mistakes().size == mistakes
+    },
+  )
+}
+
+fn try_broken_literals() {
+  try_broken("unfinished lines", "<<" + " a\\q\n".repeat(count), "", mistakes: count + 1)
+  try_broken("unfinished holes", `"` + `a${f("")}`.repeat(count), "\n", mistakes: 1)
+  try_broken("open brackets", `"${` + "(".repeat(count) + `}"`, ";", mistakes: 1)
+  try_broken("stray brackets", `"${` + ")".repeat(count) + `"`, ";", mistakes: 1)
+  try_broken("false closers", `"%s(` + "%".repeat(count) + `%e"`, ";", mistakes: 1)
+  try_broken("closed strings", `"${` + `"}"`.repeat(count), "\n", mistakes: 2)
+  try_broken("open strings", `"${"`, `${"`.repeat(count), mistakes: 1)
+  try_broken("open comments", `"${` + "/* ".repeat(count), "", mistakes: 2)
+
+  // Each of the twenty holes is read to the end of the source, and so is a string that opens in
+  // one.
+  try_broken("open holes", "<<" + "\n$\{x".repeat(20), "\n$\{x".repeat(count), mistakes: 21)
+  line = "\n$\{<<"
+  try_broken("open holes and strings", "<<" + line.repeat(20), line.repeat(count), mistakes: 21)
+}
+
+// Parses a literal in a style that trims, and checks its value.
+fn try_trimmed(name: Str, body: Str, value: Str) {
+  try_body(name, body, literal => literal.plain_text() == value, trims_line_ends: true)
+}
+
+fn try_trimmed_literals() {
+  spaces = " ".repeat(count)
+  try_trimmed("trimmed lines", "\n  a b \t".repeat(count) + "\n\n  ", "a b\n".repeat(count))
+  try_trimmed("trimmed spaces", "a{spaces}\n{spaces}\nb", "a\n\nb")
+  inner = "{spaces}a{spaces}b\n{spaces}c{spaces}"
+  try_trimmed("spaces that stay", inner, inner)
+  try_trimmed("spaces between escapes", ` \t`.repeat(count) + " \nb", " \t".repeat(count) + "\nb")
+}
+
+fn main() {
+  try_good_literals()
   try_broken_literals()
   try_trimmed_literals()
 }
