@@ -1,7 +1,10 @@
 import interpolated { Escape, Parser, Style, Syntax, common_escapes }
 import random
 import ./generators { random_escape }
-import ./helpers { origins, parser_of, parts_of, span, with_escapes }
+import ./helpers {
+  character_spans, origins, outline_with_offsets, parser_of, parts_of, span, whole_literal,
+  with_escapes,
+}
 
 fn parser() -> Parser {
   with_escapes(common_escapes() + [Escape { marker: `\u`, meaning: :utf16 }])
@@ -47,6 +50,14 @@ test "an incomplete escape leaves the closing quote alone" {
 test "a number that's no character is reported" {
   escape = each(`\u{110000}`, `\u{dfff}`, `\u{10000000000000041}`, `\ud800`, `\udc00`)
   expect parts("\"{escape}\"") == ["not_a_character({escape})"]
+}
+
+test "an escape with eight digits can be a character, too large or incomplete" {
+  wide = with_escapes(common_escapes() + [Escape { marker: `\U`, meaning: :hex(8) }])
+  literal = whole_literal(wide, `"\U0001F600\U00110000\U0041"`)
+  expect outline_with_offsets(literal)
+    == ["😀", "not_a_character 11..21", "malformed_escape 21..27"]
+  expect character_spans(literal) == [span(1, 11)]
 }
 
 test "half of a surrogate pair doesn't take the next escape with it" {

@@ -87,11 +87,15 @@ pub fn character_spans(literal: Literal) -> List<Span> {
   })
 }
 
-// Lists the parts of the literal that is the whole of `source`, which both parses have to agree on.
-pub fn located_parts(parser: Parser, source: Str) -> List<Text> {
+// Returns the literal that is the whole of `source`, which both parses have to agree on.
+pub fn whole_literal(parser: Parser, source: Str) -> Literal {
   literal = parser.parse(source, 0)
   expect literal.span == span(0, source.size) and parser.parse_forgiving(source, 0) == literal
-  outline_with_offsets(literal)
+  literal
+}
+
+pub fn located_parts(parser: Parser, source: Str) -> List<Text> {
+  outline_with_offsets(whole_literal(parser, source))
 }
 
 // Like `outline`, but with the offsets of each hole, its expression and each mistake, and with

@@ -52,3 +52,10 @@ test "an offset that isn't at an opening quote is refused" {
   expect parser().opens_at(source, 1) and not parser().opens_at(source, at)
   expect parser().parse(source, at) fails :no_opening_quote(at)
 }
+
+test "a syntax with no styles is accepted, and opens nothing" {
+  empty = parser_of([])
+  expect not empty.opens_at(`"a"`, 0)
+  expect empty.parse(`"a"`, 0) fails :no_opening_quote(0)
+  expect empty.parse_forgiving(`"a"`, 0) fails :no_opening_quote(0)
+}

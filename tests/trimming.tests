@@ -1,8 +1,9 @@
-import interpolated { Escape, Literal, Parser, Style, Syntax }
+import interpolated { Escape, Literal, Parser, Style, Syntax, common_escapes }
 import random
 import ./generators { Writer }
 import ./helpers {
   character_spans, from_symbols, outline_with_offsets, parser_of, pick, span, usual_style,
+  whole_literal,
 }
 
 fn parser() -> Parser {
@@ -82,6 +83,14 @@ test "an escaped tab or space survives at the end of a line" {
   expect parts(`~a·\t·⏎\x20⇥⏎~`) == ["a·⇥⏎·⏎"]
   expect parts(`"""⏎⇥\t⏎⇥"""`) == ["⇥"]
   expect parts(`/a\⇥⏎b·\··⏎c\\·⏎/`) == [`a\⇥⏎b·\·⏎c\\⏎`]
+}
+
+test "a NUL and an octal escape stay at the ends of trimmed lines" {
+  escapes = common_escapes()
+  style = Style { open: "~", close: "~", lines: :margin, escapes, trims_line_ends: true }
+  literal = whole_literal(parser_of([style]), from_symbols(`~⏎··\0·⏎··\01·⏎··~`))
+  expect outline_with_offsets(literal) == ["\0⏎", "unknown_escape 10..13"]
+  expect character_spans(literal) == [span(4, 6), span(7, 8)] and literal.margin == span(15, 17)
 }
 
 test "the forgiving parse trims too, and an unfinished literal's end counts as a closing quote" {
