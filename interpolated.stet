@@ -95,15 +95,6 @@ pub fn Parser.opens_at(self, source: Str, at: Int) -> Bool {
   0 <= at <= source.size and tokens.opening_quote(@grammar, source, at) is not none
 }
 
-// The escapes that are written in the literal at `at`, good and bad.
-spec fn Parser.escapes(self, source: Str, at: Int) -> [tokens.Token] {
-  require source.size <= Size.max_items()
-
-  if not 0 <= at <= source.size { return [] }
-  (opener, style) = tokens.opening_quote(@grammar, source, at) else return []
-  extent.escapes_from(@grammar, source, style, opener.end)
-}
-
 // Parses the literal whose opening quote, or that quote's prefix, is at byte `at`. It fails only if
 // there's no such literal, or it has no end. A bad escape is returned as one of its parts.
 pub fn Parser.parse(self, source: Str, at: Int) -> Literal fails ParseError {
@@ -143,16 +134,10 @@ pub fn Parser.parse(self, source: Str, at: Int) -> Literal fails ParseError {
   }
 
   // A margin and trimming never cost a literal anything but whitespace that's written as itself.
+  // So every escape comes out, as its character or as a mistake.
   claim if succeeds {
     every item in written_items(@syntax(), source, at) {
       item.is_whitespace_in(source) or literal.items_in(result.parts).has(item)
-    }
-  }
-
-  // Whatever whitespace is removed, each escape comes out as its character or as a mistake.
-  claim if succeeds {
-    every escape in @escapes(source, at) {
-      any part in result.parts { literal.shows(part, escape) }
     }
   }
 
@@ -174,6 +159,8 @@ pub fn Parser.parse_forgiving(self, source: Str, at: Int) -> Literal fails Parse
   claim if @parse(source, at) returns strict { succeeds and result == strict }
   claim if succeeds and true_end(@syntax(), source, at) is none {
     any part in result.parts { part is :mistake(mistake) and mistake.problem.is_guess() }
+  } by {
+    if succeeds { literal.mistakes_are_parts(result.parts) }
   }
 
   // A broken literal has the end that the rules guess, and all that's written before it. A margin
@@ -240,12 +227,6 @@ fn Parser.literal_from(
   spec written = tokens.items_of(source, old body.tokens)
   claim every item in written {
     item.is_whitespace_in(source) or literal.items_in(result.parts).has(item)
-  }
-
-  claim every token in old body.tokens {
-    if token.is_escape() {
-      any part in result.parts { literal.shows(part, token) }
-    }
   }
 
   claim trimmed(scope, opener.end, literal.items_in(result.parts)) == literal.items_in(result.parts)

@@ -1,8 +1,30 @@
-// What's proved of `common_escapes()`. The other proofs go by whichever escapes a Syntax has.
+// What's proved of escapes.
 
+import ./definition/items { Item, element_at }
 import ./definition/markers { escape_markers, marker_at, markers_in }
 import ./definition/steps { Scope, marked_step }
+import ./definition/syntaxes { is_usable }
 import ./interpolated { Escape, Style, Syntax, common_escapes }
+
+// `Parser.parse` keeps all that's written but whitespace. An escape is written as its character or
+// its mistake, and never counts as whitespace, even if it stands for a tab.
+pub proof fn escape_is_never_whitespace(syntax: Syntax, style: Style, source: Str, at: Size) {
+  require is_usable(syntax) and syntax.styles.has(style)
+
+  spec string = Scope { syntax, source, place: :string(style) }
+  claim if escape_at(string, at) is some(escape) {
+    element_at(string, at)?.items == [escape] and not escape.is_whitespace_in(source)
+  }
+}
+
+spec fn escape_at(string: Scope, at: Int) -> Item? {
+  step = string.step_at(at)
+  match step.kind {
+    :escaped(code_point) => Item { what: :char(code_point), start: at, end: step.end }
+    :mistake(problem) => Item { what: :mistake(problem), start: at, end: step.end }
+    else => none
+  }
+}
 
 // An octal escape never passes for good text. It's a mistake, unless the style's closing quote or
 // one of its holes is written there.

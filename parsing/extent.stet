@@ -61,25 +61,6 @@ pub data Body { tokens: List<Token>, closer: Span }
 // Something that has been opened, and not yet closed.
 pub data Frame { context: Size, opener: Span }
 
-// The escapes, good and bad, from `at` to the end of a literal, apart from those in its holes.
-pub spec fn escapes_from(grammar: Grammar, source: Str, style: Size, at: Size) -> [Token] {
-  require source.size <= Size.max_items()
-  require style < grammar.contexts.size and source.is_boundary(at)
-  decreases source.size - at
-
-  scope = scope_of(grammar, source, style)
-  token = next_token(proof_only(scope), grammar.contexts[style], source, at)
-  if token.kind is :close | :cut_off | :stray_closer { return [] }
-  if token.kind is :open(_, place) {
-    closer = closer_from(Scope { ..scope, place }, token.span.end) else return []
-    if not source.is_boundary(closer.end) { return [] }
-    return escapes_from(grammar, source, style, closer.end)
-  }
-
-  rest = escapes_from(grammar, source, style, token.span.end)
-  if token.is_escape() { [token] + rest } else { rest }
-}
-
 pub fn read_body(grammar: Grammar, source: Str, style: Size, opener: Span) -> Body {
   require style < grammar.contexts.size
   proved require opener.fits(source) and opener.start < opener.end
@@ -100,9 +81,6 @@ pub fn read_body(grammar: Grammar, source: Str, style: Size, opener: Span) -> Bo
   }
 
   claim if succeeds and trims(scope) { are_classified(scope, opener.end, result.tokens) }
-
-  spec escapes = escapes_from(grammar, source, style, opener.end)
-  claim if succeeds { result.tokens.filter(token => token.is_escape()) == escapes }
   claim terminates
 
   var tokens = List<Token>(), at = opener.end
@@ -110,8 +88,6 @@ pub fn read_body(grammar: Grammar, source: Str, style: Size, opener: Span) -> Bo
     invariant source.is_boundary(at) and closer_from(scope, at) == end
     invariant Interior { scope, start: opener.end, end: at }.is_covered_by(tokens)
     invariant opener.end <= at and is_body(source, tokens, opener.end, at)
-    invariant tokens.filter(token => token.is_escape()) + escapes_from(grammar, source, style, at)
-      == escapes
     invariant if trims(scope) {
       is_reached(scope, opener.end, at) and are_classified(scope, opener.end, tokens)
     }

@@ -67,18 +67,16 @@ pub spec fn has_whole_pieces(parts: [Part]) -> Bool {
   }
 }
 
-// True if the part has what an escape stands for, which is a character or a mistake, at its span.
-pub spec fn shows(part: Part, escape: Token) -> Bool {
-  match escape.kind {
-    :escaped(value) => part is :text(piece) and piece.has_decoded(value, escape.span)
-    :mistake(problem) => part is :mistake(mistake)
-      and mistake == Mistake { problem, span: escape.span }
-    else => false
-  }
-}
-
 // Each character, hole and mistake in the parts, in order.
 pub spec fn items_in(parts: [Part]) -> [Item] { parts.flat_map(part => part.items()) }
+
+pub proof fn mistakes_are_parts(parts: [Part]) {
+  claim every item in items_in(parts) {
+    if item.what is :mistake(problem) {
+      any part in parts { part is :mistake(mistake) and mistake.problem == problem }
+    }
+  }
+}
 
 spec fn Part.items(self) -> List<Item> {
   match self {
@@ -115,11 +113,6 @@ pub fn decode(source: Str, tokens: [Token]) -> List<Part> {
   claim items_in(result) == items_of(source, tokens)
   claim are_in_order(result, start, end) and has_whole_pieces(result)
   claim if tokens.is_empty() { result.is_empty() }
-  claim every token in tokens {
-    if token.is_escape() {
-      any part in result { shows(part, token) }
-    }
-  }
 
   var parts = List<Part>(), piece = Piece.empty()
   for index, token in tokens {
@@ -130,13 +123,6 @@ pub fn decode(source: Str, tokens: [Token]) -> List<Part> {
     invariant start <= at and piece.end() <= at
     invariant piece.text.is_empty() or start <= piece.start() <= piece.end()
     invariant are_in_order(parts, start, if piece.text.is_empty() { at } else { piece.start() })
-    invariant every done in 0..index {
-      escape = tokens[done]
-      if escape.is_escape() {
-        (any part in parts { shows(part, escape) })
-          or escape.kind is :escaped(value) and piece.has_decoded(value, escape.span)
-      }
-    }
 
     match token.kind {
       :plain | :blanks | :kept => piece.add_copy(source, token.span)

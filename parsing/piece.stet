@@ -55,27 +55,12 @@ internal spec fn Piece.end(self) -> Int {
   if @runs.is_empty() { 0 } else { @runs[@runs.size - 1].source.end }
 }
 
-// True if the text has this character, decoded from this span.
-internal spec fn Piece.has_decoded(self, value: Char, span: Span) -> Bool {
-  any run in @runs {
-    not run.is_copy
-      and run.source == span
-      and appears_at(@text.bytes, utf8_of(Int(value)), run.start)
-  }
-}
-
-internal spec fn Piece.keeps_decoded(self, before: Piece) -> Bool {
-  every value: Char {
-    every span: Span {
-      if before.has_decoded(value, span) { @has_decoded(value, span) }
-    }
-  }
-}
-
 // The text's characters, each with the span that `source_of` gives it.
 internal spec fn Piece.items(self) -> List<Item> { @items_before(@text.size) }
 
 spec fn Piece.items_before(self, end: Size) -> List<Item> {
+  claim every item in result { item.what is :char(_) }
+
   if end == 0 { [] } else { @items_before(end - 1) + @item_at(end - 1) }
 }
 
@@ -102,7 +87,6 @@ internal fn Piece.add_copy(edit self, source: Str, span: Span) {
   require span.start < span.end
   proved require @end() <= span.start
   claim @items() == (old self).items() + as_written(source, span.start, span.end)
-  claim @keeps_decoded(old self)
   claim @text.size > 0 and @end() == span.end
   claim @start() == if old @text.size == 0 { span.start } else { (old self).start() }
 
@@ -124,7 +108,6 @@ internal fn Piece.add_copy(edit self, source: Str, span: Span) {
 internal fn Piece.add_decoded(edit self, value: Char, span: Span) {
   proved require @end() <= span.start < span.end
   claim @items() == (old self).items() + [span.item(:char(Int(value)))]
-  claim @has_decoded(value, span) and @keeps_decoded(old self)
   claim @text.size > 0 and @end() == span.end
   claim @start() == if old @text.size == 0 { span.start } else { (old self).start() }
 
@@ -169,14 +152,6 @@ pub proof fn sources_are_in_order(piece: Piece, earlier: Int, later: Int) {
   require earlier < later
   claim if piece.source_of(earlier) is some(first) and piece.source_of(later) is some(second) {
     first.end <= second.start
-  }
-}
-
-// What `has_decoded` means to a caller.
-pub proof fn decoded_is_found(piece: Piece, value: Char, span: Span) {
-  require piece.has_decoded(value, span)
-  claim any offset in 0..piece.text.size {
-    appears_at(piece.text.bytes, utf8_of(Int(value)), offset) and piece.source_of(offset) == span
   }
 }
 

@@ -4,7 +4,7 @@ part proofs/recovery
 
 import ../definition/ends { closer_from }
 import ../definition/guesses { Guess, breaks_line, guess_from, guessed_closer, is_broken }
-import ../definition/items { as_written }
+import ../definition/items { Item, as_written }
 import ../definition/line_ends { element_end, is_reached, trims }
 import ../definition/markers { Place }
 import ../definition/steps { Scope }
@@ -32,7 +32,7 @@ pub fn read_body(grammar: Grammar, source: Str, style: Size, opener: Span) -> Bo
   claim guess == Guess { items: items_of(source, result.tokens), end: result.closer.end }
   claim is_body(source, result.tokens, opener.end, result.closer.start)
   claim opener.end <= result.closer.start and result.closer.fits(source)
-  claim closer_from(scope, opener.end) is not none or has_guess(result.tokens)
+  claim closer_from(scope, opener.end) is not none or has_guess(guess.items)
   claim if trims(scope) { are_classified(scope, opener.end, result.tokens) }
   claim terminates
 
@@ -40,7 +40,8 @@ pub fn read_body(grammar: Grammar, source: Str, style: Size, opener: Span) -> Bo
   while broken_holes < max_broken_holes {
     invariant source.is_boundary(at)
     invariant opener.end <= at and is_body(source, tokens, opener.end, at)
-    invariant closer_from(scope, opener.end) == closer_from(scope, at) or has_guess(tokens)
+    invariant closer_from(scope, opener.end) == closer_from(scope, at)
+      or has_guess(items_of(source, tokens))
     invariant guess == guess_from(scope, at, broken_holes).after(items_of(source, tokens))
     invariant if trims(scope) {
       is_reached(scope, opener.end, at) and are_classified(scope, opener.end, tokens)

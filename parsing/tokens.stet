@@ -42,11 +42,6 @@ pub spec fn is_body(source: Str, tokens: [Token], start: Int, end: Int) -> Bool 
     }
 }
 
-// True if the token is an escape that stands for a character, or a bad escape.
-pub spec fn Token.is_escape(self) -> Bool {
-  @kind is :escaped(_) | :mistake(_) and @kind is not :mistake(:missing_margin)
-}
-
 // The characters, holes and mistakes that the tokens stand for.
 pub spec fn items_of(source: [u8], tokens: [Token]) -> [Item] {
   tokens.flat_map(token => token.items(source))

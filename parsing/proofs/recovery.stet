@@ -8,8 +8,8 @@ spec fn is_open(grammar: Grammar, source: Str, frame: Frame) -> Bool {
     and frame.opener.start < frame.opener.end
 }
 
-spec fn has_guess(tokens: [Token]) -> Bool {
-  any token in tokens { token.kind is :mistake(problem) and problem.is_guess() }
+spec fn has_guess(items: [Item]) -> Bool {
+  any item in items { item.what is :mistake(problem) and problem.is_guess() }
 }
 
 // True if the contexts are the ones for these places.
