@@ -3,17 +3,11 @@
 part proofs/extent
 
 import ../definition/ends { Range, closer_from }
-import ../definition/guesses { guess_from, guessed_closer }
-import ../definition/items { Item, code_point_at, items_from }
 import ../definition/line_ends { is_reached, trims }
-import ../definition/literals { true_end }
-import ../definition/markers { Place }
 import ../definition/steps { Scope }
-import ../definition/words
-import ./grammar { Grammar, is_ranking, markers_of }
+import ./grammar { Grammar }
 import ./proofs/own_text { are_classified, token_is_classified }
 import ./span { Span }
-import ./syntax { Style, Syntax }
 import ./tokens { Interior, Token, is_body, is_text, next_token }
 
 // Why a literal has no end.

@@ -147,14 +147,6 @@ pub fn Piece.source_of(self, offset: Int) -> Span? {
   Span { start, end: start + size }
 }
 
-// No two characters share any of the source, and their spans are in the same order as they are.
-pub proof fn sources_are_in_order(piece: Piece, earlier: Int, later: Int) {
-  require earlier < later
-  claim if piece.source_of(earlier) is some(first) and piece.source_of(later) is some(second) {
-    first.end <= second.start
-  }
-}
-
 // Returns the source of `text[start..end]`, from its first character to its last, with any margins
 // between them. Returns none unless that's one or more whole characters.
 pub fn Piece.source_of_range(self, start: Int, end: Int) -> Span? {

@@ -5,14 +5,11 @@ part proofs/trimming
 
 import ../definition/items { Item, as_written, written_at }
 import ../definition/line_ends { is_trailing }
-import ../definition/literals { after_trimming }
-import ../definition/margins { blanks_end, is_blank }
-import ../definition/markers { style_at }
+import ../definition/margins { is_blank }
 import ../definition/steps { line_break_size }
 import ./grammar { blanks }
 import ./proofs/own_text { are_classified, is_classified }
 import ./span { Span }
-import ./syntax { Syntax }
 import ./tokens { Interior, Token, end_of_last, is_body, items_of, line_break_end, start_of_first }
 
 // Removes the blanks before each line break. It looks for those breaks in the source, since a

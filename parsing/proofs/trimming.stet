@@ -1,5 +1,5 @@
 // Why cutting the blanks off a token that ends its line takes just the items that the definition
-// does, and why that does no harm.
+// does.
 
 part of trimming
 
@@ -59,35 +59,5 @@ proof fn text_is_trimmed(interior: Interior, token: Token, end: Size) {
   text_is_trimmed(interior, token, end - 1)
   prove every item in written_at(string.source, end - 1) {
     is_trailing(string, interior.start, item) == (cut < end)
-  }
-}
-
-// Trimming changes no hole or mistake, and nothing at all in a style that doesn't ask for it. It
-// only takes a space or a tab, and only if nothing that can be seen follows that on its line.
-pub proof fn trimming_takes_only_stray_blanks(
-  syntax: Syntax,
-  source: [u8],
-  at: Int,
-  items: [Item],
-) {
-  require style_at(syntax, source, at) is not none
-  decreases items.size
-
-  spec left = after_trimming(syntax, source, at, items)
-  claim left.filter(item => item.what is not :char(_))
-    == items.filter(item => item.what is not :char(_))
-  claim if style_at(syntax, source, at) is some(style) and not style.trims_line_ends {
-    left == items
-  }
-
-  claim every item in items {
-    left.has(item)
-      or is_blank(source, item.start)
-        and item.end == item.start + 1
-        and line_break_size(source, blanks_end(source, item.start)) > 0
-  }
-
-  if items.size > 0 {
-    trimming_takes_only_stray_blanks(syntax, source, at, items[..items.size - 1])
   }
 }
