@@ -20,6 +20,7 @@ import ./parsing/extent
 import ./parsing/grammar { Grammar }
 import ./parsing/literal
 import ./parsing/margin { find_margin, remove_margin }
+import ./parsing/matching
 import ./parsing/mistake
 import ./parsing/piece
 import ./parsing/proofs/line_breaks { no_end_cuts_a_line_break }
@@ -92,7 +93,7 @@ pub fn Parser.new(description: Syntax) -> Parser fails SyntaxError {
 pub fn Parser.opens_at(self, source: Str, at: Int) -> Bool {
   claim result == (style_at(@syntax(), source, at) is not none)
 
-  0 <= at <= source.size and tokens.opening_quote(@grammar, source, at) is not none
+  0 <= at <= source.size and matching.opening_quote(@grammar, source, at) is not none
 }
 
 // Parses the literal whose opening quote, or that quote's prefix, is at byte `at`. It fails only if
@@ -142,7 +143,7 @@ pub fn Parser.parse(self, source: Str, at: Int) -> Literal fails ParseError {
   }
 
   if not 0 <= at <= source.size { fail :no_opening_quote(at) }
-  (opener, style) = tokens.opening_quote(@grammar, source, at) else fail :no_opening_quote(at)
+  (opener, style) = matching.opening_quote(@grammar, source, at) else fail :no_opening_quote(at)
 
   @literal_from(source, style, opener, extent.read_body(@grammar, source, style, opener))
 }
@@ -201,7 +202,7 @@ pub fn Parser.parse_forgiving(self, source: Str, at: Int) -> Literal fails Parse
   }
 
   if not 0 <= at <= source.size { fail :no_opening_quote(at) }
-  (opener, style) = tokens.opening_quote(@grammar, source, at) else fail :no_opening_quote(at)
+  (opener, style) = matching.opening_quote(@grammar, source, at) else fail :no_opening_quote(at)
 
   @parse(source, at) catch _ {
     @literal_from(source, style, opener, recovery.read_body(@grammar, source, style, opener))

@@ -7,8 +7,9 @@ import ../definition/line_ends { is_reached, trims }
 import ../definition/steps { Scope }
 import ./grammar { Grammar }
 import ./proofs/own_text { are_classified, token_is_classified }
+import ./scanner { next_token }
 import ./span { Span }
-import ./tokens { Interior, Token, is_body, is_text, next_token }
+import ./tokens { Interior, Token, is_body, is_text }
 
 // Why a literal has no end.
 pub type ParseError =

@@ -8,15 +8,16 @@ import ../definition/items { Item, as_written }
 import ../definition/line_ends { element_end, is_reached, trims }
 import ../definition/markers { Place }
 import ../definition/steps { Scope }
+import ../definition/words
 import ./extent { Body, Frame, closer_after, hole_closer, scope_of }
-import ./grammar { Grammar }
+import ./grammar { Context, Grammar, Rule }
+import ./lookahead { line_break_end }
+import ./matching { first_rule_wins, matches, splits_word, winning_rule }
 import ./mistake { Problem }
 import ./proofs/own_text { are_classified, element_is_passed_over, token_is_classified }
+import ./scanner { next_token }
 import ./span { Span }
-import ./tokens {
-  Token, closer_at, is_body, is_line_end, is_text, items_of, line_end, marker_span, next_token,
-  rule_at, word_end, written_parts_join,
-}
+import ./tokens { Token, is_body, is_text, items_of, written_parts_join }
 
 // Finding that a hole is broken can take the rest of the source. Without a limit, a literal with a
 // broken hole on every line would take time in proportion to the square of its size.
@@ -210,6 +211,65 @@ fn end_at_unclosed(grammar: Grammar, source: Str, style: Size, at: Size) -> Size
   require style < grammar.contexts.size and at <= source.size
 
   if closer_at(grammar, style, source, at) is none { line_end(source, at) } else { at }
+}
+
+// Returns the rule whose marker is recognized at `at`, in the grammar's context at `index`.
+fn rule_at(grammar: Grammar, index: Size, source: Str, at: Size) -> read Rule? {
+  require index < grammar.contexts.size and at <= source.size
+  spec place = grammar.contexts[index].place
+  claim result?.as_marker() == markers.marker_at(grammar.syntax, place, source, at)
+  claim if result is some(rule) and rule.action is :open(inner, opened) {
+    inner < grammar.contexts.size and grammar.contexts[inner].place == opened
+  }
+
+  context = grammar.contexts[index]
+  proof first_rule_wins(context, source, Scope { syntax: grammar.syntax, source, place }, at)
+  winning_rule(context, source, at)
+}
+
+// Returns the context's closing marker if it matches at `at`, even where a longer marker does too.
+fn closer_at(grammar: Grammar, index: Size, source: Str, at: Size) -> Span? {
+  require index < grammar.contexts.size and at <= source.size
+  spec scope = Scope { syntax: grammar.syntax, source, place: grammar.contexts[index].place }
+  claim result?.range() == guesses.written_closer(scope, at)
+  claim if result is some(closer) { closer.fits(source) }
+
+  context = grammar.contexts[index]
+  if not matches(context, source, at, context.closer) { return none }
+  marker_span(context.closer, source, at)
+}
+
+fn marker_span(rule: Rule, source: Str, at: Size) -> Span {
+  proved require at <= source.size and source.bytes[at..].starts_with(rule.marker)
+  claim result.fits(source)
+
+  Span { start: at, end: at + rule.marker.size }
+}
+
+// Returns the end of the word at `at`, or of that byte if it isn't in a word.
+fn word_end(context: Context, source: Str, at: Size) -> Size {
+  require at < source.size
+  claim result == max(at + 1, words.word_end(context.letters(), source, at))
+
+  var end = at + 1
+  while splits_word(context, source, end) { end += 1 }
+  end
+}
+
+// Returns the start of the next line break, or else the end of the source.
+fn line_end(source: Str, at: Size) -> Size {
+  require at <= source.size
+  claim result == guesses.end_of_line(source, at) and source.is_boundary(result)
+
+  var end = at
+  while not is_line_end(source, end) { end += 1 }
+  end
+}
+
+fn is_line_end(source: Str, at: Size) -> Bool {
+  require at <= source.size
+
+  at == source.size or line_break_end(source, at) is not none
 }
 
 fn is_bracket(grammar: Grammar, context: Size) -> Bool {

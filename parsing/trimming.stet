@@ -8,9 +8,10 @@ import ../definition/line_ends { is_trailing }
 import ../definition/margins { is_blank }
 import ../definition/steps { line_break_size }
 import ./grammar { blanks }
+import ./lookahead { line_break_end }
 import ./proofs/own_text { are_classified, is_classified }
 import ./span { Span }
-import ./tokens { Interior, Token, end_of_last, is_body, items_of, line_break_end, start_of_first }
+import ./tokens { Interior, Token, end_of_last, is_body, items_of, start_of_first }
 
 // Removes the blanks before each line break. It looks for those breaks in the source, since a
 // margin takes the last line's out of the tokens.

@@ -2,11 +2,6 @@
 
 part of tokens
 
-// True if the context is the one for reading `source` in this scope.
-pub spec fn is_context_for(context: Context, source: Str, scope: Scope) -> Bool {
-  scope.source == source and scope.place == context.place and context.follows(scope.syntax)
-}
-
 // True if the token is what the definition reads at its span.
 pub spec fn Token.is_read_in(self, scope: Scope) -> Bool {
   if @kind is :plain | :blanks {
@@ -39,67 +34,6 @@ pub spec fn is_text(scope: Scope, start: Int, end: Int) -> Bool {
   if start >= end { return start == end }
   step = scope.step_at(start)
   step.kind is :text and is_text(scope, step.end, end)
-}
-
-spec fn first_rule(context: Context, source: [u8], at: Int) -> Marker? {
-  letters = context.letters()
-  closer = context.closer.as_marker()
-  inner = markers.first_at(markers_of(context.rules), source, at, letters)
-  if closer.is_at(source, at, letters) and closer.text.size >= (inner?.text.size else 0) {
-    return closer
-  }
-
-  inner else markers.first_at(markers_of(context.stray_closers), source, at, letters)
-}
-
-proof fn first_rule_wins(context: Context, source: Str, scope: Scope, at: Int) {
-  require is_context_for(context, source, scope)
-  claim first_rule(context, source, at) == markers.marker_at(scope.syntax, scope.place, source, at)
-  claim context.letters() == markers.letters_in(scope.syntax, scope.place)
-  claim (context.kind is :string(:single, _))
-    == (scope.place is :string(style) and style.lines is :single)
-
-  written = markers.inner_markers(scope.syntax, scope.place)
-  first_is_longest(markers_of(context.rules), written, source, at, context.letters())
-}
-
-proof fn blanks_are_text(context: Context, source: Str, scope: Scope, start: Int, end: Int) {
-  require is_context_for(context, source, scope) and 0 <= start <= end <= source.size
-  require every at in start..end { blanks.has(source[at]) }
-  decreases end - start
-  claim is_text(scope, start, end)
-
-  if start < end {
-    first_rule_wins(context, source, scope, start)
-    blanks_are_text(context, source, scope, start + 1, end)
-  }
-}
-
-// True if no token could start between `start` and `end`, and no word runs past `end`.
-spec fn is_unbroken(context: Context, source: [u8], start: Int, end: Int) -> Bool {
-  0 <= start < end <= source.size
-    and not is_inside_word(context.letters(), source, end)
-    and every at in start + 1..end {
-      not context.may_start_token[source[at]] or is_inside_word(context.letters(), source, at)
-    }
-}
-
-proof fn plain_is_text(context: Context, source: Str, scope: Scope, start: Int, end: Int) {
-  require is_context_for(context, source, scope) and is_unbroken(context, source, start, end)
-  require not context.may_start_token[source[start]]
-    or first_rule(context, source, start) is none and steps.line_break_size(source, start) == 0
-  decreases end - start
-  claim is_text(scope, start, end)
-
-  first_rule_wins(context, source, scope, start)
-  prove first_rule(context, source, start) is none
-  step = scope.step_at(start)
-
-  // A step takes a whole word, so it passes over the same false starts that the token does.
-  prove step.kind is :text
-    and step.end <= end
-    and not is_inside_word(context.letters(), source, step.end)
-  if step.end < end { plain_is_text(context, source, scope, step.end, end) }
 }
 
 // What's between a literal's quotes.
