@@ -29,13 +29,14 @@ pub type Grammar {
   claim every context in @contexts { opens_among(context.rules, places_of(@contexts)) }
 
 // A place that has its own markers, such as the inside of a string, or of a hole or a bracket.
+// `matching.winning_rule` chooses among its closer, its rules and its stray closers.
 pub type Context {
   pub readonly place: ProofOnly<Place>,
   pub readonly kind: ContextKind,
   pub readonly closer: Rule,
-  pub readonly rules: List<Rule>,    // What opens or escapes there. The first that matches wins.
-  pub readonly index: MarkerIndex?,  // Of `rules`, if there are many.
-  pub readonly stray_closers: List<Rule>,
+  pub readonly rules: List<Rule>,             // What opens or escapes there, longest first.
+  pub readonly index: MarkerIndex?,           // Of `rules`, if there are many.
+  pub readonly stray_closers: List<Rule>,     // In code, the closer of each kind of bracket.
   pub readonly may_start_rule: [Bool; 256],   // The first bytes of `rules`.
   pub readonly may_start_token: [Bool; 256],  // Plain text runs on until such a byte.
 }

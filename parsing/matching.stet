@@ -33,21 +33,23 @@ pub fn opening_quote(grammar: Grammar, source: Str, at: Size) -> (Span, Size)? {
   (Span { start: at, end: at + rule.marker.size }, context)
 }
 
+// Returns the rule whose marker is recognized at `at`. The longest wins, but a stray closer only
+// counts where nothing else matches.
 pub inline fn winning_rule(context: Context, source: Str, at: Size) -> read Rule? {
   require at <= source.size
   claim result?.as_marker() == first_rule(context, source, at)
   claim if result is some(rule) { matches(context, source, at, rule) }
 
-  inner = inner_rule(context, source, at)
-
-  // A marker that could both close and open, as in `|x|`, closes.
+  inner = longest_inner_rule(context, source, at)
   if (inner?.marker.size else 0) > context.closer.marker.size { return inner }
+
+  // The closer wins a tie, so a marker that could both close and open, as in `|x|`, closes.
   if matches(context, source, at, context.closer) { return context.closer }
   inner else context.stray_closers.first_where(rule => matches(context, source, at, rule))
 }
 
-// Returns the first of the context's `rules` that matches.
-inline fn inner_rule(context: Context, source: Str, at: Size) -> read Rule? {
+// The context's `rules` are listed longest first, so this is the first of them that matches.
+inline fn longest_inner_rule(context: Context, source: Str, at: Size) -> read Rule? {
   require at <= source.size
   claim result == context.rules.first_where(rule => matches(context, source, at, rule))
 
@@ -56,6 +58,9 @@ inline fn inner_rule(context: Context, source: Str, at: Size) -> read Rule? {
   context.rules.first_where(rule => matches(context, source, at, rule))
 }
 
+// The same, by the index, which only compares bytes. A marker that it finds may still end in the
+// middle of a word, so each has to be matched again. The longest of those that pass has the lowest
+// position in `rules`. Going by that lets the proof ignore the order that the index gives them in.
 fn indexed_rule(context: Context, index: MarkerIndex, source: Str, at: Size) -> read Rule? {
   require at <= source.size
   proved require index.markers == context.rules.map(rule => rule.marker)
@@ -80,6 +85,7 @@ fn indexed_rule(context: Context, index: MarkerIndex, source: Str, at: Size) -> 
   context.rules.get(first)
 }
 
+// Returns true if the rule's marker is at `at`, and doesn't run into a word unless it may.
 pub fn matches(context: Context, source: Str, at: Size, rule: Rule) -> Bool {
   require at <= source.size
   claim result == rule.as_marker().is_at(source, at, context.letters())
