@@ -147,6 +147,7 @@ fn code_rules(
 
   claim if succeeds { opens_from(result, code_places(closers), first_code) }
   claim if succeeds { markers_of(result) == markers.code_openers(pairs, is_hole) }
+  claim if succeeds { are_as_written(result) }
 
   var rules = List<Rule>()
   for pair in pairs {
@@ -227,39 +228,35 @@ fn code_context(syntax: Syntax, closer: Closer, openers: [Rule]) -> Context {
 }
 
 fn string_context(syntax: ProofOnly<Syntax>, style: Style, holes: [Rule]) -> Context {
-  claim if are_usable_pairs(style.holes)
-      and markers_of(holes) == markers.code_openers(style.holes, is_hole: true) {
-    succeeds == syntaxes.has_usable_inside(syntax, style)
-  }
-
+  proved require markers_of(holes) == markers.code_openers(style.holes, is_hole: true)
+  proved require are_as_written(holes)
+  claim if are_usable_pairs(style.holes) { succeeds == syntaxes.has_usable_inside(syntax, style) }
   claim if succeeds {
-    result.place == :string(style) and opens_no_more(result.rules, holes)
-  }
-
-  claim if succeeds and markers_of(holes) == markers.code_openers(style.holes, is_hole: true) {
-    result.follows(syntax)
+    result.place == :string(style) and opens_no_more(result.rules, holes) and result.follows(syntax)
   }
 
   closer = Rule.new(style.close, :close)
-  var rules = copy holes
+  var written = copy holes
   for index, escape in style.escapes {
-    invariant opens_no_more(rules, holes)
-    invariant markers_of(rules)
-      == markers_of(holes) + style.escapes[..index].flat_map(markers.escape_markers)
+    invariant opens_no_more(written, holes) and are_as_written(written)
+    invariant matched_markers(written)
+      == matched_markers(holes) + style.escapes[..index].flat_map(markers.escape_markers)
 
-    rules.append(escape_rules(escape))
+    written.push(escape_rule(escape))
   }
 
-  check_distinct([closer] + rules)
+  proof no_line_join_is_matched_as_written(holes)
+  proof line_breaks_keep_markers_apart([closer] + written)
+  check_distinct([closer] + written)
+  rules = with_line_breaks(written)
   kind = ContextKind.string(style.lines, style.trims_line_ends)
   Context.new(proof_only(:string(style)), kind, closer, rules, stray_closers: [])
 }
 
-fn escape_rules(escape: Escape) -> List<Rule> {
+fn escape_rule(escape: Escape) -> Rule {
   claim succeeds == syntaxes.is_usable_escape(escape)
-  claim if succeeds { markers_of(result) == markers.escape_markers(escape) }
   claim if succeeds {
-    every rule in result { rule.action is :escape(_) }
+    result == Rule { marker: escape.marker, action: :escape(escape.meaning) }
   }
 
   if escape.meaning is :hex_until(closer) {
@@ -269,11 +266,29 @@ fn escape_rules(escape: Escape) -> List<Rule> {
     if hex_digits.has(closer[0]) { fail SyntaxError.closer_like_digit(closer) }
   }
 
-  rule = Rule.new(escape.marker, :escape(escape.meaning))
-  if escape.meaning is not :line_join { return [rule] }
+  Rule.new(escape.marker, :escape(escape.meaning))
+}
 
-  // The line break is part of what has to match, so `\` can mean something else within a line.
-  [Rule { ..rule, marker: "{rule.marker}\n" }, Rule { ..rule, marker: "{rule.marker}\r\n" }]
+// A line join only matches at the end of a line, so it gets a rule for each kind of line break.
+// Those are longer than its marker, so they win over any other meaning that the marker has.
+fn with_line_breaks(take written: List<Rule>) -> List<Rule> {
+  claim markers_of(result) == matched_markers(old written)
+  claim opens_no_more(result, old written)
+
+  var rules = List<Rule>()
+  for index, rule in take written {
+    invariant markers_of(rules) == matched_markers((old written)[..index])
+    invariant opens_no_more(rules, old written)
+
+    if rule.is_line_join() {
+      rules.push(Rule { ..rule, marker: "{rule.marker}\n" })
+      rules.push(Rule { ..rule, marker: "{rule.marker}\r\n" })
+    } else {
+      rules.push(rule)
+    }
+  }
+
+  rules
 }
 
 fn Context.new(
@@ -323,8 +338,7 @@ fn Rule.new(marker: Str, take action: Action) -> Rule {
   Rule { marker, action }
 }
 
-// The marker as it's spelled in the Syntax, without the line break that a line join's rule adds.
-fn Rule.spelling(self) -> Str { @marker.trim_suffix("\n").trim_suffix("\r") }
+fn Rule.is_line_join(self) -> Bool { @action is :escape(:line_join) }
 
 // A marker that started with a blank or had a line break could be mistaken for a line's layout.
 fn check_marker(marker: Str) {
@@ -335,23 +349,26 @@ fn check_marker(marker: Str) {
   }
 }
 
+// Checks the markers as their author wrote them. A line join can share its marker with another
+// rule.
 fn check_distinct(rules: [Rule]) {
-  claim succeeds == are_distinct(markers_of(rules))
-  claim if succeeds { is_unambiguous(markers_of(rules)) }
+  claim succeeds == are_told_apart(rules)
+  claim if has_no_line_join(markers_of(rules)) {
+    succeeds == are_distinct(markers_of(rules)) and (fails or is_unambiguous(markers_of(rules)))
+  }
 
-  var seen = Set<Text>()
+  var seen = Set<(Text, Bool)>()
   for index, rule in rules {
-    invariant every earlier in 0..index { seen.has(rules[earlier].marker) }
-    invariant every marker in seen {
-      any earlier in 0..index { markers_of(rules)[earlier].text == marker }
+    invariant every earlier in 0..index { seen.has(rules[earlier].key()) }
+    invariant every key in seen {
+      any earlier in 0..index { rules[earlier].key() == key }
     }
 
-    invariant every later in 0..index {
-      every earlier in 0..later { rules[earlier].marker != rules[later].marker }
-    }
+    invariant are_told_apart(rules[..index])
 
-    if seen.has(rule.marker) { fail SyntaxError.ambiguous_marker(rule.spelling()) }
-    seen.add(rule.marker)
+    if not seen.add((rule.marker, rule.is_line_join())) {
+      fail SyntaxError.ambiguous_marker(rule.marker)
+    }
   }
 }
 

@@ -20,6 +20,61 @@ pub spec fn Rule.opens(self, context: Int, place: Place) -> Bool {
 
 pub spec fn markers_of(rules: [Rule]) -> [Marker] { rules.map(rule => rule.as_marker()) }
 
+// What has to match for these rules, if they're as their author wrote them.
+spec fn matched_markers(written: [Rule]) -> [Marker] { written.flat_map(rule => rule.matched()) }
+
+spec fn Rule.matched(self) -> List<Marker> {
+  marker = @as_marker()
+  if not @is_line_join() { return [marker] }
+  [Marker { ..marker, text: marker.text + "\n" }, Marker { ..marker, text: marker.text + "\r\n" }]
+}
+
+spec fn are_as_written(rules: [Rule]) -> Bool {
+  every rule in rules { is_marker(rule.marker) }
+}
+
+spec fn has_no_line_join(written: [Marker]) -> Bool {
+  every marker in written { marker.role is not :escape(:line_join) }
+}
+
+spec fn Rule.key(self) -> (Text, Bool) { (@marker, @is_line_join()) }
+
+spec fn are_told_apart(rules: [Rule]) -> Bool {
+  every later in 0..rules.size {
+    every earlier in 0..later { rules[earlier].key() != rules[later].key() }
+  }
+}
+
+proof fn no_line_join_is_matched_as_written(rules: [Rule]) {
+  decreases rules.size
+  claim if has_no_line_join(markers_of(rules)) { matched_markers(rules) == markers_of(rules) }
+
+  if rules.size > 0 { no_line_join_is_matched_as_written(rules[..rules.size - 1]) }
+}
+
+// No marker is written with a line break, so adding those to the line joins makes none alike.
+proof fn line_breaks_keep_markers_apart(rules: [Rule]) {
+  require are_as_written(rules)
+  decreases rules.size
+  claim are_told_apart(rules) == are_distinct(matched_markers(rules))
+
+  last = rules.last() else return
+  earlier = rules[..rules.size - 1]
+  line_breaks_keep_markers_apart(earlier)
+  prove every rule in earlier {
+    (rule.key() == last.key()) == have_overlap(rule.matched(), last.matched())
+  }
+
+  prove have_overlap(matched_markers(earlier), last.matched())
+    == any rule in earlier { rule.key() == last.key() }
+}
+
+spec fn have_overlap(first: [Marker], second: [Marker]) -> Bool {
+  any one in first {
+    any other in second { one.text == other.text }
+  }
+}
+
 pub spec fn Context.letters(self) -> [CharRange] {
   if @kind is :code(listed) { name_letters(listed) } else { [] }
 }
