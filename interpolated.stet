@@ -205,7 +205,7 @@ pub fn Parser.parse_forgiving(self, source: Str, at: Int) -> Literal fails Parse
   (opener, style) = matching.opening_quote(@grammar, source, at) else fail :no_opening_quote(at)
 
   @parse(source, at) catch _ {
-    @literal_from(source, style, opener, recovery.read_body(@grammar, source, style, opener))
+    @literal_from(source, style, opener, recovery.guess_body(@grammar, source, style, opener))
   }
 }
 

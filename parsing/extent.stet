@@ -9,7 +9,7 @@ import ./grammar { Grammar }
 import ./proofs/own_text { are_classified, token_is_classified }
 import ./scanner { next_token }
 import ./span { Span }
-import ./tokens { Interior, Token, is_body, is_text }
+import ./tokens { Interior, Token, hole_between, is_body, is_text }
 
 // Why a literal has no end.
 pub type ParseError =
@@ -56,6 +56,7 @@ pub data Body { tokens: List<Token>, closer: Span }
 // Something that has been opened, and not yet closed.
 pub data Frame { context: Size, opener: Span }
 
+// Reads a literal from its opening quote to its true end, or fails if it has none.
 pub fn read_body(grammar: Grammar, source: Str, style: Size, opener: Span) -> Body {
   require style < grammar.contexts.size
   proved require opener.fits(source) and opener.start < opener.end
@@ -96,11 +97,8 @@ pub fn read_body(grammar: Grammar, source: Str, style: Size, opener: Span) -> Bo
       :cut_off | :stray_closer =>
         fail stopped(grammar, Frame { context: style, opener }, token, hole: none)
       :open(context, _) => {
-        closer = hole_closer(grammar, source, Frame { context, opener: token.span })
-        token = Token {
-          kind: :hole(Span { start: token.span.end, end: closer.start }),
-          span: Span { start: at, end: closer.end },
-        }
+        closer = find_closer(grammar, source, Frame { context, opener: token.span })
+        token = hole_between(token.span, closer)
       }
       else => {}
     }
@@ -112,27 +110,27 @@ pub fn read_body(grammar: Grammar, source: Str, style: Size, opener: Span) -> Bo
   }
 }
 
-// Finds the marker that closes a hole, or something that opens in one. A nested string is read by
-// the same rules as one that's parsed by itself. The frames are in a list, so that deep nesting
-// can't overflow the stack.
-pub fn hole_closer(grammar: Grammar, source: Str, hole: Frame) -> Span {
-  require hole.context < grammar.contexts.size
-  proved require hole.opener.fits(source) and hole.opener.start < hole.opener.end
-  spec end = closer_from(scope_of(grammar, source, hole.context), hole.opener.end)
+// Finds the marker that closes a hole, or a string or a comment that's nested in one. A failure
+// gives `outermost` as its hole. A nested string is read by the same rules as one that's parsed by
+// itself. The frames are in a list, so that deep nesting can't overflow the stack.
+pub fn find_closer(grammar: Grammar, source: Str, outermost: Frame) -> Span {
+  require outermost.context < grammar.contexts.size
+  proved require outermost.opener.fits(source) and outermost.opener.start < outermost.opener.end
+  spec end = closer_from(scope_of(grammar, source, outermost.context), outermost.opener.end)
   claim if succeeds { end == result.range() } else { end is none }
-  claim if fails error { points_into(error, source, hole.opener.start) }
+  claim if fails error { points_into(error, source, outermost.opener.start) }
   claim if succeeds {
-    hole.opener.end <= result.start < result.end and result.fits(source)
+    outermost.opener.end <= result.start < result.end and result.fits(source)
   }
 
-  var frame = hole, outer = List<Frame>(), at = hole.opener.end
+  var frame = outermost, outer = List<Frame>(), at = outermost.opener.end
   loop {
     spec scope = scope_of(grammar, source, frame.context)
 
     invariant outermost_closer(grammar, source, outer, closer_from(scope, at)) == end
     invariant every open in outer + [frame] {
-      is_marker_between(open.opener, source, hole.opener.start, at)
-        and hole.opener.end <= open.opener.end
+      is_marker_between(open.opener, source, outermost.opener.start, at)
+        and outermost.opener.end <= open.opener.end
     }
 
     decreases source.size - at
@@ -141,7 +139,7 @@ pub fn hole_closer(grammar: Grammar, source: Str, hole: Frame) -> Span {
     proof closer_after(grammar, source, frame.context, token)
     match token.kind {
       :close => frame = outer.pop() else return token.span
-      :cut_off | :stray_closer => fail stopped(grammar, frame, token, hole: hole.opener)
+      :cut_off | :stray_closer => fail stopped(grammar, frame, token, hole: outermost.opener)
       :open(context, _) => {
         outer.push(frame)
         frame = Frame { context, opener: token.span }

@@ -9,7 +9,7 @@ import ../definition/line_ends { element_end, is_reached, trims }
 import ../definition/markers { Place }
 import ../definition/steps { Scope }
 import ../definition/words
-import ./extent { Body, Frame, closer_after, hole_closer, scope_of }
+import ./extent { Body, Frame, closer_after, find_closer, scope_of }
 import ./grammar { Context, Grammar, Rule }
 import ./lookahead { line_break_end }
 import ./matching { first_rule_wins, matches, splits_word, winning_rule }
@@ -17,15 +17,16 @@ import ./mistake { Problem }
 import ./proofs/own_text { are_classified, element_is_passed_over, token_is_classified }
 import ./scanner { next_token }
 import ./span { Span }
-import ./tokens { Token, is_body, is_text, items_of, written_parts_join }
+import ./tokens { Token, hole_between, is_body, is_text, items_of, written_parts_join }
 
 // Finding that a hole is broken can take the rest of the source. Without a limit, a literal with a
 // broken hole on every line would take time in proportion to the square of its size.
 const max_broken_holes = 20
 
-// If the literal is unfinished, its last token is that mistake, and its closer is empty. Its last
-// line is then never blank, so it sets no margin and isn't dropped.
-pub fn read_body(grammar: Grammar, source: Str, style: Size, opener: Span) -> Body {
+// Reads a literal from its opening quote to a guessed end. If it's unfinished, its last token is
+// that mistake, and its closer is empty. Its last line is then never blank, so it sets no margin
+// and isn't dropped.
+pub fn guess_body(grammar: Grammar, source: Str, style: Size, opener: Span) -> Body {
   require style < grammar.contexts.size
   proved require opener.fits(source)
   spec scope = scope_of(grammar, source, style)
@@ -108,7 +109,7 @@ fn strict_closer(grammar: Grammar, source: Str, open: Frame) -> Span? {
   claim result?.range() == closer_from(scope_of(grammar, source, open.context), open.opener.end)
   claim if result is some(closer) { closer.fits(source) }
 
-  hole_closer(grammar, source, open) catch _ { return none }
+  find_closer(grammar, source, open) catch _ { return none }
 }
 
 // Returns true if a hole that has an end has a line break outside its nested strings and comments.
@@ -277,15 +278,6 @@ fn is_bracket(grammar: Grammar, context: Size) -> Bool {
   claim result == (grammar.contexts[context].place is :code(_, _))
 
   grammar.contexts[context].kind is :code(_)
-}
-
-fn hole_between(opener: Span, closer: Span) -> Token {
-  require opener.end <= closer.start
-
-  Token {
-    kind: :hole(Span { start: opener.end, end: closer.start }),
-    span: Span { start: opener.start, end: closer.end },
-  }
 }
 
 fn mistake_at(problem: Problem, at: Size) -> Token {

@@ -32,6 +32,13 @@ pub fn Token.new(kind: TokenKind, start: Size, end: Size) -> Token {
   Token { kind, span: Span { start, end } }
 }
 
+// The token for a whole hole, given its two markers.
+pub fn hole_between(opener: Span, closer: Span) -> Token {
+  require opener.end <= closer.start
+
+  Token.new(:hole(Span { start: opener.end, end: closer.start }), opener.start, closer.end)
+}
+
 // True if these could be the tokens between the quotes of a literal, from `start` to `end`.
 pub spec fn is_body(source: Str, tokens: [Token], start: Int, end: Int) -> Bool {
   (every token in tokens {
