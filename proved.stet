@@ -5,7 +5,7 @@
 part parsing/proofs/proved
 
 import ./definition/ends { Range, closer_from }
-import ./definition/guesses { guess_from, guessed_closer }
+import ./definition/guesses { broken_hole_limit, guess_from, guessed_closer }
 import ./definition/items { Item, code_point_at, element_at, items_from }
 import ./definition/literals { after_trimming, true_end }
 import ./definition/margins { blanks_end, is_blank }
@@ -200,7 +200,7 @@ pub proof fn lone_marker_hides_nothing(scope: Scope, at: Int) {
     mistake = Item { what: :mistake(:lone_marker), start: at, end }
     closer_from(scope, at) == closer_from(scope, end)
       and items_from(scope, at) == [mistake] + items_from(scope, end)
-      and every broken_holes in 0..20 {
+      and every broken_holes in 0..broken_hole_limit {
         guess_from(scope, at, broken_holes) == guess_from(scope, end, broken_holes).after([mistake])
       }
   }

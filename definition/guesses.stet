@@ -7,6 +7,10 @@ import ./markers { Place, closer_of, letters_in, marker_at }
 import ./steps { Scope, line_break_size }
 import ./words { is_in_word, word_end }
 
+// A literal ends as unfinished once it has had this many broken holes. The parser and the tests'
+// model each have their own number, so that a slip in one of the three is caught.
+pub const broken_hole_limit = 20
+
 // All that's written in a string, with no margin removed, and where the literal ends.
 pub spec data Guess { items: List<Item>, end: Int }
 
@@ -21,7 +25,7 @@ pub spec fn guess_from(string: Scope, at: Int, broken_holes: Int) -> Guess {
   decreases max(string.source.size - at, 0)
 
   unfinished = Guess { items: [mistake_at(:unfinished_literal, at)], end: at }
-  if broken_holes >= 20 { return unfinished }
+  if broken_holes >= broken_hole_limit { return unfinished }
 
   step = string.step_at(at)
   if step.kind is :close { return Guess { items: [], end: step.end } }

@@ -4,6 +4,8 @@
 import interpolated { Escape, Pair, ParseError, Problem, Span, Style, Syntax, Unclosed }
 import ./helpers { span }
 
+const most_broken_holes = 20
+
 // One character, hole or mistake, and the part of the source that it came from. An item that hasn't
 // been decoded yet is called a cell.
 pub data Item { what: What, span: Span }
@@ -118,7 +120,7 @@ fn Scanner.string(
       body.push(Item { what: :hole(expression), span: whole })
       at = end
       if is_broken { body.push(@mistake_at(:broken_hole, at)) }
-      if body.count(cell => cell.what is :mistake(:broken_hole)) == 20 { break }
+      if body.count(cell => cell.what is :mistake(:broken_hole)) == most_broken_holes { break }
     } else if at == @cells.size or style.lines is :single and is_break(@cells[at]) {
       if forgives { break }
       fail ParseError.unclosed(@unclosed(quote, at, hole))
