@@ -4,6 +4,8 @@ import ../definition/items { Item, What }
 // A range of the source, in bytes. It includes `start`, and doesn't include `end`.
 pub data Span { start: Size, end: Size } where start <= end
 
+internal fn empty_at(at: Size) -> Span { Span { start: at, end: at } }
+
 // True if the span is a whole number of the source's characters.
 pub spec fn Span.fits(self, source: Str) -> Bool {
   source.is_boundary(@start) and source.is_boundary(@end)
