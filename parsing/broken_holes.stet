@@ -15,6 +15,38 @@ import ./scanner { next_token }
 import ./span { Span, empty_at }
 import ./tokens { is_text }
 
+// What's open where the scan of a hole has got to: the hole's context, and those of the brackets in
+// it, innermost last. Nested strings and comments are passed over whole, so they're never here.
+data Nesting { hole: Size, brackets: List<Size> = [] }
+
+fn Nesting.innermost(self) -> Size { @brackets.last() else @hole }
+
+// Goes into a bracket, or past a nested string or comment. Returns where the scan goes on, or none
+// if that string or comment has no end.
+fn Nesting.open(edit self, grammar: Grammar, source: Str, opened: Frame) -> Size? {
+  proved require is_open(grammar, source, opened) and @is_in(grammar)
+  spec inside = scope_of(grammar, source, opened.context)
+  spec before = (old self).places(grammar)
+  claim @hole == old @hole and @is_in(grammar)
+  claim if result is some(at) { opened.opener.end <= at and source.is_boundary(at) }
+  claim if inside.place is :code(_, _) {
+    @places(grammar) == before + [inside.place] and result == opened.opener.end
+  } else {
+    @places(grammar) == before and result == closer_from(inside, opened.opener.end)?.end
+  }
+
+  proof unfold grammar.contexts[opened.context].follows(grammar.syntax)
+  if grammar.contexts[opened.context].kind is not :code(_) {
+    return strict_closer(grammar, source, opened)?.end
+  }
+
+  @brackets.push(opened.context)
+  opened.opener.end
+}
+
+// Closes the innermost bracket. Returns false if there's none, so that the hole itself is closed.
+fn Nesting.close_bracket(edit self) -> Bool { @brackets.pop() is not none }
+
 // Finds the marker that closes a hole, or returns none if the hole is broken.
 pub fn unbroken_closer(grammar: Grammar, source: Str, style: Size, hole: Frame) -> Span? {
   proved require style < grammar.contexts.size and is_open(grammar, source, hole)
@@ -35,41 +67,30 @@ fn has_line_break(grammar: Grammar, source: Str, hole: Frame) -> Bool {
   spec code = scope_of(grammar, source, hole.context)
   claim result == breaks_line(code, [], hole.opener.end)
 
-  var brackets = List<Size>(), at = hole.opener.end
-  spec var places: List<Place> = []
+  var nesting = Nesting { hole: hole.context }, at = hole.opener.end
   loop {
-    invariant source.is_boundary(at) and are_contexts_for(grammar, brackets, places)
-    invariant breaks_line(code, places, at) == breaks_line(code, [], hole.opener.end)
+    invariant source.is_boundary(at) and nesting.hole == hole.context and nesting.is_in(grammar)
+    invariant breaks_line(code, nesting.places(grammar), at)
+      == breaks_line(code, [], hole.opener.end)
     decreases source.size - at
 
-    context = brackets.last() else hole.context
-    token = next_token(
-      proof_only(scope_of(grammar, source, context)),
-      grammar.contexts[context],
-      source,
-      at,
-    )
+    context = nesting.innermost()
+    spec scope = scope_of(grammar, source, context)
+    token = next_token(proof_only(scope), grammar.contexts[context], source, at)
     proof closer_after(grammar, source, context, token)
     proof if token.kind is :plain | :blanks {
-      text_breaks_no_line(code, places, at, token.span.end)
+      text_breaks_no_line(code, nesting.places(grammar), at, token.span.end)
     }
 
     at = token.span.end
     match token.kind {
       :line_break => return true
       :cut_off | :stray_closer => return false
-      :close => {
-        if brackets.pop() is none { return false }
-        spec places = places[..brackets.size]
-      }
-      :open(inner, place) if is_bracket(grammar, inner) => {
-        brackets.push(inner)
-        spec places = places + [place]
-      }
-      :open(inner, _) => {
-        nested = Frame { context: inner, opener: token.span }
-        at = strict_closer(grammar, source, nested)?.end else return false
-      }
+      :close => if not nesting.close_bracket() { return false }
+      :open(inner, _) => at = nesting.open(grammar, source, Frame {
+        context: inner,
+        opener: token.span,
+      }) else return false
       else => {}
     }
   }
@@ -83,33 +104,24 @@ pub fn broken_closer(grammar: Grammar, source: Str, style: Size, hole: Frame) ->
   spec guess = guessed_closer(string, code, [], hole.opener.end)
   claim result.range() == guess and result.fits(source)
 
-  var brackets = List<Size>(), at = hole.opener.end
-  spec var places: List<Place> = []
+  var nesting = Nesting { hole: hole.context }, at = hole.opener.end
   while not is_line_end(source, at) {
-    invariant at <= source.size and are_contexts_for(grammar, brackets, places)
-    invariant guessed_closer(string, code, places, at) == guess
+    invariant at <= source.size and nesting.hole == hole.context and nesting.is_in(grammar)
+    invariant guessed_closer(string, code, nesting.places(grammar), at) == guess
     decreases source.size - at
 
-    context = brackets.last() else hole.context
-    proof unfold guessed_closer(string, code, places, at)
+    context = nesting.innermost()
+    proof unfold guessed_closer(string, code, nesting.places(grammar), at)
     if rule_at(grammar, context, source, at) is some(rule) and rule.action is not :stray_closer {
       marker = marker_span(rule, source, at)
       at = marker.end
       match rule.action {
         :line_comment => return empty_at(line_end(source, at))
-        :close => {
-          if brackets.pop() is none { return marker }
-          spec places = places[..brackets.size]
-        }
-        :open(inner, place) if is_bracket(grammar, inner) => {
-          brackets.push(inner)
-          spec places = places + [place]
-        }
-        :open(inner, _) => {
-          nested = Frame { context: inner, opener: marker }
-          at = strict_closer(grammar, source, nested)?.end
-            else return empty_at(end_at_unclosed(grammar, source, style, marker.start))
-        }
+        :close => if not nesting.close_bracket() { return marker }
+        :open(inner, _) => at = nesting.open(grammar, source, Frame {
+          context: inner,
+          opener: marker,
+        }) else return empty_at(end_at_unclosed(grammar, source, style, marker.start))
         else => {}
       }
     } else {
@@ -137,13 +149,6 @@ fn strict_closer(grammar: Grammar, source: Str, open: Frame) -> Span? {
   claim if result is some(closer) { closer.fits(source) }
 
   find_closer(grammar, source, open) catch _ { return none }
-}
-
-fn is_bracket(grammar: Grammar, context: Size) -> Bool {
-  require context < grammar.contexts.size
-  claim result == (grammar.contexts[context].place is :code(_, _))
-
-  grammar.contexts[context].kind is :code(_)
 }
 
 // Returns the rule whose marker is recognized at `at`, in the grammar's context at `index`.

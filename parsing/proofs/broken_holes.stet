@@ -8,11 +8,15 @@ spec fn is_open(grammar: Grammar, source: Str, frame: Frame) -> Bool {
     and frame.opener.start < frame.opener.end
 }
 
-// True if the contexts are the ones for these places.
-spec fn are_contexts_for(grammar: Grammar, contexts: [Size], places: [Place]) -> Bool {
-  contexts.size == places.size and every index, context in contexts {
-    context < grammar.contexts.size and grammar.contexts[context].place == places[index]
-  }
+spec fn Nesting.is_in(self, grammar: Grammar) -> Bool {
+  every context in @brackets { context < grammar.contexts.size }
+}
+
+// The open brackets, as the definition lists them.
+spec fn Nesting.places(self, grammar: Grammar) -> [Place] {
+  require @is_in(grammar)
+
+  @brackets.map(context => grammar.contexts[context].place)
 }
 
 proof fn text_breaks_no_line(hole: Scope, brackets: [Place], start: Int, end: Int) {
