@@ -9,14 +9,14 @@ pub module
 // A parser is given anyone's text, and a compiler or an editor has to survive it.
 must not panic
 
-import ./definition/line_ends { trimmed, trims }
+import ./definition/line_ends { trimmed }
 import ./definition/literals {
   after_trimming, guess_at, true_end, true_items, true_margin, written_items,
 }
 import ./definition/markers { style_at }
 import ./definition/steps { cuts_line_break }
 import ./definition/syntaxes { is_usable }
-import ./parsing/extent
+import ./parsing/extent { Body }
 import ./parsing/grammar { Grammar }
 import ./parsing/literal
 import ./parsing/margin { find_margin, remove_margin }
@@ -24,11 +24,10 @@ import ./parsing/matching
 import ./parsing/mistake
 import ./parsing/piece
 import ./parsing/proofs/line_breaks { no_end_cuts_a_line_break }
-import ./parsing/proofs/own_text { are_classified }
 import ./parsing/recovery
 import ./parsing/span
 import ./parsing/syntax
-import ./parsing/tokens
+import ./parsing/tokens { Interior, items_of }
 import ./parsing/trimming { trim_line_ends }
 
 // How a language writes its strings.
@@ -211,50 +210,27 @@ pub fn Parser.parse_forgiving(self, source: Str, at: Int) -> Literal fails Parse
 
 // Removes any margin from what's between a literal's quotes, trims its lines if the style asks for
 // that, and then decodes it.
-fn Parser.literal_from(
-  self,
-  source: Str,
-  style: Size,
-  opener: Span,
-  take body: extent.Body,
-) -> Literal {
+fn Parser.literal_from(self, source: Str, style: Size, opener: Span, take body: Body) -> Literal {
   require style < @grammar.contexts.size
-  proved require tokens.is_body(source, body.tokens, opener.end, body.closer.start)
-  proved require opener.end <= body.closer.start and body.closer.fits(source)
-
   spec scope = extent.scope_of(@grammar, source, style)
-  proved require if trims(scope) { are_classified(scope, opener.end, body.tokens) }
-
-  spec written = tokens.items_of(source, old body.tokens)
-  claim every item in written {
+  proved require body.is_after(opener, source, scope)
+  claim every item in items_of(source, old body.tokens) {
     item.is_whitespace_in(source) or literal.items_in(result.parts).has(item)
   }
 
   claim trimmed(scope, opener.end, literal.items_in(result.parts)) == literal.items_in(result.parts)
 
-  spec interior = tokens.Interior { scope, start: opener.end, end: body.closer.start }
-
-  var margin: Span? = none
-  proof unfold @grammar.contexts[style].follows(@syntax())
-  proof if interior.is_read_as(body.tokens) {
-    tokens.tokens_have_the_items(interior, body.tokens, body.tokens.size)
+  spec interior = Interior { scope, start: opener.end, end: body.closer.start }
+  var tokens = take body.tokens, margin: Span? = none
+  if @grammar.has_margin(style) {
+    margin = find_margin(proof_only(interior), tokens, body.closer.start)
+    tokens = remove_margin(proof_only(interior), source, tokens, margin?.text_in(source) else "")
   }
 
-  if @grammar.contexts[style].kind is :string(:margin, _) {
-    margin = find_margin(proof_only(interior), body.tokens, body.closer.start)
-    body.tokens =
-      remove_margin(proof_only(interior), source, body.tokens, margin?.text_in(source) else "")
+  if @grammar.trims_line_ends(style) {
+    tokens = trim_line_ends(proof_only(interior), source, tokens)
   }
 
-  // A line break can follow an unfinished single-line literal, but it isn't in the literal's text.
-  if @grammar.contexts[style].kind is :string(:verbatim | :margin, true) {
-    body.tokens = trim_line_ends(proof_only(interior), source, body.tokens)
-  }
-
-  Literal {
-    style,
-    span: Span { start: opener.start, end: body.closer.end },
-    parts: literal.decode(source, body.tokens),
-    margin,
-  }
+  parts = literal.decode(source, tokens)
+  Literal { style, span: Span { start: opener.start, end: body.closer.end }, parts, margin }
 }

@@ -3,13 +3,14 @@
 part proofs/extent
 
 import ../definition/ends { Range, closer_from }
+import ../definition/items { items_from }
 import ../definition/line_ends { is_reached, trims }
 import ../definition/steps { Scope }
 import ./grammar { Grammar }
 import ./proofs/own_text { are_classified, token_is_classified }
 import ./scanner { next_token }
 import ./span { Span }
-import ./tokens { Interior, Token, hole_between, is_body, is_text }
+import ./tokens { Interior, Token, hole_between, is_body, is_text, items_of, tokens_have_the_items }
 
 // Why a literal has no end.
 pub type ParseError =
@@ -53,6 +54,14 @@ ParseError is Shown {
 // The tokens between a literal's quotes, and its closing quote.
 pub data Body { tokens: List<Token>, closer: Span }
 
+// True if the body lies after this opening quote, and is fit to be trimmed and decoded.
+pub spec fn Body.is_after(self, opener: Span, source: Str, string: Scope) -> Bool {
+  is_body(source, @tokens, opener.end, @closer.start)
+    and opener.end <= @closer.start
+    and @closer.fits(source)
+    and if trims(string) { are_classified(string, opener.end, @tokens) }
+}
+
 // Something that has been opened, and not yet closed.
 pub data Frame { context: Size, opener: Span }
 
@@ -65,18 +74,22 @@ pub fn read_body(grammar: Grammar, source: Str, style: Size, opener: Span) -> Bo
   claim if succeeds { end == result.closer.range() } else { end is none }
   claim if fails error { points_into(error, source, opener.start) }
   claim if succeeds {
-    is_body(source, result.tokens, opener.end, result.closer.start)
-  }
-
-  claim if succeeds {
-    opener.end <= result.closer.start < result.closer.end and result.closer.fits(source)
+    result.is_after(opener, source, scope) and result.closer.start < result.closer.end
   }
 
   claim if succeeds {
     Interior { scope, start: opener.end, end: result.closer.start }.is_read_as(result.tokens)
   }
 
-  claim if succeeds and trims(scope) { are_classified(scope, opener.end, result.tokens) }
+  claim if succeeds {
+    items_of(source, result.tokens) == items_from(scope, opener.end)
+  } by {
+    if succeeds {
+      interior = Interior { scope, start: opener.end, end: result.closer.start }
+      tokens_have_the_items(interior, result.tokens, result.tokens.size)
+    }
+  }
+
   claim terminates
 
   var tokens = List<Token>(), at = opener.end

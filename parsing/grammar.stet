@@ -130,6 +130,25 @@ pub fn Grammar.new(syntax: Syntax) -> Grammar fails SyntaxError {
   Grammar { syntax: proof_only(syntax), contexts, quotes: longest_first(quotes) }
 }
 
+pub fn Grammar.has_margin(self, style: Size) -> Bool {
+  require style < @contexts.size
+  claim result == (@contexts[style].place is :string(written) and written.lines is :margin)
+
+  @contexts[style].kind is :string(:margin, _)
+}
+
+// A single-line style never trims. A line break can follow its unfinished literal, but isn't in
+// that literal's text.
+pub fn Grammar.trims_line_ends(self, style: Size) -> Bool {
+  require style < @contexts.size
+  claim result
+    == (@contexts[style].place is :string(written)
+      and written.trims_line_ends
+      and written.lines is not :single)
+
+  @contexts[style].kind is :string(lines, asks_to_trim) and asks_to_trim and lines is not :single
+}
+
 // Returns the rules that open these holes or brackets. Inside one, all that matters is what closes
 // it, so there's a context for each of `closers`. They're numbered from `first_code`.
 fn code_rules(

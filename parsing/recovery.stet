@@ -29,10 +29,8 @@ pub fn guess_body(grammar: Grammar, source: Str, style: Size, opener: Span) -> B
   spec scope = scope_of(grammar, source, style)
   spec guess = guess_from(scope, opener.end, 0)
   claim guess == Guess { items: items_of(source, result.tokens), end: result.closer.end }
-  claim is_body(source, result.tokens, opener.end, result.closer.start)
-  claim opener.end <= result.closer.start and result.closer.fits(source)
+  claim result.is_after(opener, source, scope)
   claim closer_from(scope, opener.end) is not none or has_guess(guess.items)
-  claim if trims(scope) { are_classified(scope, opener.end, result.tokens) }
   claim terminates
 
   var tokens = List<Token>(), at = opener.end, broken_holes = 0
