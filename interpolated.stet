@@ -141,9 +141,7 @@ pub fn Parser.parse(self, source: Str, at: Int) -> Literal fails ParseError {
     }
   }
 
-  if not 0 <= at <= source.size { fail :no_opening_quote(at) }
-  (opener, style) = matching.opening_quote(@grammar, source, at) else fail :no_opening_quote(at)
-
+  (opener, style) = @opening_quote(source, at)
   @literal_from(source, style, opener, extent.read_body(@grammar, source, style, opener))
 }
 
@@ -200,12 +198,18 @@ pub fn Parser.parse_forgiving(self, source: Str, at: Int) -> Literal fails Parse
       and literal.has_whole_pieces(result.parts)
   }
 
-  if not 0 <= at <= source.size { fail :no_opening_quote(at) }
-  (opener, style) = matching.opening_quote(@grammar, source, at) else fail :no_opening_quote(at)
-
-  @parse(source, at) catch _ {
-    @literal_from(source, style, opener, recovery.guess_body(@grammar, source, style, opener))
+  (opener, style) = @opening_quote(source, at)
+  body = extent.read_body(@grammar, source, style, opener) catch _ {
+    recovery.guess_body(@grammar, source, style, opener)
   }
+
+  @literal_from(source, style, opener, body)
+}
+
+// Returns the opening quote at `at`, and the position of its style.
+fn Parser.opening_quote(self, source: Str, at: Int) -> (Span, Size) fails ParseError {
+  if not 0 <= at <= source.size { fail :no_opening_quote(at) }
+  matching.opening_quote(@grammar, source, at) else fail :no_opening_quote(at)
 }
 
 // Removes any margin from what's between a literal's quotes, trims its lines if the style asks for
@@ -214,11 +218,14 @@ fn Parser.literal_from(self, source: Str, style: Size, opener: Span, take body: 
   require style < @grammar.contexts.size
   spec scope = extent.scope_of(@grammar, source, style)
   proved require body.is_after(opener, source, scope)
-  claim every item in items_of(source, old body.tokens) {
-    item.is_whitespace_in(source) or literal.items_in(result.parts).has(item)
-  }
 
-  claim trimmed(scope, opener.end, literal.items_in(result.parts)) == literal.items_in(result.parts)
+  spec written = items_of(source, old body.tokens)
+  spec items = literal.items_in(result.parts)
+  claim every item in written { item.is_whitespace_in(source) or items.has(item) }
+  claim @grammar.has_margin(style) or items == trimmed(scope, opener.end, written)
+  claim trimmed(scope, opener.end, items) == items
+  claim literal.are_in_order(result.parts, opener.end, old body.closer.start)
+  claim literal.has_whole_pieces(result.parts)
 
   spec interior = Interior { scope, start: opener.end, end: body.closer.start }
   var tokens = take body.tokens, margin: Span? = none
