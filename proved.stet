@@ -58,8 +58,6 @@ pub proof fn nested_literal_ends_no_broken_hole(
 
   :code(closer, is_hole) = (brackets.last() else hole) else return
   quote_is_recognized(syntax, source, at, closer, is_hole)
-  style = style_at(syntax, source, at) else return
-  prove syntax.styles.has(style) and appears_at(source, style.open, at)
   unfold guessed_closer(string, hole, brackets, at)
 }
 
@@ -132,13 +130,9 @@ pub proof fn closer_ends_its_hole(syntax: Syntax, source: Str, style: Style, sta
   :open(:code(closer, is_hole)) = string.step_at(start).kind else return
   if not is_unmistakable(syntax, source, at, closer) { return }
   prove is_hole
-  prove not words.is_word(words.name_letters(syntax.name_characters), closer)
 
   hole = Place.code(closer, is_hole)
-  closing = markers.code_closing(syntax, closer, is_hole)
-  prove closing.is_at(source, at, markers.letters_in(syntax, hole))
-  prove markers_in(syntax, hole).has(closing)
-  prove marker_at(syntax, hole, source, at) == closing
+  prove marker_at(syntax, hole, source, at) == markers.code_closing(syntax, closer, is_hole)
 }
 
 spec fn is_unmistakable(syntax: Syntax, source: [u8], at: Int, closer: [u8]) -> Bool {

@@ -35,7 +35,6 @@ fn Nesting.open(edit self, grammar: Grammar, source: Str, opened: Frame) -> Size
     @places(grammar) == before and result == closer_from(inside, opened.opener.end)?.end
   }
 
-  proof unfold grammar.contexts[opened.context].follows(grammar.syntax)
   if grammar.contexts[opened.context].kind is not :code(_) {
     return strict_closer(grammar, source, opened)?.end
   }
@@ -69,7 +68,6 @@ fn has_line_break(grammar: Grammar, source: Str, hole: Frame) -> Bool {
 
   var nesting = Nesting { hole: hole.context }, at = hole.opener.end
   loop {
-    invariant source.is_boundary(at) and nesting.hole == hole.context and nesting.is_in(grammar)
     invariant breaks_line(code, nesting.places(grammar), at)
       == breaks_line(code, [], hole.opener.end)
     decreases source.size - at

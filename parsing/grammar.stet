@@ -297,7 +297,6 @@ fn with_line_breaks(take written: List<Rule>) -> List<Rule> {
   var rules = List<Rule>()
   for index, rule in take written {
     invariant markers_of(rules) == matched_markers((old written)[..index])
-    invariant opens_no_more(rules, old written)
 
     if rule.is_line_join() {
       rules.push(Rule { ..rule, marker: "{rule.marker}\n" })

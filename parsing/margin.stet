@@ -7,7 +7,7 @@ import ../definition/ends { Range }
 import ../definition/items { Item, What, as_written }
 import ../definition/margins { blanks_end, dedented_from, is_closing_line, margin_from }
 import ../definition/steps { Scope }
-import ./proofs/own_text { are_classified, is_classified }
+import ./proofs/own_text { are_classified }
 import ./span { Span }
 import ./tokens {
   Interior, Token, end_of_last, is_body, is_text, items_of, start_of_first, written_parts_join,

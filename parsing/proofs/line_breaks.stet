@@ -2,7 +2,7 @@
 
 import ../../definition/ends { closer_from }
 import ../../definition/guesses {
-  end_of_line, ends_line, guess_from, guessed_closer, is_broken, written_closer,
+  end_of_line, ends_line, guess_from, guessed_closer, written_closer,
 }
 import ../../definition/items { element_at }
 import ../../definition/literals { guess_at, true_end }

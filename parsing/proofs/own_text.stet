@@ -3,7 +3,7 @@
 
 import ../../definition/line_ends { element_end, is_reached }
 import ../../definition/margins { is_blank }
-import ../../definition/markers { marker_at, markers_in }
+import ../../definition/markers { marker_at }
 import ../../definition/steps { Scope, line_break_size }
 import ../tokens { Token, is_text }
 

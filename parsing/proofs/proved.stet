@@ -2,6 +2,8 @@
 
 part of proved
 
+// A literal's quote matches in code too. So unless it's hidden, the longest marker there is a
+// quote, and it can only be that one.
 proof fn quote_is_recognized(syntax: Syntax, source: Str, at: Int, closer: [u8], is_hole: Bool) {
   require is_usable(syntax)
 
@@ -13,19 +15,6 @@ proof fn quote_is_recognized(syntax: Syntax, source: Str, at: Int, closer: [u8],
       and marker.role == :open(:string(style))
       and code.step_at(at) == steps.step(:open(:string(style)), at + style.open.size)
   }
-
-  style = style_at(syntax, source, at) else return
-  if is_quote_hidden(syntax, source, at, closer, is_hole, style) { return }
-
-  // The literal's quote matches in code too.
-  letters = markers.letters_in(syntax, code.place)
-  quote = markers.longest_at(markers.quotes(syntax), source, at, []) else return
-  prove quote.text == style.open and quote.is_at(source, at, letters)
-  prove markers_in(syntax, code.place).has(quote)
-
-  // So the longest marker in code is a quote, and it can only be that one.
-  found = markers.longest_at(markers_in(syntax, code.place), source, at, letters) else return
-  prove markers.quotes(syntax).has(found)
 }
 
 proof fn word_has_name_characters(syntax: Syntax, source: Str, at: Int) {

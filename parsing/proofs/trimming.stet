@@ -35,11 +35,7 @@ proof fn token_is_trimmed(interior: Interior, token: Token) {
   claim token.items(string.source).filter(item => not is_trailing(string, interior.start, item))
     == left_of(string.source, token)
 
-  if token.kind is :plain | :blanks {
-    text_is_trimmed(interior, token, token.span.end)
-  } else {
-    prove every item in token.items(string.source) { not is_trailing(string, interior.start, item) }
-  }
+  if token.kind is :plain | :blanks { text_is_trimmed(interior, token, token.span.end) }
 }
 
 proof fn text_is_trimmed(interior: Interior, token: Token, end: Size) {
