@@ -85,10 +85,10 @@ fn has_line_break(grammar: Grammar, source: Str, hole: Frame) -> Bool {
       :line_break => return true
       :cut_off | :stray_closer => return false
       :close => if not nesting.close_bracket() { return false }
-      :open(inner, _) => at = nesting.open(grammar, source, Frame {
-        context: inner,
-        opener: token.span,
-      }) else return false
+      :open(inner, _) => {
+        opened = Frame { context: inner, opener: token.span }
+        at = nesting.open(grammar, source, opened) else return false
+      }
       else => {}
     }
   }
@@ -116,10 +116,11 @@ pub fn broken_closer(grammar: Grammar, source: Str, style: Size, hole: Frame) ->
       match rule.action {
         :line_comment => return empty_at(line_end(source, at))
         :close => if not nesting.close_bracket() { return marker }
-        :open(inner, _) => at = nesting.open(grammar, source, Frame {
-          context: inner,
-          opener: marker,
-        }) else return empty_at(end_at_unclosed(grammar, source, style, marker.start))
+        :open(inner, _) => {
+          opened = Frame { context: inner, opener: marker }
+          at = nesting.open(grammar, source, opened)
+            else return empty_at(end_at_unclosed(grammar, source, style, marker.start))
+        }
         else => {}
       }
     } else {

@@ -29,6 +29,7 @@ spec fn Rule.matched(self) -> List<Marker> {
   [Marker { ..marker, text: marker.text + "\n" }, Marker { ..marker, text: marker.text + "\r\n" }]
 }
 
+// True if no rule has been given a line break yet.
 spec fn are_as_written(rules: [Rule]) -> Bool {
   every rule in rules { is_marker(rule.marker) }
 }
@@ -37,6 +38,7 @@ spec fn has_no_line_join(written: [Marker]) -> Bool {
   every marker in written { marker.role is not :escape(:line_join) }
 }
 
+// Two rules clash if they have the same key.
 spec fn Rule.key(self) -> (Text, Bool) { (@marker, @is_line_join()) }
 
 spec fn are_told_apart(rules: [Rule]) -> Bool {
