@@ -3,10 +3,12 @@
 //
 // Describe your language's strings as a Syntax, make a Parser from it once, and call `parse`
 // wherever your lexer meets an opening quote. Every offset and span counts bytes of the source.
+//
+// The comment on each public function's claim starts with the title of its promise in README.md.
 
 pub module
 
-// A parser is given anyone's text, and a compiler or an editor has to survive it.
+// No crash or hang. A parser is given anyone's text, and a compiler or an editor has to survive it.
 must not panic
 
 import ./definition/line_ends { trimmed }
@@ -82,6 +84,7 @@ pub type Parser { grammar: Grammar }
 spec fn Parser.syntax(self) -> Syntax { @grammar.syntax }
 
 pub fn Parser.new(description: Syntax) -> Parser fails SyntaxError {
+  // Syntaxes.
   claim succeeds == is_usable(description)
   claim if succeeds { result.syntax() == description }
 
@@ -90,6 +93,7 @@ pub fn Parser.new(description: Syntax) -> Parser fails SyntaxError {
 
 // Returns true if one of the styles' opening quotes is at byte `at`.
 pub fn Parser.opens_at(self, source: Str, at: Int) -> Bool {
+  // Opening quotes.
   claim result == (style_at(@syntax(), source, at) is not none)
 
   0 <= at <= source.size and matching.opening_quote(@grammar, source, at) is not none
@@ -98,15 +102,43 @@ pub fn Parser.opens_at(self, source: Str, at: Int) -> Bool {
 // Parses the literal whose opening quote, or that quote's prefix, is at byte `at`. It fails only if
 // there's no such literal, or it has no end. A bad escape is returned as one of its parts.
 pub fn Parser.parse(self, source: Str, at: Int) -> Literal fails ParseError {
-  claim terminates
+  // Opening quotes.
+  claim if succeeds {
+    @syntax().styles.get(result.style) == style_at(@syntax(), source, at)
+  }
+
+  // The end.
   claim if succeeds {
     result.span.start == at and true_end(@syntax(), source, at) == result.span.end
   } else {
     true_end(@syntax(), source, at) is none
   }
 
-  // A failure only denies that there's a quote if there's none, and otherwise its spans are safe to
-  // show.
+  // The parts. They're just the characters, holes and mistakes that are written, each at its span.
+  claim if succeeds {
+    literal.items_in(result.parts) == true_items(@syntax(), source, at)
+  }
+
+  // The margin.
+  claim if succeeds {
+    span.range_of(result.margin) == true_margin(@syntax(), source, at)
+  }
+
+  // Only whitespace is lost. So every escape comes out, as its character or as a mistake.
+  claim if succeeds {
+    every item in written_items(@syntax(), source, at) {
+      item.is_whitespace_in(source) or literal.items_in(result.parts).has(item)
+    }
+  }
+
+  // Spans.
+  claim if succeeds {
+    literal.are_in_order(result.parts, at + 1, result.span.end - 1)
+      and literal.has_whole_pieces(result.parts)
+  }
+
+  // Failures. One only denies that there's a quote if there's none, and otherwise its spans are
+  // safe to show.
   claim if fails error {
     if @opens_at(source, at) {
       extent.points_into(error, source, at)
@@ -115,31 +147,8 @@ pub fn Parser.parse(self, source: Str, at: Int) -> Literal fails ParseError {
     }
   }
 
-  claim if succeeds {
-    @syntax().styles.get(result.style) == style_at(@syntax(), source, at)
-  }
-
-  claim if succeeds {
-    literal.are_in_order(result.parts, at + 1, result.span.end - 1)
-      and literal.has_whole_pieces(result.parts)
-  }
-
-  // Its characters, holes and mistakes are just those that are written, each at its own span.
-  claim if succeeds {
-    literal.items_in(result.parts) == true_items(@syntax(), source, at)
-  }
-
-  claim if succeeds {
-    span.range_of(result.margin) == true_margin(@syntax(), source, at)
-  }
-
-  // A margin and trimming never cost a literal anything but whitespace that's written as itself.
-  // So every escape comes out, as its character or as a mistake.
-  claim if succeeds {
-    every item in written_items(@syntax(), source, at) {
-      item.is_whitespace_in(source) or literal.items_in(result.parts).has(item)
-    }
-  }
+  // No crash or hang.
+  claim terminates
 
   (opener, style) = @opening_quote(source, at)
   @literal_from(source, style, opener, extent.read_body(@grammar, source, style, opener))
@@ -149,7 +158,7 @@ pub fn Parser.parse(self, source: Str, at: Int) -> Literal fails ParseError {
 // end, and lists `:unfinished_literal` or `:broken_hole` among its mistakes. It fails only if
 // there's no opening quote at byte `at`.
 pub fn Parser.parse_forgiving(self, source: Str, at: Int) -> Literal fails ParseError {
-  claim terminates
+  // Failures.
   claim succeeds == @opens_at(source, at)
   claim if fails error { error == :no_opening_quote(at) }
 
@@ -161,8 +170,8 @@ pub fn Parser.parse_forgiving(self, source: Str, at: Int) -> Literal fails Parse
     if succeeds { literal.mistakes_are_parts(result.parts) }
   }
 
-  // A broken literal has the end that the rules guess, and all that's written before it. A margin
-  // and trimming never cost it anything but whitespace that's written as itself.
+  // The guesses. A broken literal has the end that the rules guess, and all that's written before
+  // it. Only whitespace is lost, to a margin or to trimming.
   claim if succeeds and guess_at(@syntax(), source, at) is some(guess) {
     result.span.end == guess.end
       and if @syntax().styles[result.style].lines is :margin {
@@ -174,13 +183,13 @@ pub fn Parser.parse_forgiving(self, source: Str, at: Int) -> Literal fails Parse
       }
   }
 
-  // Whatever its margin is, nothing is left for trimming to take.
+  // The guesses. Whatever the margin is, nothing is left for trimming to take.
   claim if succeeds {
     items = literal.items_in(result.parts)
     after_trimming(@syntax(), source, at, items) == items
   }
 
-  // A lexer can always carry on.
+  // Opening quotes. A lexer can always carry on.
   claim if succeeds {
     style_at(@syntax(), source, at) is some(style)
       and @syntax().styles.get(result.style) == style
@@ -188,15 +197,20 @@ pub fn Parser.parse_forgiving(self, source: Str, at: Int) -> Literal fails Parse
       and at + style.open.size <= result.span.end
   }
 
+  // A lexer can always carry on.
   claim if succeeds { at < result.span.end and result.span.fits(source) }
   claim if succeeds { not cuts_line_break(source, result.span.end) } by {
     no_end_cuts_a_line_break(@syntax(), source, at)
   }
 
+  // Spans.
   claim if succeeds {
     literal.are_in_order(result.parts, at + 1, result.span.end)
       and literal.has_whole_pieces(result.parts)
   }
+
+  // No crash or hang.
+  claim terminates
 
   (opener, style) = @opening_quote(source, at)
   body = extent.read_body(@grammar, source, style, opener) catch _ {

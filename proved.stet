@@ -1,6 +1,6 @@
-// The promises in README.md that take more than one function's claims to state. The rest are the
-// claims at the top of each public function, in interpolated.stet, parsing/literal.stet and
-// parsing/piece.stet. Most of these are about definition/, which the parser is proved to follow.
+// The promises that README.md gives by name, in its order. Most are about definition/, which the
+// parser is proved to follow. The other promises are about one call, so they're the claims of the
+// public functions, in interpolated.stet, parsing/literal.stet and parsing/piece.stet.
 
 part parsing/proofs/proved
 
