@@ -14,24 +14,14 @@ The first six are true of the strict parse and the forgiving one alike.
 10. With the common escapes, an octal escape never passes for good text, in either parse.
 
 ## Other rules
-- LF and CR LF both end a line, and decode to LF in every style, raw ones too. A lone CR is an ordinary character.
-- A hole may run over several lines, even in a single-line style, if the strict parse finds the literal's end. The margin doesn't apply to lines that start inside it.
-- A closing quote that isn't alone on its line sets no margin, so no indentation is removed.
-- The margin is matched exactly, so a tab doesn't stand for spaces. A blank line that lacks it is empty, and isn't a mistake. One that has it keeps whatever goes beyond it, unless the style trims.
-- A line that lacks the margin is a mistake. It loses all its indentation, which is the mistake's span. That span is empty if the line has none.
-- Text on the opening quote's line is kept as it's written, apart from any trimming, and needs no margin.
-- A line that's joined to the one before still loses its margin. Joining the last line to the closing quote's is allowed, and adds nothing.
-- Trimming goes by the lines of the source. Spaces before a line join stay even if the line that's joined on is blank.
-- Trimming makes no line join of a `\` that only has spaces after it. With `common_escapes()`, that's still a bad escape, which takes the first space.
-- A bad escape stands for no text. An unknown one takes the next character with it, even a quote, but never a line break. An incomplete one ends at its last hex digit, or at its own closing marker if it has no digits.
-- A nested string's bad escapes are reported when that string is parsed, and not with the literal around it.
-- `parse` reports no bad escapes for a literal that has no end.
-- In a hole, a marker isn't recognized if it would start or end in the middle of a word, which is a run of ASCII letters, digits, underscores and the syntax's `name_characters`. So `or"x"` doesn't hold the raw string `r"x"`. A new word starts after each marker, so a hole that opens with `%e` does hold one in `%er"x"`.
-- An opening quote may end in the middle of a word, in a hole too, since what follows it is text. So the quote `%q` opens a string in `%qabc;`, and the quote `text` opens one in `texture`.
-- A hole's closing marker may also end in the middle of a word, if it has any character that a name can't have. So `%e` closes a hole in `%eb`, unless a longer marker is written there, but `end` closes nothing in `endpoint`. A bracket's closer never may, however it's spelled.
-- In a hole, a marker that could both close what's open and open something new closes it, as the second bar of `|x|` does. Where that closer isn't recognized, because it would end in the middle of a word, an opening quote that's spelled like it opens its string.
-- In a hole, a closing bracket that isn't due is only refused if no other marker matches there, even a shorter one. So `${x}}` is a hole and a brace, even if `}}` is a bracket.
-- In a broken hole, a closing bracket that isn't due is read like any other plain code, a word or a character at a time. So a marker can start inside it: a stray `|}` ends a hole that `}` closes.
-- Inside a broken hole's open brackets, an opener or the due closer wins over the hole's closing marker, even if it's shorter. So `}}` doesn't end a hole in `{a}}`.
-- A nested string opens at its prefix. So if `r"` is a style, the broken hole in `"${r");` takes the rest of the line.
-- The text after a broken hole is read as usual, so a longer marker still wins over the closing quote that the hole ended at.
+README.md has the main rules, and all of those for broken holes.
+- **Line breaks.** LF and CR LF both end a line, and decode to LF in every style, raw ones too. A lone CR is an ordinary character.
+- **Holes over several lines.** A hole may run over several lines, even in a single-line style, if the strict parse finds the literal's end.
+- **Where a margin applies.** It's removed from each line that starts in the literal's own text, even one that's joined to the line before, but not from the opening quote's line or one that starts inside a hole. If the closing quote isn't alone on its line, no indentation is removed. Joining the last line to the closing quote's is allowed, and adds nothing.
+- **Matching a margin.** It's matched exactly, so a tab doesn't stand for spaces. A line that has it keeps whatever goes beyond it, even if it's blank, unless the style trims. A line that lacks it loses all its indentation, and is a mistake unless it's blank. The mistake's span is that indentation, which may be empty.
+- **Trimming and line joins.** Trimming goes by the lines as they're written. So spaces before a line join stay even if the line that's joined on is blank, and a `\` that only has spaces after it joins nothing.
+- **Bad escapes.** A bad escape stands for no text, and `parse` reports none for a literal that has no end. An unknown one takes the next character with it, even a quote or a space, but never a line break. An incomplete one ends at its last hex digit, or at its own closing marker if it has no digits.
+- **Words in a hole.** A word is a run of the characters that a name can have, and a new one starts after each marker, so a hole that opens with `%e` holds the raw string in `%er"x"`. A marker isn't recognized if it would start or end in the middle of a word. But two kinds may end there, since text follows them:
+  - An opening quote may, so the quote `%q` opens a string in `%qabc;`, and the quote `text` opens one in `texture`.
+  - A hole's closing marker may, if it has any character that a name can't have. So `%e` closes a hole in `%eb`, unless a longer marker is written there, but `end` closes nothing in `endpoint`. A bracket's closer never may, however it's spelled.
+- **Closers in a hole.** A marker that could both close what's open and open something new closes it, as the second bar of `|x|` does. Where that closer isn't recognized, because it would end in the middle of a word, an opening quote that's spelled like it opens its string. A closing bracket that isn't due is only refused if no other marker matches there, even a shorter one. So `${x}}` is a hole and a brace, even if `}}` is a bracket.
